@@ -1,0 +1,25 @@
+// These tests run the real main on a simulated machine.
+import server/scenarios { run_command }
+
+fn with_game(scene: fn()) { scenarios.run(main, autostart: false, scene) }
+
+test "a seed always gives the same town, and another seed gives another" with scenarios {
+  with_game(() => {
+    first = run_command("--seed 1", input: "homes\n")
+    expect first.exit_code == 0 and first.stdout.contains("(empty)")
+    expect run_command("--seed 1", input: "homes\n") == first
+    expect run_command("--seed 2", input: "homes\n") != first
+  })
+}
+
+test "blank lines are skipped, and nothing is read after quit" with scenarios {
+  with_game(() => {
+    opening = run_command("--seed 1").stdout
+    expect run_command("--seed 1", input: "\n  \nQuit\nhelp\n").stdout
+      == opening + "You leave the keys on the desk.\n\n"
+  })
+}
+
+test "a seed has to be a number" with scenarios {
+  with_game(() => { expect run_command("--seed many").exit_code == 2 })
+}

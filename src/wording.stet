@@ -1,0 +1,36 @@
+// Phrases and layout that several screens share.
+import unicode
+import unicode/wrapping
+import ./families { Family }
+import ./homes { Home }
+
+const line_width = 80
+
+// A screen is a list of whole lines.
+pub type Lines = List<Text>
+
+pub fn paragraph(text: Str) -> Lines {
+  wrapping.at_spaces(text, F64(line_width), word => F64(word.size))
+}
+
+pub fn columns(rows: [List<Text>]) -> Lines {
+  unicode.format_table(rows, []).lines().map(line => "  {line}")
+}
+
+pub fn describe_size(home: Home) -> Text { home.rooms.with_noun("room") }
+
+pub fn describe_needs(family: Family) -> Text {
+  "{family.people.with_noun("room")} in {family.work.title}"
+}
+
+// What the family would hold against the home, which is nothing if it suits them.
+pub fn complaints(family: Family, home: Home) -> Text {
+  var parts = List<Text>()
+  short = family.rooms_short(home)
+  spare = family.rooms_spare(home)
+  if short > 0 { parts.push("{short.with_noun("room")} short") }
+  if spare > 0 { parts.push("{spare.with_noun("room")} spare") }
+  if family.commute(home) == 1 { parts.push("a commute") }
+  if family.commute(home) > 1 { parts.push("a long commute") }
+  parts.join(", ")
+}
