@@ -1,20 +1,34 @@
 // Reads what the player types.
 import unicode
+import ./homes { Home }
+import ./town { HouseholdId, Town }
 
-pub table Verb | operands: Str | summary: Str {
-  requests     | ""            | "list who wants to move, and why"
-  homes        | ""            | "list every home and who lives in it"
-  help         | ""            | "show this list"
-  quit         | ""            | "leave the game"
+pub table Verb | operands: Str    | summary: Str {
+  requests     | ""               | "list who wants to move, and why"
+  homes        | ""               | "list every home and who lives in it"
+  offers       | "[NAME or HOME]" | "list moves into free homes, or all for one name or home"
+  approve      | "NAME HOME"      | "promise a home to a household"
+  cancel       | "NAME"           | "take a promise back"
+  help         | ""               | "show this list"
+  quit         | ""               | "leave the game"
 }
 
 pub fn Verb.usage(self) -> Text { "{@name} {@operands}".trim() }
 
-pub type Command = requests | homes | help | quit
+pub type Command =
+  | requests
+  | homes
+  | offers_of_vacancies
+  | offers_to_household(HouseholdId)
+  | offers_of_home(Home)
+  | approve(HouseholdId, Home)
+  | cancel(HouseholdId)
+  | help
+  | quit
 
-pub type Mistake = unknown_verb | usage(Verb)
+pub type Mistake = unknown_verb | usage(Verb) | unknown_household | unknown_home
 
-pub fn parse(line: Str) -> Command {
+pub fn parse(line: Str, town: Town) -> Command {
   lower = unicode.lower(line)
   words = lower.words().list()
   first = words.first() else fail Mistake.unknown_verb
@@ -22,8 +36,27 @@ pub fn parse(line: Str) -> Command {
   match (verb, words[1..]) {
     (:requests, []) => :requests
     (:homes, []) => :homes
+    (:offers, []) => :offers_of_vacancies
+    (:offers, [address]) if has_digit(address) => :offers_of_home(find_home(town, address))
+    (:offers, [name]) => :offers_to_household(find_household(town, name))
+    (:approve, [name, address]) => :approve(find_household(town, name), find_home(town, address))
+    (:cancel, [name]) => :cancel(find_household(town, name))
     (:help, []) => :help
     (:quit, []) => :quit
     else => fail Mistake.usage(verb)
   }
+}
+
+fn has_digit(word: Str) -> Bool { word.bytes.any(byte => byte.is_digit()) }
+
+fn find_household(town: Town, word: Str) -> HouseholdId {
+  town.households.find_where(household => {
+    name = household.family.name.lower_ascii()
+    word == name or word == "{name}s"
+  }) else fail Mistake.unknown_household
+}
+
+fn find_home(town: Town, word: Str) -> Home {
+  town.homes.first_where(home => word == home.address().lower_ascii() or word == "{home.number}")
+    else fail Mistake.unknown_home
 }

@@ -1,7 +1,11 @@
 // What the player can look at while planning.
 import ./commands { Verb }
-import ./town { Town }
-import ./wording { Lines, columns, complaints, describe_needs, describe_size }
+import ./homes { Home }
+import ./town { HouseholdId, Town }
+import ./wording {
+  Lines, columns, complaints, describe_needs, describe_size, describe_tenant, paragraph,
+  plural_name,
+}
 
 pub fn help() -> Lines { columns(Verb.all.map(verb => [verb.usage(), verb.summary])) }
 
@@ -26,15 +30,80 @@ pub fn requests(town: Town) -> Lines {
   waiting = town.households.filter(household => household.grumbles() > 0)
   if waiting.is_empty() { return ["Nobody has asked to move."] }
 
-  var rows: List<List<Text>> = [["Household", "Home", "Wants", "Grumbles"]]
+  var rows: List<List<Text>> = [["Household", "Home", "Wants", "Grumbles", "Approved"]]
   for household in waiting.sorted_by(each => (-each.grumbles(), each.home.number)) {
     rows.push([
       household.family.name,
       household.home.address(),
       describe_needs(household.family),
       "{household.grumbles()}: {complaints(household.family, household.home)}",
+      household.offer?.address() else "",
     ])
   }
 
   columns(rows)
+}
+
+data Offer { id: HouseholdId, home: Home, gain: Int }
+
+// Every offer that could be approved and hasn't been, with the most helpful first.
+fn open_offers(town: Town) -> List<Offer> {
+  var offers = List<Offer>()
+  for home in town.homes {
+    for id, household in town.households {
+      if household.offer != home and town.objection(id, home) is none {
+        offers.push(Offer { id, home, gain: household.gain(home) })
+      }
+    }
+  }
+
+  offers.sorted_by(offer => -offer.gain)
+}
+
+fn offer_table(town: Town, offers: [Offer]) -> Lines {
+  var rows: List<List<Text>> = [["Household", "From", "To", "Grumbles", "Where"]]
+  for offer in offers {
+    household = town.households[offer.id]
+    rows.push([
+      household.family.name,
+      household.home.address(),
+      offer.home.address(),
+      "{household.grumbles()} -> {household.family.grumbles(offer.home)}",
+      describe_tenant(town, offer.home),
+    ])
+  }
+
+  columns(rows)
+}
+
+// The moves that would start a chain or lengthen one.
+pub fn offers_of_vacancies(town: Town) -> Lines {
+  offers = open_offers(town).filter(offer => {
+    offer.gain > 0 and town.comes_free(offer.home) and town.households[offer.id].offer is none
+  })
+
+  if not offers.is_empty() { return offer_table(town, offers) }
+  paragraph(
+    "No free home would help anyone who's still waiting. Try offers NAME to look for a swap, or"
+      + " offers HOME to see who'd move as a favor."
+  )
+}
+
+pub fn offers_to_household(town: Town, id: HouseholdId) -> Lines {
+  offers = open_offers(town).filter(offer => offer.id == id)
+  if offers.is_empty() {
+    return ["There's no other home that the {plural_name(town, id)} would take."]
+  }
+
+  offer_table(town, offers)
+}
+
+pub fn offers_of_home(town: Town, home: Home) -> Lines {
+  if town.next_tenant(home) is some(id) {
+    return ["{home.address()} is promised to the {plural_name(town, id)}."]
+  }
+
+  offers = open_offers(town).filter(offer => offer.home == home)
+  if offers.is_empty() { return ["Nobody would move to {home.address()}."] }
+  offer_table(town, offers)
 }

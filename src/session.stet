@@ -1,31 +1,86 @@
 // Answers each line that the player types.
 import ./commands { Command, Mistake }
-import ./game { Game }
+import ./game { Game, Refusal }
+import ./homes { Home }
 import ./screens
-import ./wording { Lines, paragraph }
+import ./town { HouseholdId, Objection, Town }
+import ./wording { Lines, complaints, describe_tenant, paragraph, plural_name }
 
 pub data Reply { lines: Lines, is_last: Bool = false }
 
 pub fn respond(edit game: Game, line: Str) -> Reply {
-  command = commands.parse(line) catch mistake {
+  command = commands.parse(line, game.town) catch mistake {
     return Reply { lines: paragraph(explain_mistake(mistake)) }
   }
 
-  Reply { lines: obey(edit game, command), is_last: command is :quit }
+  lines = obey(edit game, command) catch refusal { paragraph(explain_refusal(game, refusal)) }
+  Reply { lines, is_last: command is :quit }
 }
 
 fn obey(edit game: Game, command: Command) -> Lines {
   match command {
     :requests => screens.requests(game.town)
     :homes => screens.homes(game.town)
+    :offers_of_vacancies => screens.offers_of_vacancies(game.town)
+    :offers_to_household(id) => screens.offers_to_household(game.town, id)
+    :offers_of_home(home) => screens.offers_of_home(game.town, home)
+    :approve(id, home) => {
+      game.approve(id, home)
+      paragraph(confirm_approval(game.town, id, home))
+    }
+    :cancel(id) => {
+      game.cancel(id)
+      paragraph(confirm_cancellation(game.town, id))
+    }
     :help => screens.help()
     :quit => ["You leave the keys on the desk."]
   }
+}
+
+fn confirm_approval(town: Town, id: HouseholdId, home: Home) -> Text {
+  old_home = town.households[id].home
+  var text = "The {plural_name(town, id)} are promised {home.address()}"
+  text += if town.comes_free(home) {
+    "."
+  } else {
+    ", where {describe_tenant(town, home)} but have no move approved."
+  }
+
+  text += " That frees {old_home.address()}"
+  if town.next_tenant(old_home) is some(next) { text += " for the {plural_name(town, next)}" }
+  text + "."
+}
+
+fn confirm_cancellation(town: Town, id: HouseholdId) -> Text {
+  home = town.households[id].home
+  text = "The {plural_name(town, id)} will stay in {home.address()}."
+  next = town.next_tenant(home) else return text
+  "{text} That leaves the {plural_name(town, next)} stuck."
 }
 
 fn explain_mistake(mistake: Mistake) -> Text {
   match mistake {
     :unknown_verb => "That isn't a command. Type help for the list."
     :usage(verb) => "Type it like this: {verb.usage()}"
+    :unknown_household => "No household has that name. Type homes for the list."
+    :unknown_home => "No home has that address. Type homes for the list."
+  }
+}
+
+fn explain_refusal(game: Game, refusal: Refusal) -> Text {
+  match refusal {
+    :bad_offer(id, home, objection) => explain_objection(game.town, id, home, objection)
+    :not_moving(id) => "The {plural_name(game.town, id)} have no move to cancel."
+  }
+}
+
+fn explain_objection(town: Town, id: HouseholdId, home: Home, objection: Objection) -> Text {
+  match objection {
+    :lives_there => "The {plural_name(town, id)} already live in {home.address()}."
+    :suits_worse => {
+      reasons = complaints(town.households[id].family, home)
+      "The {plural_name(town, id)} would rather stay than take {home.address()}: {reasons}."
+    }
+    :promised_to(other) => "{home.address()} is promised to the {plural_name(town, other)}."
   }
 }

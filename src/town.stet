@@ -1,13 +1,17 @@
-// Who lives where. Every change to that goes through this module.
+// Who lives where, and who has been promised what. Every change to those goes through this module.
 import ./families { Family }
 import ./homes { District, Home, Rooms }
 
 // A position in `Town.households`.
 pub type HouseholdId = Size
 
-pub data Household { family: Family, home: Home }
+// `offer` is the home that the office has approved them to move to.
+pub data Household { family: Family, home: Home, offer: Home? = none }
 
 pub fn Household.grumbles(self) -> Int { @family.grumbles(@home) }
+
+// How many grumbles the household would lose by moving to this home.
+pub fn Household.gain(self, home: Home) -> Int { @grumbles() - @family.grumbles(home) }
 
 pub type Town { pub readonly homes: List<Home> = [], pub readonly households: List<Household> = [] }
   // No two homes have the same number.
@@ -17,11 +21,33 @@ pub type Town { pub readonly homes: List<Home> = [], pub readonly households: Li
   claim every a, first in @households {
     every b, second in @households { a == b or first.home != second.home }
   }
+  // An offer is of another of the town's homes, which suits the household at least as well.
+  claim every household in @households {
+    if household.offer is some(offer) {
+      @homes.has(offer) and offer != household.home and household.gain(offer) >= 0
+    }
+  }
+  // No home is promised to two households.
+  claim every a, first in @households {
+    every b, second in @households { a == b or first.offer is none or first.offer != second.offer }
+  }
+
+// Why a household can't be offered a home.
+pub type Objection = lives_there | suits_worse | promised_to(HouseholdId)
 
 pub fn Town.new() -> Town { Town {} }
 
 pub fn Town.tenant(self, home: Home) -> HouseholdId? {
   @households.find_where(household => household.home == home)
+}
+
+pub fn Town.next_tenant(self, home: Home) -> HouseholdId? {
+  @households.find_where(household => household.offer == home)
+}
+
+// Whether the home is empty, or its tenant has somewhere to go.
+pub fn Town.comes_free(self, home: Home) -> Bool {
+  @households.all(household => household.home != home or household.offer is not none)
 }
 
 pub fn Town.empty_homes(self) -> List<Home> { @homes.filter(home => @tenant(home) is none) }
@@ -40,6 +66,31 @@ pub fn Town.admit(edit self, family: Family, home: Home) {
   @households.push(Household { family, home })
 }
 
+// Any offer lapses, since it was made to suit the family as it was.
 pub fn Town.change_family(edit self, id: HouseholdId, family: Family) {
-  @households[id].family = family
+  @households[id] = Household { family, home: @households[id].home }
 }
+
+pub fn Town.objection(self, id: HouseholdId, home: Home) -> Objection? {
+  household = @households[id]
+  if household.home == home { return :lives_there }
+  if household.gain(home) < 0 { return :suits_worse }
+  if @next_tenant(home) is some(other) and other != id { return :promised_to(other) }
+  none
+}
+
+// The home needn't be coming free yet, or no circle could ever be approved.
+pub fn Town.approve(edit self, id: HouseholdId, home: Home) {
+  require id < @households.size and @homes.has(home)
+  claim fails == ((old self).objection(id, home) is not none)
+  claim if fails { identical(self, old self) }
+  claim if succeeds {
+    @households
+      == (old @households).with_item_at(id, Household { ..(old @households)[id], offer: home })
+  }
+
+  if @objection(id, home) is some(objection) { fail objection }
+  @households[id].offer = home
+}
+
+pub fn Town.cancel(edit self, id: HouseholdId) { @households[id].offer = none }

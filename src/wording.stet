@@ -3,6 +3,7 @@ import unicode
 import unicode/wrapping
 import ./families { Family }
 import ./homes { Home }
+import ./town { HouseholdId, Town }
 
 const line_width = 80
 
@@ -15,6 +16,18 @@ pub fn paragraph(text: Str) -> Lines {
 
 pub fn columns(rows: [List<Text>]) -> Lines {
   unicode.format_table(rows, []).lines().map(line => "  {line}")
+}
+
+// A household as it's named in a sentence, after "the".
+pub fn plural_name(town: Town, id: HouseholdId) -> Text { "{town.households[id].family.name}s" }
+
+// Whether a home is likely to come free, in words that follow "where".
+pub fn describe_tenant(town: Town, home: Home) -> Text {
+  id = town.tenant(home) else return "nobody lives"
+  tenant = town.households[id]
+  name = plural_name(town, id)
+  if tenant.offer is not none { return "the {name} are leaving" }
+  if tenant.grumbles() > 0 { "the {name} want to leave" } else { "the {name} are content" }
 }
 
 pub fn describe_size(home: Home) -> Text { home.rooms.with_noun("room") }
