@@ -9,6 +9,7 @@ pub table Verb | operands: Str    | summary: Str {
   offers       | "[NAME or HOME]" | "list moves into free homes, or all for one name or home"
   approve      | "NAME HOME"      | "promise a home to a household"
   cancel       | "NAME"           | "take a promise back"
+  plan         | ""               | "show the chains and circles that are approved"
   help         | ""               | "show this list"
   quit         | ""               | "leave the game"
 }
@@ -23,6 +24,7 @@ pub type Command =
   | offers_of_home(Home)
   | approve(HouseholdId, Home)
   | cancel(HouseholdId)
+  | plan
   | help
   | quit
 
@@ -41,6 +43,7 @@ pub fn parse(line: Str, town: Town) -> Command {
     (:offers, [name]) => :offers_to_household(find_household(town, name))
     (:approve, [name, address]) => :approve(find_household(town, name), find_home(town, address))
     (:cancel, [name]) => :cancel(find_household(town, name))
+    (:plan, []) => :plan
     (:help, []) => :help
     (:quit, []) => :quit
     else => fail Mistake.usage(verb)

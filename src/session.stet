@@ -2,6 +2,7 @@
 import ./commands { Command, Mistake }
 import ./game { Game, Refusal }
 import ./homes { Home }
+import ./plan_screen
 import ./screens
 import ./town { HouseholdId, Objection, Town }
 import ./wording { Lines, complaints, describe_tenant, paragraph, plural_name }
@@ -32,6 +33,7 @@ fn obey(edit game: Game, command: Command) -> Lines {
       game.cancel(id)
       paragraph(confirm_cancellation(game.town, id))
     }
+    :plan => plan_screen.plan(game.town)
     :help => screens.help()
     :quit => ["You leave the keys on the desk."]
   }

@@ -58,3 +58,20 @@ test "a mistyped line is explained" {
   expect answer([each("approve wren m16", "approve wren 0", "offers 99999999999999999999")])
     == "No home has that address. Type homes for the list."
 }
+
+const chain_of_two: List<Str> = ["approve wren o16", "approve amari h5"]
+const swap: List<Str> = ["approve chen o14", "approve nguyen o13"]
+
+test "the plan shows chains, circles and stuck moves" {
+  expect answer(["plan"]) == "No moves are approved."
+  expect answer(chain_of_two + swap + ["approve moreno m8", "plan"]) == """
+    STUCK on M8, where the Eriksens are content:
+      Moreno   M7  -> M8   grumbles 2 -> 0
+    A chain of 2, from the vacancy at O16:
+      Wren     H5  -> O16  grumbles 2 -> 0
+      Amari    H6  -> H5   grumbles 1 -> 0
+    A circle of 2, where the first load has to wait somewhere:
+      Nguyen   O14 -> O13  grumbles 1 -> 0
+      Chen     O13 -> O14  grumbles 2 -> 0
+    """
+}

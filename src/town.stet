@@ -10,6 +10,8 @@ pub data Household { family: Family, home: Home, offer: Home? = none }
 
 pub fn Household.grumbles(self) -> Int { @family.grumbles(@home) }
 
+pub fn Household.destination(self) -> Home { @offer else @home }
+
 // How many grumbles the household would lose by moving to this home.
 pub fn Household.gain(self, home: Home) -> Int { @grumbles() - @family.grumbles(home) }
 
@@ -48,6 +50,10 @@ pub fn Town.next_tenant(self, home: Home) -> HouseholdId? {
 // Whether the home is empty, or its tenant has somewhere to go.
 pub fn Town.comes_free(self, home: Home) -> Bool {
   @households.all(household => household.home != home or household.offer is not none)
+}
+
+pub fn Town.movers(self) -> List<HouseholdId> {
+  List.filled_by(@households.size, id => Size(id)).filter(id => @households[id].offer is not none)
 }
 
 pub fn Town.empty_homes(self) -> List<Home> { @homes.filter(home => @tenant(home) is none) }
