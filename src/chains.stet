@@ -13,7 +13,7 @@ pub fn find_chains(town: Town) -> List<Chain> {
   var chains = List<Chain>()
   for id, household in town.households {
     offer = household.offer else continue
-    if not town.comes_free(offer) {
+    if town.is_stuck(household) {
       chains.push(Chain { kind: :stuck, movers: follow(town, id) })
     } else if town.tenant(offer) is none {
       chains.push(Chain { kind: :from_vacancy, movers: follow(town, id) })

@@ -52,6 +52,14 @@ pub fn Town.comes_free(self, home: Home) -> Bool {
   @households.all(household => household.home != home or household.offer is not none)
 }
 
+pub fn Town.is_stuck(self, household: Household) -> Bool {
+  household.offer is some(offer) and not @comes_free(offer)
+}
+
+pub fn Town.has_no_stuck_moves(self) -> Bool {
+  @households.all(household => not @is_stuck(household))
+}
+
 pub fn Town.movers(self) -> List<HouseholdId> {
   List.filled_by(@households.size, id => Size(id)).filter(id => @households[id].offer is not none)
 }

@@ -1,0 +1,162 @@
+// Plays out moving day: the vans take the moves in order, and wait outside any home that isn't
+// empty yet.
+import ./chains { Chain, find_chains }
+import ./homes { District }
+import ./street { Minute, Place, Site, Street, VanId }
+import ./town { HouseholdId, Town }
+
+pub const day_start = 8 * 60
+pub const midnight = 24 * 60
+pub const max_vans = 6
+
+// The vans' yard and the storage are both here.
+const depot = District.market
+
+pub type VanCount = Int where 0 <= it <= max_vans
+
+pub data Equipment { vans: VanCount = 0, has_storage: Bool = false }
+
+// Why the day can't begin.
+pub type Obstacle = stuck_moves | no_van | nowhere_to_wait | ends_too_late(Minute)
+
+data Job { household: HouseholdId, from: Site, to: Site }
+
+type Stage =
+  | idle
+  | fetching(Job)
+  | loading(Job)
+  | delivering(Job)
+  | waiting(Job)
+  | unloading(HouseholdId)
+
+// A crew's stage can end at `busy_until`, and it's in `district` by then.
+data Crew { stage: Stage = :idle, district: District = depot, busy_until: Minute = day_start }
+
+// Returns the street as it is when the last van has finished. Nothing else changes, so this also
+// serves as a forecast.
+pub fn play_out(town: Town, equipment: Equipment) -> Street {
+  claim if succeeds {
+    result.start == town.households.map(household => Place.at(:home(household.home)))
+  }
+
+  // Each household's furniture ends up in the home that it was promised, or else its old one.
+  claim if succeeds {
+    result.places == town.households.map(each => Place.at(:home(each.offer else each.home)))
+  }
+
+  claim if succeeds { town.has_no_stuck_moves() and result.now <= midnight }
+
+  chains = find_chains(town)
+  if not town.has_no_stuck_moves() { fail Obstacle.stuck_moves }
+  if not chains.is_empty() and equipment.vans == 0 { fail Obstacle.no_van }
+  if chains.any(chain => chain.kind is :circle)
+      and equipment.vans < 2
+      and not equipment.has_storage {
+    fail Obstacle.nowhere_to_wait
+  }
+
+  var street = Street.new(town, day_start), jobs = Deque<Job>()
+  for chain in chains {
+    for job in jobs_for(town, chain, equipment) { jobs.push_back(job) }
+  }
+
+  work_until_done(town, edit street, edit jobs, equipment.vans)
+  if not is_all_delivered(town, street) { panic("the jobs' order leaves no van waiting forever") }
+  if street.now > midnight { fail Obstacle.ends_too_late(street.now) }
+  street
+}
+
+fn is_all_delivered(town: Town, street: Street) -> Bool {
+  street.places == town.households.map(household => Place.at(:home(household.destination())))
+}
+
+// A job only ever waits for earlier ones, except for a circle's first. That one either goes through
+// storage, or keeps its van parked while the others go round.
+fn jobs_for(town: Town, chain: Chain, equipment: Equipment) -> List<Job> {
+  var jobs = chain.movers.map(id => {
+    household = town.households[id]
+    Job { household: id, from: :home(household.home), to: :home(household.destination()) }
+  })
+
+  if chain.kind is :circle and equipment.has_storage {
+    jobs.push(Job { ..jobs[0], from: :storage })
+    jobs[0].to = :storage
+  }
+
+  jobs
+}
+
+fn work_until_done(town: Town, edit street: Street, edit jobs: Deque<Job>, vans: VanCount) {
+  var crews = List.filled(vans, Crew {})
+  loop {
+    var has_anyone_acted = false
+    for van in 0..crews.size {
+      if crews[van].busy_until > street.now { continue }
+      crews[van] = next_stage(town, edit street, edit jobs, crews, van) else continue
+      has_anyone_acted = true
+    }
+
+    if has_anyone_acted { continue }
+
+    // Only now is it certain that a home won't be emptied within this same minute.
+    for van, edit crew in crews {
+      if crew.stage is :delivering(job)
+          and crew.busy_until <= street.now
+          and job.to is :home(home) {
+        street.wait_outside(van, job.household, home)
+        crew.stage = :waiting(job)
+      }
+    }
+
+    next =
+      crews.map(crew => crew.busy_until).filter(minute => minute > street.now).min() else return
+    street.advance_to(next)
+  }
+}
+
+// Returns the crew in its next stage, or none if it can't go on yet.
+fn next_stage(
+  town: Town,
+  edit street: Street,
+  edit jobs: Deque<Job>,
+  crews: [Crew],
+  van: VanId,
+) -> Crew? {
+  crew = crews[van]
+  match crew.stage {
+    :idle => {
+      job = try jobs.pop_front()
+      crew.drive(:fetching(job), job.from, street.now)
+    }
+    :fetching(job) => {
+      // A load can't be fetched from storage until all of it has been carried in.
+      if street.places[job.household] != :at(job.from) { return none }
+      if crews.any(other => other.stage == :unloading(job.household)) { return none }
+      crew.carry(:loading(job), town, job, street.now)
+    }
+    :loading(job) => {
+      // allow(slow-guard): The check only visits a few dozen households.
+      street.load(van, job.household, job.from)
+      crew.drive(:delivering(job), job.to, street.now)
+    }
+    :delivering(job) | :waiting(job) => {
+      if job.to is :home(home) and street.is_occupied(home) { return none }
+      street.unload(van, job.household, job.to)
+      crew.carry(:unloading(job.household), town, job, street.now)
+    }
+    :unloading(_) => Crew { ..crew, stage: :idle }
+  }
+}
+
+fn Crew.drive(self, stage: Stage, site: Site, now: Minute) -> Crew {
+  district = match site {
+    :home(home) => home.district
+    :storage => depot
+  }
+
+  Crew { stage, district, busy_until: now + 10 + 15 * @district.distance_to(district) }
+}
+
+fn Crew.carry(self, stage: Stage, town: Town, job: Job, now: Minute) -> Crew {
+  Crew { ..self, stage, busy_until: now + town.households[job.household].family.carrying_minutes() }
+}
