@@ -1,6 +1,7 @@
 // Reads what the player types.
 import unicode
-import ./homes { Home }
+import ./day { VanCount }
+import ./homes { District, Home, Rooms }
 import ./town { HouseholdId, Town }
 
 pub table Verb | operands: Str    | summary: Str {
@@ -9,6 +10,9 @@ pub table Verb | operands: Str    | summary: Str {
   offers       | "[NAME or HOME]" | "list moves into free homes, or all for one name or home"
   approve      | "NAME HOME"      | "promise a home to a household"
   cancel       | "NAME"           | "take a promise back"
+  build        | "DISTRICT ROOMS" | "build an apartment, in time for Saturday"
+  vans         | "COUNT"          | "hire this many vans in all"
+  storage      | "on or off"      | "rent storage, so that a circle needs no parked van"
   plan         | ""               | "show the chains and circles that are approved"
   help         | ""               | "show this list"
   quit         | ""               | "leave the game"
@@ -24,11 +28,21 @@ pub type Command =
   | offers_of_home(Home)
   | approve(HouseholdId, Home)
   | cancel(HouseholdId)
+  | build(District, Rooms)
+  | vans(VanCount)
+  | storage(Bool)
   | plan
   | help
   | quit
 
-pub type Mistake = unknown_verb | usage(Verb) | unknown_household | unknown_home
+pub type Mistake =
+  | unknown_verb
+  | usage(Verb)
+  | unknown_household
+  | unknown_home
+  | unknown_district
+  | bad_rooms
+  | bad_van_count
 
 pub fn parse(line: Str, town: Town) -> Command {
   lower = unicode.lower(line)
@@ -43,6 +57,10 @@ pub fn parse(line: Str, town: Town) -> Command {
     (:offers, [name]) => :offers_to_household(find_household(town, name))
     (:approve, [name, address]) => :approve(find_household(town, name), find_home(town, address))
     (:cancel, [name]) => :cancel(find_household(town, name))
+    (:build, [district, rooms]) => :build(find_district(district), parse_rooms(rooms))
+    (:vans, [count]) => :vans(parse_van_count(count))
+    (:storage, ["on"]) => :storage(true)
+    (:storage, ["off"]) => :storage(false)
     (:plan, []) => :plan
     (:help, []) => :help
     (:quit, []) => :quit
@@ -62,4 +80,19 @@ fn find_household(town: Town, word: Str) -> HouseholdId {
 fn find_home(town: Town, word: Str) -> Home {
   town.homes.first_where(home => word == home.address().lower_ascii() or word == "{home.number}")
     else fail Mistake.unknown_home
+}
+
+fn find_district(word: Str) -> District {
+  District.all.first_where(each => word == each.name or word == each.letter.lower_ascii())
+    else fail Mistake.unknown_district
+}
+
+fn parse_rooms(word: Str) -> Rooms {
+  number = word.to_int() else fail Mistake.bad_rooms
+  Rooms.of(number) else fail Mistake.bad_rooms
+}
+
+fn parse_van_count(word: Str) -> VanCount {
+  number = word.to_int() else fail Mistake.bad_van_count
+  VanCount.of(number) else fail Mistake.bad_van_count
 }

@@ -1,13 +1,31 @@
 // The state of a game, and the orders that the housing office can give.
 import random { Rng }
-import ./homes { Home }
+import ./day { Equipment }
+import ./homes { District, Home, Rooms }
+import ./prices
 import ./seasons
 import ./town { HouseholdId, Objection, Town }
 
-pub type Game { pub readonly town: Town, rng: Rng }
+pub const builds_per_year = 2
+
+// What the office has arranged for this year's moving day.
+pub data Arrangements { equipment: Equipment = Equipment {}, new_homes: List<Home> = [] }
+
+pub type Game {
+  pub readonly town: Town,
+  pub readonly cash: Int = prices.yearly_grant,
+  pub readonly arranged: Arrangements = Arrangements {},
+  rng: Rng,
+}
+  // The office never spends money that it doesn't have.
+  claim @cash >= 0
 
 // Why an order can't be carried out.
-pub type Refusal = bad_offer(HouseholdId, Home, Objection) | not_moving(HouseholdId)
+pub type Refusal =
+  | bad_offer(HouseholdId, Home, Objection)
+  | not_moving(HouseholdId)
+  | cannot_afford(price: Int)
+  | builders_busy
 
 pub fn Game.new(seed: Int) -> Game {
   var rng = random.new(seed)
@@ -26,4 +44,28 @@ pub fn Game.cancel(edit self, id: HouseholdId) {
 
   if @town.households[id].offer is none { fail Refusal.not_moving(id) }
   @town.cancel(id)
+}
+
+pub fn Game.build(edit self, district: District, rooms: Rooms) -> Home {
+  claim if fails { identical(self, old self) }
+  claim if succeeds { @cash == old @cash - prices.building_price(rooms) }
+
+  if @arranged.new_homes.size >= builds_per_year { fail Refusal.builders_busy }
+  @pay(prices.building_price(rooms))
+  home = @town.build(district, rooms)
+  @arranged.new_homes.push(home)
+  home
+}
+
+// Replaces what's hired. Whatever is given back is refunded.
+pub fn Game.hire(edit self, equipment: Equipment) {
+  claim if fails { identical(self, old self) }
+
+  @pay(prices.equipment_price(equipment) - prices.equipment_price(@arranged.equipment))
+  @arranged.equipment = equipment
+}
+
+fn Game.pay(edit self, price: Int) {
+  if price > @cash { fail Refusal.cannot_afford(price) }
+  @cash -= price
 }

@@ -1,12 +1,43 @@
-// Shows the approved moves, chain by chain.
+// Shows the approved moves, chain by chain, and how the day would go.
 import ./chains { Chain, find_chains }
+import ./day { Obstacle }
+import ./game { Game }
+import ./prices
 import ./town { Town }
-import ./wording { Lines, columns, describe_tenant, paragraph }
+import ./wording { Lines, clock, columns, crowns, describe_equipment, describe_tenant, paragraph }
 
-pub fn plan(town: Town) -> Lines {
-  chains = find_chains(town)
-  if chains.is_empty() { return ["No moves are approved."] }
-  chains.flat_map(chain => paragraph(heading(town, chain)) + moves(town, chain))
+pub fn plan(game: Game) -> Lines {
+  town = game.town
+  find_chains(town).flat_map(chain => paragraph(heading(town, chain)) + moves(town, chain))
+    + outlook(game)
+}
+
+pub fn outlook(game: Game) -> Lines {
+  hired = describe_equipment(game.arranged.equipment)
+  paragraph("You have {hired}, with {crowns(game.cash)} left. {forecast(game)}")
+}
+
+fn forecast(game: Game) -> Text {
+  if game.town.movers().is_empty() { return "No moves are approved." }
+  street = day.play_out(game.town, game.arranged.equipment) catch obstacle {
+    return explain_obstacle(obstacle)
+  }
+
+  overtime = prices.overtime(street.now)
+  cost = if overtime > 0 { ", and cost {crowns(overtime)} in overtime" } else { "" }
+  "The day would end at {clock(street.now)}{cost}."
+}
+
+pub fn explain_obstacle(obstacle: Obstacle) -> Text {
+  match obstacle {
+    :stuck_moves => "Some moves are stuck, so there's no timetable yet."
+    :no_van => "Nobody can move without a van."
+    :nowhere_to_wait => "A circle needs storage, or a second van to park."
+    :ends_too_late(end) => {
+      hours = (end - day.midnight).ceil_div(60).with_noun("hour")
+      "The day would run about {hours} past midnight. It needs more vans or fewer moves."
+    }
+  }
 }
 
 fn heading(town: Town, chain: Chain) -> Text {

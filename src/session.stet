@@ -1,11 +1,14 @@
 // Answers each line that the player types.
 import ./commands { Command, Mistake }
-import ./game { Game, Refusal }
-import ./homes { Home }
+import ./day { Equipment, max_vans }
+import ./game { Game, Refusal, builds_per_year }
+import ./homes { Home, max_rooms }
 import ./plan_screen
 import ./screens
 import ./town { HouseholdId, Objection, Town }
-import ./wording { Lines, complaints, describe_tenant, paragraph, plural_name }
+import ./wording {
+  Lines, complaints, crowns, describe_size, describe_tenant, paragraph, plural_name,
+}
 
 pub data Reply { lines: Lines, is_last: Bool = false }
 
@@ -33,7 +36,21 @@ fn obey(edit game: Game, command: Command) -> Lines {
       game.cancel(id)
       paragraph(confirm_cancellation(game.town, id))
     }
-    :plan => plan_screen.plan(game.town)
+    :build(district, rooms) => {
+      home = game.build(district, rooms)
+      [
+        "Work starts on {home.address()}, with {describe_size(home)}. You have {crowns(game.cash)} left.",
+      ]
+    }
+    :vans(vans) => {
+      game.hire(Equipment { ..game.arranged.equipment, vans })
+      plan_screen.outlook(game)
+    }
+    :storage(has_storage) => {
+      game.hire(Equipment { ..game.arranged.equipment, has_storage })
+      plan_screen.outlook(game)
+    }
+    :plan => plan_screen.plan(game)
     :help => screens.help()
     :quit => ["You leave the keys on the desk."]
   }
@@ -66,6 +83,9 @@ fn explain_mistake(mistake: Mistake) -> Text {
     :usage(verb) => "Type it like this: {verb.usage()}"
     :unknown_household => "No household has that name. Type homes for the list."
     :unknown_home => "No home has that address. Type homes for the list."
+    :unknown_district => "The districts are Harbor, Market and Orchard."
+    :bad_rooms => "An apartment has from 1 to {max_rooms} rooms."
+    :bad_van_count => "You can hire from 0 to {max_vans} vans."
   }
 }
 
@@ -73,6 +93,8 @@ fn explain_refusal(game: Game, refusal: Refusal) -> Text {
   match refusal {
     :bad_offer(id, home, objection) => explain_objection(game.town, id, home, objection)
     :not_moving(id) => "The {plural_name(game.town, id)} have no move to cancel."
+    :cannot_afford(price) => "That takes {crowns(price)}, and you have {game.cash}."
+    :builders_busy => "The builders can only finish {builds_per_year} apartments a year."
   }
 }
 

@@ -63,7 +63,7 @@ const chain_of_two: List<Str> = ["approve wren o16", "approve amari h5"]
 const swap: List<Str> = ["approve chen o14", "approve nguyen o13"]
 
 test "the plan shows chains, circles and stuck moves" {
-  expect answer(["plan"]) == "No moves are approved."
+  expect answer(["plan"]) == "You have no vans, with 500 crowns left. No moves are approved."
   expect answer(chain_of_two + swap + ["approve moreno m8", "plan"]) == """
     STUCK on M8, where the Eriksens are content:
       Moreno   M7  -> M8   grumbles 2 -> 0
@@ -73,5 +73,27 @@ test "the plan shows chains, circles and stuck moves" {
     A circle of 2, where the first load has to wait somewhere:
       Nguyen   O14 -> O13  grumbles 1 -> 0
       Chen     O13 -> O14  grumbles 2 -> 0
+    You have no vans, with 500 crowns left. Some moves are stuck, so there's no
+    timetable yet.
     """
+}
+
+test "a new apartment is paid for, and can be offered at once" {
+  expect answer(["build market 2"]) == "Work starts on M19, with 2 rooms. You have 100 crowns left."
+  expect answer(["build m 2", "approve moreno m19"])
+    == "The Morenos are promised M19. That frees M7."
+  expect answer(["build harbor 4"]) == "That takes 600 crowns, and you have 500."
+  expect answer([each("build harbor 0", "build harbor 5", "build harbor big")])
+    == "An apartment has from 1 to 4 rooms."
+  expect answer(["build moon 1"]) == "The districts are Harbor, Market and Orchard."
+}
+
+test "hiring is paid for, refunded, and answered with a forecast" {
+  expect answer(swap + ["vans 1"]).contains("400 crowns left. A circle needs storage")
+  expect answer(swap + ["vans 1", "storage on"]).starts_with("You have 1 van and storage, with 360")
+  expect answer(swap + ["vans 5", "vans 2"])
+    .starts_with("You have 2 vans, with 300 crowns left. The day would end at")
+  expect answer(["vans 6"]) == "That takes 600 crowns, and you have 500."
+  expect answer([each("vans -1", "vans 7", "vans 9223372036854775808")])
+    == "You can hire from 0 to 6 vans."
 }

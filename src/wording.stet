@@ -1,8 +1,10 @@
 // Phrases and layout that several screens share.
 import unicode
 import unicode/wrapping
+import ./day { Equipment }
 import ./families { Family }
 import ./homes { Home }
+import ./street { Minute }
 import ./town { HouseholdId, Town }
 
 const line_width = 80
@@ -16,6 +18,15 @@ pub fn paragraph(text: Str) -> Lines {
 
 pub fn columns(rows: [List<Text>]) -> Lines {
   unicode.format_table(rows, []).lines().map(line => "  {line}")
+}
+
+pub fn crowns(amount: Int) -> Text { amount.with_noun("crown") }
+
+pub fn clock(minute: Minute) -> Text { "{(minute / 60).zero_pad(2)}:{(minute % 60).zero_pad(2)}" }
+
+pub fn describe_equipment(equipment: Equipment) -> Text {
+  vans = if equipment.vans == 0 { "no vans" } else { equipment.vans.with_noun("van") }
+  if equipment.has_storage { "{vans} and storage" } else { vans }
 }
 
 // A household as it's named in a sentence, after "the".
