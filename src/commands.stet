@@ -14,6 +14,7 @@ pub table Verb | operands: Str    | summary: Str {
   vans         | "COUNT"          | "hire this many vans in all"
   storage      | "on or off"      | "rent storage, so that a circle needs no parked van"
   plan         | ""               | "show the chains and circles that are approved"
+  next         | ""               | "go on to the next day"
   help         | ""               | "show this list"
   quit         | ""               | "leave the game"
 }
@@ -32,6 +33,7 @@ pub type Command =
   | vans(VanCount)
   | storage(Bool)
   | plan
+  | next
   | help
   | quit
 
@@ -62,6 +64,7 @@ pub fn parse(line: Str, town: Town) -> Command {
     (:storage, ["on"]) => :storage(true)
     (:storage, ["off"]) => :storage(false)
     (:plan, []) => :plan
+    (:next, []) => :next
     (:help, []) => :help
     (:quit, []) => :quit
     else => fail Mistake.usage(verb)

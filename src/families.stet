@@ -21,7 +21,7 @@ pub type Piece = bed | kitchen_table | heirloom(Heirloom)
 pub fn Piece.title(self) -> Str {
   match self {
     :bed => "bed"
-    :kitchen_table => "kitchen table"
+    :kitchen_table => "table"
     :heirloom(heirloom) => heirloom.title
   }
 }

@@ -9,7 +9,6 @@ test "a family grumbles twice for a missing room, and once for a spare room or a
 }
 
 test "a family has a bed for each person, and every piece takes time to carry" {
-  expect okafor.furniture().map(piece => piece.title()).join(", ")
-    == "bed, bed, bed, kitchen table, piano"
+  expect okafor.furniture().map(piece => piece.title()).join(", ") == "bed, bed, bed, table, piano"
   expect okafor.carrying_minutes() == 85
 }

@@ -1,9 +1,10 @@
 // The state of a game, and the orders that the housing office can give.
 import random { Rng }
-import ./day { Equipment }
+import ./day { Equipment, Obstacle }
 import ./homes { District, Home, Rooms }
 import ./prices
 import ./seasons
+import ./street { Street }
 import ./town { HouseholdId, Objection, Town }
 
 pub const builds_per_year = 2
@@ -26,6 +27,10 @@ pub type Refusal =
   | not_moving(HouseholdId)
   | cannot_afford(price: Int)
   | builders_busy
+  | cannot_begin(Obstacle)
+  | cannot_afford_overtime(price: Int)
+
+pub data MovingDay { street: Street, overtime: Int }
 
 pub fn Game.new(seed: Int) -> Game {
   var rng = random.new(seed)
@@ -63,6 +68,35 @@ pub fn Game.hire(edit self, equipment: Equipment) {
 
   @pay(prices.equipment_price(equipment) - prices.equipment_price(@arranged.equipment))
   @arranged.equipment = equipment
+}
+
+pub fn Game.hold_moving_day(edit self) -> MovingDay {
+  claim if fails { identical(self, old self) }
+  claim if succeeds { @town.households.size == old @town.households.size }
+
+  // Each household ends the day in the home that it was promised, or else in its old one. It has
+  // the furniture that it started with, and the log takes that from its old home to its new one.
+  claim if succeeds {
+    every id, now in @town.households {
+      was = (old @town.households)[id]
+      now.home == (was.offer else was.home)
+        and now.family == was.family
+        and result.street.start.get(id) == :at(:home(was.home))
+        and result.street.places.get(id) == :at(:home(now.home))
+    }
+  }
+
+  street = day.play_out(@town, @arranged.equipment) catch obstacle {
+    fail Refusal.cannot_begin(obstacle)
+  }
+
+  overtime = prices.overtime(street.now)
+  if overtime > @cash { fail Refusal.cannot_afford_overtime(overtime) }
+
+  @cash -= overtime
+  @town.complete_moves()
+  @arranged = Arrangements {}
+  MovingDay { street, overtime }
 }
 
 fn Game.pay(edit self, price: Int) {

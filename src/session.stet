@@ -1,4 +1,5 @@
 // Answers each line that the player types.
+import ./calendar
 import ./commands { Command, Mistake }
 import ./day { Equipment, max_vans }
 import ./game { Game, Refusal, builds_per_year }
@@ -51,6 +52,7 @@ fn obey(edit game: Game, command: Command) -> Lines {
       plan_screen.outlook(game)
     }
     :plan => plan_screen.plan(game)
+    :next => calendar.advance(edit game)
     :help => screens.help()
     :quit => ["You leave the keys on the desk."]
   }
@@ -95,6 +97,11 @@ fn explain_refusal(game: Game, refusal: Refusal) -> Text {
     :not_moving(id) => "The {plural_name(game.town, id)} have no move to cancel."
     :cannot_afford(price) => "That takes {crowns(price)}, and you have {game.cash}."
     :builders_busy => "The builders can only finish {builds_per_year} apartments a year."
+    :cannot_begin(obstacle) => "Saturday can't begin. {plan_screen.explain_obstacle(obstacle)}"
+    :cannot_afford_overtime(price) => {
+      "Saturday can't begin. Overtime would take {crowns(price)}, and you have {game.cash}."
+        + " Cancel a move to shorten the day."
+    }
   }
 }
 

@@ -97,3 +97,30 @@ test "hiring is paid for, refunded, and answered with a forecast" {
   expect answer([each("vans -1", "vans 7", "vans 9223372036854775808")])
     == "You can hire from 0 to 6 vans."
 }
+
+test "Saturday plays out in a log" {
+  expect answer(swap + ["vans 1", "storage on", "next"]) == """
+    SATURDAY
+      08:00  Every lease in town ends. The yard opens its gates.
+      09:10  Van 1 has emptied O14 of the Nguyens' bed, table and grandfather clock.
+      09:35  Van 1 puts the Nguyens' things into storage. They wait in the cafe.
+      11:50  Van 1 has emptied O13 of the Chens' 2 beds, table and fish tank.
+      12:00  Van 1 unloads the Chens into O14. The fish ride in last, in a soup
+             tureen.
+      14:15  Van 1 has the Nguyens' things back out of storage.
+      14:40  Van 1 unloads the Nguyens into O13. The grandfather clock strikes
+             thirteen in the hall.
+      15:25  The last bed is in, and every household has its key.
+
+    2 households moved, and the town went from 16 grumbles to 13.
+    """
+  expect answer(swap + ["vans 2", "next"]).contains("Van 1 parks outside O13 with the Nguyens'")
+}
+
+test "Saturday waits until there are vans for it, and money for the overtime" {
+  expect answer(swap + ["next"]) == "Saturday can't begin. Nobody can move without a van."
+
+  long_day = chain_of_two + swap + ["vans 1", "storage on"]
+  expect answer(long_day + ["next"]).contains("Overtime cost")
+  expect answer(long_day + ["build harbor 1", "next"]).starts_with("Saturday can't begin. Overtime")
+}

@@ -108,3 +108,12 @@ pub fn Town.approve(edit self, id: HouseholdId, home: Home) {
 }
 
 pub fn Town.cancel(edit self, id: HouseholdId) { @households[id].offer = none }
+
+// Everyone who has an offer takes it up, all at once.
+pub fn Town.complete_moves(edit self) {
+  proved require @has_no_stuck_moves()
+  claim @households
+    == (old @households).map(was => Household { family: was.family, home: was.destination() })
+
+  @households = @households.map(each => Household { family: each.family, home: each.destination() })
+}

@@ -12,8 +12,16 @@ const line_width = 80
 // A screen is a list of whole lines.
 pub type Lines = List<Text>
 
-pub fn paragraph(text: Str) -> Lines {
-  wrapping.at_spaces(text, F64(line_width), word => F64(word.size))
+pub fn paragraph(text: Str) -> Lines { hanging("", text) }
+
+// Wraps the text into a column to the right of the label.
+pub fn hanging(label: Str, text: Str) -> Lines {
+  var lines = Lines()
+  for at, row in wrapping.at_spaces(text, F64(line_width - label.size), word => F64(word.size)) {
+    lines.push(if at == 0 { "{label}{row}" } else { " ".repeat(label.size) + row })
+  }
+
+  lines
 }
 
 pub fn columns(rows: [List<Text>]) -> Lines {
