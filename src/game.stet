@@ -1,6 +1,7 @@
 // The state of a game, and the orders that the housing office can give.
 import random { Rng }
 import ./day { Equipment, Obstacle }
+import ./fallout { Reconsidered }
 import ./homes { District, Home, Rooms }
 import ./prices
 import ./seasons
@@ -69,6 +70,8 @@ pub fn Game.hire(edit self, equipment: Equipment) {
   @pay(prices.equipment_price(equipment) - prices.equipment_price(@arranged.equipment))
   @arranged.equipment = equipment
 }
+
+pub fn Game.reconsider(edit self) -> List<Reconsidered> { fallout.reconsider(edit @town) }
 
 pub fn Game.hold_moving_day(edit self) -> MovingDay {
   claim if fails { identical(self, old self) }

@@ -124,3 +124,13 @@ test "Saturday waits until there are vans for it, and money for the overtime" {
   expect answer(long_day + ["next"]).contains("Overtime cost")
   expect answer(long_day + ["build harbor 1", "next"]).starts_with("Saturday can't begin. Overtime")
 }
+
+test "stuck moves are reconsidered before the day begins" {
+  stuck = swap + ["approve moreno m8", "approve patel h6", "vans 2", "next"]
+  expect answer(stuck) == """
+      - The Patels can't have H6. They stay in M12.
+      - The Morenos can't have M8. You find them O15 instead.
+    You have 2 vans, with 300 crowns left. The day would end at 13:25.
+    """
+  expect answer(stuck + ["next"]).starts_with("SATURDAY")
+}

@@ -1,0 +1,82 @@
+// What happens to the moves that depend on one that has fallen through.
+import ./homes { Home }
+import ./town { Household, HouseholdId, Town }
+
+// The household has lost its offer. It either got another home instead, or stays where it is.
+pub data Reconsidered { household: HouseholdId, lost: Home, instead: Home? }
+
+// Gives each stuck household the best other home that's coming free, or else calls its move off,
+// which may leave the next one stuck. Returns the changes in the order that they were made.
+pub fn reconsider(edit town: Town) -> List<Reconsidered> {
+  // No move is left waiting for a home that won't come free.
+  claim town.has_no_stuck_moves()
+
+  // Only offers change, and only for households that had one.
+  claim town.homes == old town.homes and town.households.size == old town.households.size
+  claim every id, was in old town.households { is_same_but_for_offer(was, town.households[id]) }
+
+  // Moves that depend only on each other, or on empty homes, are left alone.
+  claim every group: List<HouseholdId> {
+    if is_independent(old town, group) {
+      every id in group { town.households[id] == (old town.households)[id] }
+    }
+  }
+
+  // Every change is reported.
+  claim every id, was in old town.households {
+    town.households[id] == was or any change in result { change.household == id }
+  }
+
+  claim terminates
+
+  var changes = List<Reconsidered>()
+  while town.households.find_where(each => town.is_stuck(each)) is some(id) {
+    decreases (
+      town.households.count(each => each.offer is not none),
+      town.households.count(each => town.is_stuck(each)),
+    )
+
+    lost = town.households[id].destination()
+    instead = best_free_home(town, id)
+    if instead is some(home) {
+      spec before = town
+
+      // allow(slow-guard): The check only visits a few dozen homes.
+      town.approve(id, home) catch _ { panic("nobody objects to the best free home") }
+
+      // The same homes come free as before, so there's one stuck household fewer.
+      prove every each: Home { town.comes_free(each) == before.comes_free(each) }
+      proof count_same(town.households, each => town.is_stuck(each), each => before.is_stuck(each))
+      proof count_with(before.households, id, town.households[id], each => before.is_stuck(each))
+    } else {
+      town.cancel(id)
+    }
+
+    changes.push(Reconsidered { household: id, lost, instead })
+  }
+
+  changes
+}
+
+pub spec fn is_same_but_for_offer(was: Household, now: Household) -> Bool {
+  now.family == was.family and now.home == was.home and (was.offer is not none or now.offer is none)
+}
+
+// Everyone in the group is moving, to a home that's either empty or lived in by one of the group.
+pub spec fn is_independent(town: Town, group: [HouseholdId]) -> Bool {
+  every id in group {
+    town.households.get(id) is some(mover)
+      and mover.offer is some(offer)
+      and every other, tenant in town.households { tenant.home != offer or group.has(other) }
+  }
+}
+
+// Nobody is asked for a favor at the last minute, so it has to be better than the home they have.
+fn best_free_home(town: Town, id: HouseholdId) -> Home? {
+  household = town.households[id]
+  town.homes
+    .filter(home => {
+      household.gain(home) > 0 and town.comes_free(home) and town.objection(id, home) is none
+    })
+    .max_by(home => household.gain(home))
+}
