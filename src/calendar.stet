@@ -1,17 +1,55 @@
 // Takes the game on to its next day, and reports what happened.
 import ./day_screen
 import ./fallout { Reconsidered }
-import ./game { Game }
+import ./game { Game, friday_calls }
 import ./plan_screen
+import ./setbacks { Setback }
 import ./town { Town }
 import ./wording { Lines, crowns, hanging, paragraph, plural_name }
 
-// If moves have to be reconsidered, the player gets to see the outcome before the day begins.
 pub fn advance(edit game: Game) -> Lines {
-  if game.town.has_no_stuck_moves() { return saturday(edit game) }
+  match game.phase {
+    :monday => friday(edit game)
+    :friday if game.town.has_no_stuck_moves() => saturday(edit game)
+    :friday => reconsider_again(edit game)
+  }
+}
 
+fn friday(edit game: Game) -> Lines {
+  news = game.begin_friday()
+  var lines: Lines = ["FRIDAY"]
+  if news.setbacks.is_empty() {
+    lines.push("  The telephone doesn't ring. Nobody has backed out.")
+  }
+
+  for setback in news.setbacks {
+    lines += hanging("  ! ", describe_setback(game.town, setback))
+  }
+
+  lines += describe_fallout(game.town, news.fallout)
+  lines.push("")
+  lines += plan_screen.plan(game)
+  lines.push("")
+  lines + paragraph(
+    "There's time tonight for {friday_calls} more approvals. Hiring now costs double, with no"
+      + " refunds. Type next to begin Saturday."
+  )
+}
+
+fn describe_setback(town: Town, setback: Setback) -> Text {
+  match setback {
+    :backed_out(id, excuse) => "The {plural_name(town, id)} are staying, because {excuse}."
+    :unfinished(home) => "The builders won't finish {home.address()} until the fall."
+  }
+}
+
+// Friday evening's changes have left moves stuck. The player sees the outcome before the day
+// begins.
+fn reconsider_again(edit game: Game) -> Lines {
   changes = game.reconsider()
-  describe_fallout(game.town, changes) + plan_screen.outlook(game)
+  var lines = describe_fallout(game.town, changes) + plan_screen.outlook(game)
+  lines.push("Type next to begin Saturday.")
+  lines
 }
 
 fn describe_fallout(town: Town, changes: [Reconsidered]) -> Lines {

@@ -62,11 +62,12 @@ pub spec fn is_same_but_for_offer(was: Household, now: Household) -> Bool {
   now.family == was.family and now.home == was.home and (was.offer is not none or now.offer is none)
 }
 
-// Everyone in the group is moving, to a home that's either empty or lived in by one of the group.
+// Everyone in the group is moving, to a finished home that's empty or lived in by one of the group.
 pub spec fn is_independent(town: Town, group: [HouseholdId]) -> Bool {
   every id in group {
     town.households.get(id) is some(mover)
       and mover.offer is some(offer)
+      and not town.unfinished.has(offer)
       and every other, tenant in town.households { tenant.home != offer or group.has(other) }
   }
 }

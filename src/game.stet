@@ -5,16 +5,26 @@ import ./fallout { Reconsidered }
 import ./homes { District, Home, Rooms }
 import ./prices
 import ./seasons
+import ./setbacks { Setback }
 import ./street { Street }
 import ./town { HouseholdId, Objection, Town }
 
 pub const builds_per_year = 2
+pub const friday_calls = 2
+
+pub type Phase = monday | friday
 
 // What the office has arranged for this year's moving day.
-pub data Arrangements { equipment: Equipment = Equipment {}, new_homes: List<Home> = [] }
+pub data Arrangements {
+  equipment: Equipment = Equipment {},
+  new_homes: List<Home> = [],
+  backed_out: List<HouseholdId> = [],
+  calls_left: Size = friday_calls,
+}
 
 pub type Game {
   pub readonly town: Town,
+  pub readonly phase: Phase = :monday,
   pub readonly cash: Int = prices.yearly_grant,
   pub readonly arranged: Arrangements = Arrangements {},
   rng: Rng,
@@ -28,9 +38,13 @@ pub type Refusal =
   | not_moving(HouseholdId)
   | cannot_afford(price: Int)
   | builders_busy
+  | too_late_to_build
+  | backed_out(HouseholdId)
+  | no_calls_left
   | cannot_begin(Obstacle)
   | cannot_afford_overtime(price: Int)
 
+pub data Friday { setbacks: List<Setback>, fallout: List<Reconsidered> }
 pub data MovingDay { street: Street, overtime: Int }
 
 pub fn Game.new(seed: Int) -> Game {
@@ -42,7 +56,11 @@ pub fn Game.new(seed: Int) -> Game {
 pub fn Game.approve(edit self, id: HouseholdId, home: Home) {
   claim if fails { identical(self, old self) }
 
+  if @arranged.backed_out.has(id) { fail Refusal.backed_out(id) }
+  if @town.households[id].offer == home { return }
+  if @arranged.calls_left == 0 { fail Refusal.no_calls_left }
   @town.approve(id, home) catch objection { fail Refusal.bad_offer(id, home, objection) }
+  if @phase is :friday { @arranged.calls_left -= 1 }
 }
 
 pub fn Game.cancel(edit self, id: HouseholdId) {
@@ -56,6 +74,7 @@ pub fn Game.build(edit self, district: District, rooms: Rooms) -> Home {
   claim if fails { identical(self, old self) }
   claim if succeeds { @cash == old @cash - prices.building_price(rooms) }
 
+  if @phase is :friday { fail Refusal.too_late_to_build }
   if @arranged.new_homes.size >= builds_per_year { fail Refusal.builders_busy }
   @pay(prices.building_price(rooms))
   home = @town.build(district, rooms)
@@ -63,17 +82,37 @@ pub fn Game.build(edit self, district: District, rooms: Rooms) -> Home {
   home
 }
 
-// Replaces what's hired. Whatever is given back is refunded.
+// Replaces what's hired.
 pub fn Game.hire(edit self, equipment: Equipment) {
   claim if fails { identical(self, old self) }
 
-  @pay(prices.equipment_price(equipment) - prices.equipment_price(@arranged.equipment))
+  @pay(prices.hiring_price(@arranged.equipment, equipment, is_last_minute: @phase is :friday))
   @arranged.equipment = equipment
+}
+
+pub fn Game.begin_friday(edit self) -> Friday {
+  require @phase is :monday
+  claim @town.has_no_stuck_moves()
+
+  news = setbacks.draw(@town, @arranged.new_homes, edit @rng)
+  for setback in news {
+    match setback {
+      :unfinished(home) => @town.delay(home)
+      :backed_out(id, _) => {
+        @town.cancel(id)
+        @arranged.backed_out.push(id)
+      }
+    }
+  }
+
+  @phase = :friday
+  Friday { setbacks: news, fallout: @reconsider() }
 }
 
 pub fn Game.reconsider(edit self) -> List<Reconsidered> { fallout.reconsider(edit @town) }
 
 pub fn Game.hold_moving_day(edit self) -> MovingDay {
+  require @phase is :friday
   claim if fails { identical(self, old self) }
   claim if succeeds { @town.households.size == old @town.households.size }
 
@@ -99,6 +138,7 @@ pub fn Game.hold_moving_day(edit self) -> MovingDay {
   @cash -= overtime
   @town.complete_moves()
   @arranged = Arrangements {}
+  @phase = :monday
   MovingDay { street, overtime }
 }
 

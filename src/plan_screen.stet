@@ -3,6 +3,7 @@ import ./chains { Chain, find_chains }
 import ./day { Obstacle }
 import ./game { Game }
 import ./prices
+import ./setbacks { mood }
 import ./town { Town }
 import ./wording { Lines, clock, columns, crowns, describe_equipment, describe_tenant, paragraph }
 
@@ -57,6 +58,7 @@ fn moves(town: Town, chain: Chain) -> Lines {
       household.family.name.pad_end(7),
       "{household.home.address().pad_end(3)} -> {destination.address().pad_end(3)}",
       "grumbles {household.grumbles()} -> {household.family.grumbles(destination)}",
+      mood(household, destination).name,
     ]
   }))
 }

@@ -11,7 +11,14 @@ pub const overtime_per_half_hour = 20
 
 pub fn building_price(rooms: Rooms) -> Int { 200 + 100 * rooms }
 
-pub fn equipment_price(equipment: Equipment) -> Int {
+// What it costs to change what's hired, which is negative for a refund. At the last minute there
+// are no refunds, and anything more costs double.
+pub fn hiring_price(from: Equipment, to: Equipment, is_last_minute: Bool) -> Int {
+  extra = equipment_price(to) - equipment_price(from)
+  if is_last_minute { 2 * max(extra, 0) } else { extra }
+}
+
+fn equipment_price(equipment: Equipment) -> Int {
   equipment.vans * van_price + if equipment.has_storage { storage_price } else { 0 }
 }
 

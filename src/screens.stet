@@ -1,6 +1,8 @@
 // What the player can look at while planning.
 import ./commands { Verb }
+import ./game { Game }
 import ./homes { Home }
+import ./setbacks { mood }
 import ./town { HouseholdId, Town }
 import ./wording {
   Lines, columns, complaints, describe_needs, describe_size, describe_tenant, paragraph,
@@ -17,7 +19,7 @@ pub fn homes(town: Town) -> Lines {
       household = town.households[id]
       row += [household.family.name, describe_needs(household.family), "{household.grumbles()}"]
     } else {
-      row.push("(empty)")
+      row.push(if town.unfinished.has(home) { "(unfinished)" } else { "(empty)" })
     }
 
     rows.push(row)
@@ -47,10 +49,12 @@ pub fn requests(town: Town) -> Lines {
 data Offer { id: HouseholdId, home: Home, gain: Int }
 
 // Every offer that could be approved and hasn't been, with the most helpful first.
-fn open_offers(town: Town) -> List<Offer> {
+fn open_offers(game: Game) -> List<Offer> {
+  town = game.town
   var offers = List<Offer>()
   for home in town.homes {
     for id, household in town.households {
+      if game.arranged.backed_out.has(id) { continue }
       if household.offer != home and town.objection(id, home) is none {
         offers.push(Offer { id, home, gain: household.gain(home) })
       }
@@ -61,7 +65,7 @@ fn open_offers(town: Town) -> List<Offer> {
 }
 
 fn offer_table(town: Town, offers: [Offer]) -> Lines {
-  var rows: List<List<Text>> = [["Household", "From", "To", "Grumbles", "Where"]]
+  var rows: List<List<Text>> = [["Household", "From", "To", "Grumbles", "Mood", "Where"]]
   for offer in offers {
     household = town.households[offer.id]
     rows.push([
@@ -69,6 +73,7 @@ fn offer_table(town: Town, offers: [Offer]) -> Lines {
       household.home.address(),
       offer.home.address(),
       "{household.grumbles()} -> {household.family.grumbles(offer.home)}",
+      mood(household, offer.home).name,
       describe_tenant(town, offer.home),
     ])
   }
@@ -77,8 +82,9 @@ fn offer_table(town: Town, offers: [Offer]) -> Lines {
 }
 
 // The moves that would start a chain or lengthen one.
-pub fn offers_of_vacancies(town: Town) -> Lines {
-  offers = open_offers(town).filter(offer => {
+pub fn offers_of_vacancies(game: Game) -> Lines {
+  town = game.town
+  offers = open_offers(game).filter(offer => {
     offer.gain > 0 and town.comes_free(offer.home) and town.households[offer.id].offer is none
   })
 
@@ -89,8 +95,9 @@ pub fn offers_of_vacancies(town: Town) -> Lines {
   )
 }
 
-pub fn offers_to_household(town: Town, id: HouseholdId) -> Lines {
-  offers = open_offers(town).filter(offer => offer.id == id)
+pub fn offers_to_household(game: Game, id: HouseholdId) -> Lines {
+  town = game.town
+  offers = open_offers(game).filter(offer => offer.id == id)
   if offers.is_empty() {
     return ["There's no other home that the {plural_name(town, id)} would take."]
   }
@@ -98,12 +105,13 @@ pub fn offers_to_household(town: Town, id: HouseholdId) -> Lines {
   offer_table(town, offers)
 }
 
-pub fn offers_of_home(town: Town, home: Home) -> Lines {
+pub fn offers_of_home(game: Game, home: Home) -> Lines {
+  town = game.town
   if town.next_tenant(home) is some(id) {
     return ["{home.address()} is promised to the {plural_name(town, id)}."]
   }
 
-  offers = open_offers(town).filter(offer => offer.home == home)
+  offers = open_offers(game).filter(offer => offer.home == home)
   if offers.is_empty() { return ["Nobody would move to {home.address()}."] }
   offer_table(town, offers)
 }

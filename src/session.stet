@@ -26,12 +26,17 @@ fn obey(edit game: Game, command: Command) -> Lines {
   match command {
     :requests => screens.requests(game.town)
     :homes => screens.homes(game.town)
-    :offers_of_vacancies => screens.offers_of_vacancies(game.town)
-    :offers_to_household(id) => screens.offers_to_household(game.town, id)
-    :offers_of_home(home) => screens.offers_of_home(game.town, home)
+    :offers_of_vacancies => screens.offers_of_vacancies(game)
+    :offers_to_household(id) => screens.offers_to_household(game, id)
+    :offers_of_home(home) => screens.offers_of_home(game, home)
     :approve(id, home) => {
       game.approve(id, home)
-      paragraph(confirm_approval(game.town, id, home))
+      var text = confirm_approval(game.town, id, home)
+      if game.phase is :friday {
+        text += " You have {game.arranged.calls_left.with_noun("approval")} left."
+      }
+
+      paragraph(text)
     }
     :cancel(id) => {
       game.cancel(id)
@@ -97,6 +102,9 @@ fn explain_refusal(game: Game, refusal: Refusal) -> Text {
     :not_moving(id) => "The {plural_name(game.town, id)} have no move to cancel."
     :cannot_afford(price) => "That takes {crowns(price)}, and you have {game.cash}."
     :builders_busy => "The builders can only finish {builds_per_year} apartments a year."
+    :too_late_to_build => "Nobody can build an apartment overnight."
+    :backed_out(id) => "The {plural_name(game.town, id)} have made up their minds for this year."
+    :no_calls_left => "It's too late at night to call anyone else."
     :cannot_begin(obstacle) => "Saturday can't begin. {plan_screen.explain_obstacle(obstacle)}"
     :cannot_afford_overtime(price) => {
       "Saturday can't begin. Overtime would take {crowns(price)}, and you have {game.cash}."
@@ -108,6 +116,7 @@ fn explain_refusal(game: Game, refusal: Refusal) -> Text {
 fn explain_objection(town: Town, id: HouseholdId, home: Home, objection: Objection) -> Text {
   match objection {
     :lives_there => "The {plural_name(town, id)} already live in {home.address()}."
+    :unfinished => "{home.address()} won't be finished in time."
     :suits_worse => {
       reasons = complaints(town.households[id].family, home)
       "The {plural_name(town, id)} would rather stay than take {home.address()}: {reasons}."

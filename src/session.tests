@@ -1,8 +1,8 @@
-// These tests play town 1, whose first lists are in the first test.
+// These tests play town 1 unless they give another seed. Its requests are in the first test.
 
 // Plays the lines in order, and returns the answer to the last.
-fn answer(lines: [Str]) -> Text {
-  var game = Game.new(1), last = ""
+fn answer(lines: [Str], seed: Int = 1) -> Text {
+  var game = Game.new(seed), last = ""
   for line in lines { last = respond(edit game, line).lines.join("\n") }
   last
 }
@@ -33,7 +33,7 @@ test "an approval says what it waits for and what it frees" {
 test "offers follow the vacancy down a chain" {
   expect not answer(["offers"]).contains("Amari")
   expect answer(["approve wren o16", "offers"])
-    .contains("Amari      H6    H5   1 -> 0    the Wrens are leaving")
+    .contains("Amari      H6    H5   1 -> 0    willing  the Wrens are leaving")
   expect answer(["approve wren o16", "offers o16"]) == "O16 is promised to the Wrens."
   expect answer(["offers varga"]) == "There's no other home that the Vargas would take."
 }
@@ -66,13 +66,13 @@ test "the plan shows chains, circles and stuck moves" {
   expect answer(["plan"]) == "You have no vans, with 500 crowns left. No moves are approved."
   expect answer(chain_of_two + swap + ["approve moreno m8", "plan"]) == """
     STUCK on M8, where the Eriksens are content:
-      Moreno   M7  -> M8   grumbles 2 -> 0
+      Moreno   M7  -> M8   grumbles 2 -> 0  keen
     A chain of 2, from the vacancy at O16:
-      Wren     H5  -> O16  grumbles 2 -> 0
-      Amari    H6  -> H5   grumbles 1 -> 0
+      Wren     H5  -> O16  grumbles 2 -> 0  keen
+      Amari    H6  -> H5   grumbles 1 -> 0  willing
     A circle of 2, where the first load has to wait somewhere:
-      Nguyen   O14 -> O13  grumbles 1 -> 0
-      Chen     O13 -> O14  grumbles 2 -> 0
+      Nguyen   O14 -> O13  grumbles 1 -> 0  willing
+      Chen     O13 -> O14  grumbles 2 -> 0  keen
     You have no vans, with 500 crowns left. Some moves are stuck, so there's no
     timetable yet.
     """
@@ -99,7 +99,7 @@ test "hiring is paid for, refunded, and answered with a forecast" {
 }
 
 test "Saturday plays out in a log" {
-  expect answer(swap + ["vans 1", "storage on", "next"]) == """
+  expect answer(swap + ["vans 1", "storage on", "next", "next"]) == """
     SATURDAY
       08:00  Every lease in town ends. The yard opens its gates.
       09:10  Van 1 has emptied O14 of the Nguyens' bed, table and grandfather clock.
@@ -114,23 +114,66 @@ test "Saturday plays out in a log" {
 
     2 households moved, and the town went from 16 grumbles to 13.
     """
-  expect answer(swap + ["vans 2", "next"]).contains("Van 1 parks outside O13 with the Nguyens'")
+  expect answer(swap + ["vans 2", "next", "next"])
+    .contains("Van 1 parks outside O13 with the Nguyens'")
 }
 
 test "Saturday waits until there are vans for it, and money for the overtime" {
-  expect answer(swap + ["next"]) == "Saturday can't begin. Nobody can move without a van."
+  expect answer(swap + ["next", "next"]) == "Saturday can't begin. Nobody can move without a van."
 
   long_day = chain_of_two + swap + ["vans 1", "storage on"]
-  expect answer(long_day + ["next"]).contains("Overtime cost")
-  expect answer(long_day + ["build harbor 1", "next"]).starts_with("Saturday can't begin. Overtime")
+  expect answer(long_day + ["next", "next"]).contains("Overtime cost")
+  expect answer(long_day + ["build harbor 1", "next", "next"])
+    .starts_with("Saturday can't begin. Overtime")
 }
 
 test "stuck moves are reconsidered before the day begins" {
-  stuck = swap + ["approve moreno m8", "approve patel h6", "vans 2", "next"]
+  stuck = swap + ["vans 2", "next", "approve moreno m8", "approve patel h6", "next"]
   expect answer(stuck) == """
       - The Patels can't have H6. They stay in M12.
       - The Morenos can't have M8. You find them O15 instead.
     You have 2 vans, with 300 crowns left. The day would end at 13:25.
+    Type next to begin Saturday.
     """
   expect answer(stuck + ["next"]).starts_with("SATURDAY")
+}
+
+test "when a household backs out, the chain behind it is reconsidered on Friday" {
+  week: List<Str> = [
+    "approve quill o16", "approve tembo o18", "approve zeller o17", "approve ito m8", "vans 2",
+    "next",
+  ]
+  expect answer(week, seed: 4).starts_with("""
+    FRIDAY
+      ! The Quills are staying, because they measured the new kitchen and wept.
+      - The Tembos can't have O18. They stay in O17.
+      - The Zellers can't have O17. You find them M10 instead.
+
+    A circle of 2, where the first load has to wait somewhere:
+      Zeller   M8  -> M10  grumbles 2 -> 0  keen
+      Ito      M10 -> M8   grumbles 1 -> 0  willing
+    """)
+  expect answer(week + ["approve quill o16"], seed: 4)
+    == "The Quills have made up their minds for this year."
+  expect not answer(week + ["offers o16"], seed: 4).contains("Quill")
+}
+
+test "nobody moves into an apartment that the builders haven't finished" {
+  week: List<Str> = ["build m 2", "approve goodall m19", "next"]
+  expect answer(week, seed: 6).starts_with("""
+    FRIDAY
+      ! The builders won't finish M19 until the fall.
+      - The Goodalls can't have M19. You find them O15 instead.
+    """)
+  expect answer(week + ["approve goodall m19"], seed: 6) == "M19 won't be finished in time."
+}
+
+test "Friday evening allows two approvals, no building, and hiring at double the price" {
+  expect answer(["next", "approve wren h5", "approve wren o16", "approve wren o16"])
+    .ends_with("You have 1 approval left.")
+  expect answer(["next"] + chain_of_two + ["approve abbott o15"])
+    == "It's too late at night to call anyone else."
+  expect answer(["next", "build m 1"]) == "Nobody can build an apartment overnight."
+  expect answer(["vans 1", "next", "vans 2"]).starts_with("You have 2 vans, with 200 crowns")
+  expect answer(["vans 2", "next", "vans 1"]).starts_with("You have 1 van, with 300 crowns")
 }

@@ -15,7 +15,11 @@ pub fn Household.destination(self) -> Home { @offer else @home }
 // How many grumbles the household would lose by moving to this home.
 pub fn Household.gain(self, home: Home) -> Int { @grumbles() - @family.grumbles(home) }
 
-pub type Town { pub readonly homes: List<Home> = [], pub readonly households: List<Household> = [] }
+pub type Town {
+  pub readonly homes: List<Home> = [],
+  pub readonly households: List<Household> = [],
+  pub readonly unfinished: List<Home> = [],
+}
   // No two homes have the same number.
   claim every at, home in @homes { home.number == at + 1 }
   // Each household has one of the town's homes, and shares it with no other.
@@ -35,7 +39,7 @@ pub type Town { pub readonly homes: List<Home> = [], pub readonly households: Li
   }
 
 // Why a household can't be offered a home.
-pub type Objection = lives_there | suits_worse | promised_to(HouseholdId)
+pub type Objection = lives_there | unfinished | suits_worse | promised_to(HouseholdId)
 
 pub fn Town.new() -> Town { Town {} }
 
@@ -47,8 +51,9 @@ pub fn Town.next_tenant(self, home: Home) -> HouseholdId? {
   @households.find_where(household => household.offer == home)
 }
 
-// Whether the home is empty, or its tenant has somewhere to go.
+// Whether the home is finished, and either it's empty or its tenant has somewhere to go.
 pub fn Town.comes_free(self, home: Home) -> Bool {
+  if @unfinished.has(home) { return false }
   @households.all(household => household.home != home or household.offer is not none)
 }
 
@@ -57,6 +62,14 @@ pub fn Town.is_stuck(self, household: Household) -> Bool {
 }
 
 pub fn Town.has_no_stuck_moves(self) -> Bool {
+  // Nobody is promised an unfinished home, or the home of a household that's staying.
+  claim result == every mover in @households {
+    if mover.offer is some(offer) {
+      not @unfinished.has(offer)
+        and every other in @households { other.home != offer or other.offer is not none }
+    }
+  }
+
   @households.all(household => not @is_stuck(household))
 }
 
@@ -74,6 +87,8 @@ pub fn Town.build(edit self, district: District, rooms: Rooms) -> Home {
   home
 }
 
+pub fn Town.delay(edit self, home: Home) { @unfinished.push(home) }
+
 pub fn Town.admit(edit self, family: Family, home: Home) {
   require @homes.has(home) and @tenant(home) is none
 
@@ -88,6 +103,7 @@ pub fn Town.change_family(edit self, id: HouseholdId, family: Family) {
 pub fn Town.objection(self, id: HouseholdId, home: Home) -> Objection? {
   household = @households[id]
   if household.home == home { return :lives_there }
+  if @unfinished.has(home) { return :unfinished }
   if household.gain(home) < 0 { return :suits_worse }
   if @next_tenant(home) is some(other) and other != id { return :promised_to(other) }
   none

@@ -42,6 +42,7 @@ pub fn plural_name(town: Town, id: HouseholdId) -> Text { "{town.households[id].
 
 // Whether a home is likely to come free, in words that follow "where".
 pub fn describe_tenant(town: Town, home: Home) -> Text {
+  if town.unfinished.has(home) { return "the builders are still at work" }
   id = town.tenant(home) else return "nobody lives"
   tenant = town.households[id]
   name = plural_name(town, id)
