@@ -3,16 +3,31 @@ import ./day_screen
 import ./fallout { Reconsidered }
 import ./game { Game, friday_calls }
 import ./plan_screen
+import ./screens
+import ./seasons { LifeEvent, News }
 import ./setbacks { Setback }
 import ./town { Town }
-import ./wording { Lines, crowns, hanging, paragraph, plural_name }
+import ./wording { Lines, crowns, describe_size, hanging, paragraph, plural_name }
 
 pub fn advance(edit game: Game) -> Lines {
   match game.phase {
     :monday => friday(edit game)
     :friday if game.town.has_no_stuck_moves() => saturday(edit game)
     :friday => reconsider_again(edit game)
+    :sunday => pass_year(edit game)
   }
+}
+
+pub fn monday(game: Game) -> Lines {
+  vacancies = game.town.empty_homes().map(home => "{home.address()} ({describe_size(home)})")
+  var lines: Lines = ["YEAR {game.year}, MONDAY"]
+  lines += screens.requests(game.town)
+  lines.push("")
+  lines += hanging("Standing empty: ", vacancies.join(", "))
+  lines.push(
+    "The town has {game.town.grumbles().with_noun("grumble")}, and you have {crowns(game.cash)}."
+  )
+  lines
 }
 
 fn friday(edit game: Game) -> Lines {
@@ -75,5 +90,46 @@ fn saturday(edit game: Game) -> Lines {
   var lines: Lines = ["SATURDAY"]
   lines += day_screen.log(morning, held.street)
   lines.push("")
-  lines + paragraph(summary)
+  lines + paragraph("{summary} Type next for next year.")
+}
+
+fn pass_year(edit game: Game) -> Lines {
+  var lines: Lines = ["A YEAR GOES BY"]
+  for at, item in game.begin_next_year() { lines += hanging("  ", describe_news(item, at)) }
+  lines.push("")
+  lines + monday(game)
+}
+
+// `turn` varies the wording from one item to the next.
+fn describe_news(news: News, turn: Size) -> Text {
+  match news {
+    :left_town(household) => {
+      "The {household.family.name}s give up on the town, and leave {household.home.address()}."
+    }
+    :arrived(household) => {
+      "The {household.family.name}s come to town, and take {household.home.address()}."
+    }
+    :life(family, event) => "The {family.name}s {describe_life_event(event, turn)}."
+  }
+}
+
+const ways_to_grow: List<Text> = [
+  "have a baby",
+  "take in a grandmother",
+  "have a wedding",
+  "get a cousin who came for a weekend",
+]
+
+const ways_to_shrink: List<Text> = [
+  "send a daughter to college",
+  "lose a son to the navy",
+  "finally see an uncle off",
+]
+
+fn describe_life_event(event: LifeEvent, turn: Size) -> Text {
+  match event {
+    :grew => "{ways_to_grow[turn % ways_to_grow.size]}, and need a room more"
+    :shrank => "{ways_to_shrink[turn % ways_to_shrink.size]}, and need a room less"
+    :new_job(district) => "find a new job in {district.title}"
+  }
 }

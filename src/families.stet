@@ -35,7 +35,14 @@ fn Piece.minutes(self) -> Int {
 }
 
 // Everyone wants a room of their own, so `people` is also the number of rooms that they need.
-pub data Family { name: Text, people: Rooms, work: District, heirloom: Heirloom }
+// `bad_saturdays` counts the moving days in a row that have left them badly housed.
+pub data Family {
+  name: Text,
+  people: Rooms,
+  work: District,
+  heirloom: Heirloom,
+  bad_saturdays: Size = 0,
+}
 
 pub fn Family.furniture(self) -> List<Piece> {
   List.filled(@people, Piece.bed) + [:kitchen_table, :heirloom(@heirloom)]

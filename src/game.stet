@@ -4,7 +4,7 @@ import ./day { Equipment, Obstacle }
 import ./fallout { Reconsidered }
 import ./homes { District, Home, Rooms }
 import ./prices
-import ./seasons
+import ./seasons { News }
 import ./setbacks { Setback }
 import ./street { Street }
 import ./town { HouseholdId, Objection, Town }
@@ -12,7 +12,7 @@ import ./town { HouseholdId, Objection, Town }
 pub const builds_per_year = 2
 pub const friday_calls = 2
 
-pub type Phase = monday | friday
+pub type Phase = monday | friday | sunday
 
 // What the office has arranged for this year's moving day.
 pub data Arrangements {
@@ -24,6 +24,7 @@ pub data Arrangements {
 
 pub type Game {
   pub readonly town: Town,
+  pub readonly year: Int = 1,
   pub readonly phase: Phase = :monday,
   pub readonly cash: Int = prices.yearly_grant,
   pub readonly arranged: Arrangements = Arrangements {},
@@ -37,6 +38,7 @@ pub type Refusal =
   | bad_offer(HouseholdId, Home, Objection)
   | not_moving(HouseholdId)
   | cannot_afford(price: Int)
+  | office_closed
   | builders_busy
   | too_late_to_build
   | backed_out(HouseholdId)
@@ -56,9 +58,12 @@ pub fn Game.new(seed: Int) -> Game {
 pub fn Game.approve(edit self, id: HouseholdId, home: Home) {
   claim if fails { identical(self, old self) }
 
+  if @phase is :sunday { fail Refusal.office_closed }
   if @arranged.backed_out.has(id) { fail Refusal.backed_out(id) }
   if @town.households[id].offer == home { return }
   if @arranged.calls_left == 0 { fail Refusal.no_calls_left }
+
+  // allow(slow-guard): The check only visits a few dozen homes.
   @town.approve(id, home) catch objection { fail Refusal.bad_offer(id, home, objection) }
   if @phase is :friday { @arranged.calls_left -= 1 }
 }
@@ -74,6 +79,7 @@ pub fn Game.build(edit self, district: District, rooms: Rooms) -> Home {
   claim if fails { identical(self, old self) }
   claim if succeeds { @cash == old @cash - prices.building_price(rooms) }
 
+  if @phase is :sunday { fail Refusal.office_closed }
   if @phase is :friday { fail Refusal.too_late_to_build }
   if @arranged.new_homes.size >= builds_per_year { fail Refusal.builders_busy }
   @pay(prices.building_price(rooms))
@@ -86,6 +92,7 @@ pub fn Game.build(edit self, district: District, rooms: Rooms) -> Home {
 pub fn Game.hire(edit self, equipment: Equipment) {
   claim if fails { identical(self, old self) }
 
+  if @phase is :sunday { fail Refusal.office_closed }
   @pay(prices.hiring_price(@arranged.equipment, equipment, is_last_minute: @phase is :friday))
   @arranged.equipment = equipment
 }
@@ -138,8 +145,17 @@ pub fn Game.hold_moving_day(edit self) -> MovingDay {
   @cash -= overtime
   @town.complete_moves()
   @arranged = Arrangements {}
-  @phase = :monday
+  @phase = :sunday
   MovingDay { street, overtime }
+}
+
+pub fn Game.begin_next_year(edit self) -> List<News> {
+  require @phase is :sunday
+
+  @year += 1
+  @phase = :monday
+  @cash += prices.yearly_grant
+  seasons.pass_year(edit @town, edit @rng)
 }
 
 fn Game.pay(edit self, price: Int) {

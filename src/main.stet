@@ -1,7 +1,7 @@
 import cli
 import io
+import ./calendar
 import ./game { Game }
-import ./screens
 import ./session
 import ./wording { Lines }
 
@@ -21,7 +21,7 @@ fn show(lines: Lines) {
 
 fn play(seed: Int) {
   var game = Game.new(seed), input = io.stdin()
-  show(screens.requests(game.town))
+  show(calendar.monday(game))
   while input.read_line() is some(bytes) {
     line = bytes.utf8_lossy()
     if line.is_blank() { continue }

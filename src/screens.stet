@@ -2,6 +2,7 @@
 import ./commands { Verb }
 import ./game { Game }
 import ./homes { Home }
+import ./seasons { is_on_last_chance }
 import ./setbacks { mood }
 import ./town { HouseholdId, Town }
 import ./wording {
@@ -32,10 +33,10 @@ pub fn requests(town: Town) -> Lines {
   waiting = town.households.filter(household => household.grumbles() > 0)
   if waiting.is_empty() { return ["Nobody has asked to move."] }
 
-  var rows: List<List<Text>> = [["Household", "Home", "Wants", "Grumbles", "Approved"]]
+  var rows: List<List<Text>> = [["Household", "Home", "Wants", "Grumbles", "Offer"]]
   for household in waiting.sorted_by(each => (-each.grumbles(), each.home.number)) {
     rows.push([
-      household.family.name,
+      household.family.name + if is_on_last_chance(household) { " *" } else { "" },
       household.home.address(),
       describe_needs(household.family),
       "{household.grumbles()}: {complaints(household.family, household.home)}",
@@ -43,7 +44,12 @@ pub fn requests(town: Town) -> Lines {
     ])
   }
 
-  columns(rows)
+  var lines = columns(rows)
+  if waiting.any(household => is_on_last_chance(household)) {
+    lines.push("  * will leave town, unless Saturday brings them down to 1 grumble or none")
+  }
+
+  lines
 }
 
 data Offer { id: HouseholdId, home: Home, gain: Int }

@@ -2,7 +2,7 @@
 import random { Rng }
 import ./families { Family, Heirloom }
 import ./homes { District, Home, Rooms, max_rooms }
-import ./town { HouseholdId, Town }
+import ./town { Household, HouseholdId, Town }
 
 // There are enough for every home that a game can have. Each makes its plural with an s.
 const surnames: List<Text> = [
@@ -13,10 +13,23 @@ const surnames: List<Text> = [
 ]
 
 const first_homes_in_district: List<Rooms> = [1, 2, 2, 3, 3, 4]
-const first_vacancies = 2
+const usual_vacancies = 2
 const first_requests = 10
+const life_events_per_year = 8
+
+// A household gives up on the town if this many moving days in a row leave it badly housed.
+const patience = 2
 
 pub type LifeEvent = grew | shrank | new_job(District)
+
+pub type News = left_town(Household) | arrived(Household) | life(Family, LifeEvent)
+
+fn is_badly_housed(household: Household) -> Bool { household.grumbles() >= 2 }
+
+// Whether the household will leave town unless this year's moving day helps it.
+pub fn is_on_last_chance(household: Household) -> Bool {
+  is_badly_housed(household) and household.family.bad_saturdays + 1 >= patience
+}
 
 // The town starts with everyone well suited, and then life happens to some of them.
 pub fn found_town(edit rng: Rng) -> Town {
@@ -25,13 +38,64 @@ pub fn found_town(edit rng: Rng) -> Town {
     for rooms in first_homes_in_district { _ = town.build(district, rooms) }
   }
 
-  for home in rng.sample(town.homes, town.homes.size - first_vacancies) {
+  for home in rng.sample(town.homes, town.homes.size - usual_vacancies) {
+    // allow(slow-guard): The check only visits a few dozen homes.
     town.admit(new_family(town, home.rooms, home.district, edit rng), home)
   }
 
   for id in 0..first_requests { _ = change_life(edit town, id, edit rng) }
 
   town
+}
+
+// Takes the town from the end of one moving day to the week of the next.
+pub fn pass_year(edit town: Town, edit rng: Rng) -> List<News> {
+  // Newcomers go first, so that none takes the home or the name of a household that has just left.
+  var news = let_spare_homes(edit town, edit rng)
+  news += lose_patience(edit town)
+  for id in rng.sample(List.filled_by(town.households.size, at => Size(at)), life_events_per_year) {
+    event = change_life(edit town, id, edit rng)
+    news.push(:life(town.households[id].family, event))
+  }
+
+  town.finish_building()
+  news
+}
+
+fn lose_patience(edit town: Town) -> List<News> {
+  var news = List<News>()
+  for id in reverse 0..town.households.size {
+    household = town.households[id]
+    if is_on_last_chance(household) {
+      news.push(:left_town(town.remove_household(id)))
+    } else {
+      bad_saturdays = if is_badly_housed(household) {
+        household.family.bad_saturdays + 1
+      } else {
+        0
+      }
+
+      town.change_family(id, Family { ..household.family, bad_saturdays })
+    }
+  }
+
+  news
+}
+
+// Each empty home beyond the usual number has an even chance of drawing a family that it suits.
+fn let_spare_homes(edit town: Town, edit rng: Rng) -> List<News> {
+  var news = List<News>()
+  empty = town.empty_homes()
+  for home in rng.sample(empty, max(empty.size - usual_vacancies, 0)) {
+    if rng.below(2) == 0 { continue }
+    family = new_family(town, home.rooms, home.district, edit rng)
+
+    // allow(slow-guard): The check only visits a few dozen homes.
+    town.admit(family, home)
+    news.push(:arrived(Household { family, home }))
+  }
+
+  news
 }
 
 fn new_family(town: Town, people: Rooms, work: District, edit rng: Rng) -> Family {

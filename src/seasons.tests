@@ -16,3 +16,30 @@ test "a spare room makes a family likelier to grow, and a missing one likelier t
   expect roomy.count(event => event is :grew) > fitting.count(event => event is :grew)
   expect cramped.count(event => event is :shrank) > fitting.count(event => event is :shrank)
 }
+
+test "a household leaves after two moving days in a row have left it badly housed" {
+  var town = Town.new()
+  for name in ["Cramped", "Rescued", "Commuter"] {
+    home = town.build(if name == "Commuter" { :market } else { :harbor }, 1)
+    people = if name == "Commuter" { 1 } else { 2 }
+    town.admit(Family { name, people, work: :harbor, heirloom: :pike }, home)
+  }
+
+  expect lose_patience(edit town).is_empty()
+  expect town.households.map(each => is_on_last_chance(each)) == [true, true, false]
+
+  town.change_family(1, Family { ..town.households[1].family, people: 1 })
+  expect lose_patience(edit town) is [:left_town(gone)] and gone.family.name == "Cramped"
+  expect town.households.map(each => Int(each.family.bad_saturdays)) == [0, 0]
+}
+
+test "newcomers leave two homes empty, and don't take one that was finished late" (seed: Int) {
+  var rng = random.new(seed)
+  var town = found_town(edit rng)
+  for _ in 0..4 { _ = town.build(:market, 2) }
+  late = town.build(:harbor, 3)
+  town.delay(late)
+  news = pass_year(edit town, edit rng)
+  expect town.households.size == 16 + news.count(item => item is :arrived(_))
+  expect town.empty_homes().has(late) and town.empty_homes().size >= 3
+}

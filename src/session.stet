@@ -101,6 +101,7 @@ fn explain_refusal(game: Game, refusal: Refusal) -> Text {
     :bad_offer(id, home, objection) => explain_objection(game.town, id, home, objection)
     :not_moving(id) => "The {plural_name(game.town, id)} have no move to cancel."
     :cannot_afford(price) => "That takes {crowns(price)}, and you have {game.cash}."
+    :office_closed => "The office is closed on Sunday. Type next to go on."
     :builders_busy => "The builders can only finish {builds_per_year} apartments a year."
     :too_late_to_build => "Nobody can build an apartment overnight."
     :backed_out(id) => "The {plural_name(game.town, id)} have made up their minds for this year."

@@ -9,7 +9,7 @@ fn answer(lines: [Str], seed: Int = 1) -> Text {
 
 test "requests are listed with the loudest first, and with what has been approved" {
   expect answer(["approve abbott o15", "requests"]) == """
-      Household  Home  Wants               Grumbles           Approved
+      Household  Home  Wants               Grumbles           Offer
       Abbott     H3    2 rooms in Orchard  2: a long commute  O15
       Wren       H5    3 rooms in Orchard  2: a long commute
       Moreno     M7    2 rooms in Market   2: 1 room short
@@ -112,7 +112,8 @@ test "Saturday plays out in a log" {
              thirteen in the hall.
       15:25  The last bed is in, and every household has its key.
 
-    2 households moved, and the town went from 16 grumbles to 13.
+    2 households moved, and the town went from 16 grumbles to 13. Type next for next
+    year.
     """
   expect answer(swap + ["vans 2", "next", "next"])
     .contains("Van 1 parks outside O13 with the Nguyens'")
@@ -176,4 +177,13 @@ test "Friday evening allows two approvals, no building, and hiring at double the
   expect answer(["next", "build m 1"]) == "Nobody can build an apartment overnight."
   expect answer(["vans 1", "next", "vans 2"]).starts_with("You have 2 vans, with 200 crowns")
   expect answer(["vans 2", "next", "vans 1"]).starts_with("You have 1 van, with 300 crowns")
+}
+
+test "the office is closed on Sunday, and opens again with a grant and the requests it left" {
+  expect answer(["next", "next", each("approve wren o16", "vans 1", "build m 1")])
+    == "The office is closed on Sunday. Type next to go on."
+
+  next_year = answer(["next", "next", "next"])
+  expect next_year.contains("YEAR 2, MONDAY") and next_year.contains("you have 1,000 crowns")
+  expect next_year.contains("* will leave town")
 }

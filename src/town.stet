@@ -77,7 +77,9 @@ pub fn Town.movers(self) -> List<HouseholdId> {
   List.filled_by(@households.size, id => Size(id)).filter(id => @households[id].offer is not none)
 }
 
-pub fn Town.empty_homes(self) -> List<Home> { @homes.filter(home => @tenant(home) is none) }
+pub fn Town.empty_homes(self) -> List<Home> {
+  @homes.filter(home => @tenant(home) is none and not @unfinished.has(home))
+}
 
 pub fn Town.grumbles(self) -> Int { @households.sum(household => household.grumbles()) }
 
@@ -89,11 +91,16 @@ pub fn Town.build(edit self, district: District, rooms: Rooms) -> Home {
 
 pub fn Town.delay(edit self, home: Home) { @unfinished.push(home) }
 
+pub fn Town.finish_building(edit self) { @unfinished.clear() }
+
 pub fn Town.admit(edit self, family: Family, home: Home) {
   require @homes.has(home) and @tenant(home) is none
 
   @households.push(Household { family, home })
 }
+
+// This changes the ids of the households after it.
+pub fn Town.remove_household(edit self, id: HouseholdId) -> Household { @households.remove(id) }
 
 // Any offer lapses, since it was made to suit the family as it was.
 pub fn Town.change_family(edit self, id: HouseholdId, family: Family) {
