@@ -3,6 +3,7 @@ import ./day_screen
 import ./fallout { Reconsidered }
 import ./game { Game, friday_calls }
 import ./plan_screen
+import ./score { Record, departure_penalty, years_in_office }
 import ./screens
 import ./seasons { LifeEvent, News }
 import ./setbacks { Setback }
@@ -20,7 +21,7 @@ pub fn advance(edit game: Game) -> Lines {
 
 pub fn monday(game: Game) -> Lines {
   vacancies = game.town.empty_homes().map(home => "{home.address()} ({describe_size(home)})")
-  var lines: Lines = ["YEAR {game.year}, MONDAY"]
+  var lines: Lines = ["YEAR {game.year} OF {years_in_office}, MONDAY"]
   lines += screens.requests(game.town)
   lines.push("")
   lines += hanging("Standing empty: ", vacancies.join(", "))
@@ -90,7 +91,22 @@ fn saturday(edit game: Game) -> Lines {
   var lines: Lines = ["SATURDAY"]
   lines += day_screen.log(morning, held.street)
   lines.push("")
-  lines + paragraph("{summary} Type next for next year.")
+  lines += paragraph(summary)
+  if game.record.is_complete() { return lines + verdict(game.record) }
+  lines.push("Your score so far is {game.record.score()}. Type next for next year.")
+  lines
+}
+
+fn verdict(record: Record) -> Lines {
+  [
+    "",
+    "THE COUNCIL'S VERDICT",
+    "  Grumbles on each Saturday night: {record.grumbles.map(count => "{count}").join(", ")}",
+    "  Households that left town, at {departure_penalty} each: {record.departures}",
+    "  Score: {record.score()}",
+    "",
+    record.verdict().text,
+  ]
 }
 
 fn pass_year(edit game: Game) -> Lines {

@@ -4,6 +4,7 @@ import ./day { Equipment, Obstacle }
 import ./fallout { Reconsidered }
 import ./homes { District, Home, Rooms }
 import ./prices
+import ./score { Record }
 import ./seasons { News }
 import ./setbacks { Setback }
 import ./street { Street }
@@ -28,6 +29,7 @@ pub type Game {
   pub readonly phase: Phase = :monday,
   pub readonly cash: Int = prices.yearly_grant,
   pub readonly arranged: Arrangements = Arrangements {},
+  pub readonly record: Record = Record {},
   rng: Rng,
 }
   // The office never spends money that it doesn't have.
@@ -146,16 +148,19 @@ pub fn Game.hold_moving_day(edit self) -> MovingDay {
   @town.complete_moves()
   @arranged = Arrangements {}
   @phase = :sunday
+  @record.grumbles.push(@town.grumbles())
   MovingDay { street, overtime }
 }
 
 pub fn Game.begin_next_year(edit self) -> List<News> {
-  require @phase is :sunday
+  require @phase is :sunday and not @record.is_complete()
 
   @year += 1
   @phase = :monday
   @cash += prices.yearly_grant
-  seasons.pass_year(edit @town, edit @rng)
+  news = seasons.pass_year(edit @town, edit @rng)
+  @record.departures += news.count(item => item is :left_town(_))
+  news
 }
 
 fn Game.pay(edit self, price: Int) {

@@ -2,6 +2,7 @@ import cli
 import io
 import ./calendar
 import ./game { Game }
+import ./screens
 import ./session
 import ./wording { Lines }
 
@@ -21,6 +22,7 @@ fn show(lines: Lines) {
 
 fn play(seed: Int) {
   var game = Game.new(seed), input = io.stdin()
+  show(screens.welcome(seed))
   show(calendar.monday(game))
   while input.read_line() is some(bytes) {
     line = bytes.utf8_lossy()

@@ -23,3 +23,13 @@ test "blank lines are skipped, and nothing is read after quit" with scenarios {
 test "a seed has to be a number" with scenarios {
   with_game(() => { expect run_command("--seed many").exit_code == 2 })
 }
+
+test "the game ends with a verdict after its sixth Saturday" with scenarios {
+  with_game(() => {
+    expect not run_command("--seed 1", input: "next\n".repeat(16)).stdout.contains("VERDICT")
+
+    ended = run_command("--seed 1", input: "next\n".repeat(17))
+    expect ended.exit_code == 0 and ended.stdout.ends_with("Nobody will lend you a van.\n\n")
+    expect run_command("--seed 1", input: "next\n".repeat(30)) == ended
+  })
+}

@@ -1,16 +1,45 @@
 // What the player can look at while planning.
 import ./commands { Verb }
-import ./game { Game }
-import ./homes { Home }
+import ./game { Game, builds_per_year }
+import ./homes { Home, max_rooms }
+import ./prices
+import ./score { Verdict, departure_penalty, years_in_office }
 import ./seasons { is_on_last_chance }
 import ./setbacks { mood }
 import ./town { HouseholdId, Town }
 import ./wording {
-  Lines, columns, complaints, describe_needs, describe_size, describe_tenant, paragraph,
-  plural_name,
+  Lines, clock, columns, complaints, describe_needs, describe_size, describe_tenant, paragraph,
+  paragraphs, plural_name,
 }
 
-pub fn help() -> Lines { columns(Verb.all.map(verb => [verb.usage(), verb.summary])) }
+pub fn welcome(seed: Int) -> Lines {
+  paragraphs([
+    "EVERYBODY MOVES ON SATURDAY (town {seed})",
+    "Every lease in town ends on the same Saturday, and you run the housing office for the next"
+      + " {years_in_office} years. Nobody can unload until the people before them are out, so one"
+      + " empty home can set a whole chain moving, and one change of heart can stop it.",
+    "Leave as few grumbles as you can. Start with offers, and type help for the rest.",
+  ])
+}
+
+pub fn help() -> Lines {
+  var lines = columns(Verb.all.map(verb => [verb.usage(), verb.summary]))
+  lines.push("")
+  lines + paragraphs([
+    "Harbor, Market and Orchard lie along one road. A household grumbles twice for each missing"
+      + " room, once for each spare room, and once for each district between home and work. It"
+      + " will take any home that's no worse, but the less it gains, the likelier it is to back"
+      + " out on Friday. Two Saturdays in a row with 2 grumbles or more, and it leaves town.",
+    "You get {prices.yearly_grant} crowns a year, and keep what you don't spend. A van costs"
+      + " {prices.van_price} and storage {prices.storage_price}. You can build {builds_per_year}"
+      + " apartments a year, from {prices.building_price(1)} for 1 room to"
+      + " {prices.building_price(max_rooms)} for {max_rooms}. Overtime is"
+      + " {prices.overtime_per_half_hour} a half hour from {clock(prices.overtime_start)}, and"
+      + " everyone has to be in by midnight.",
+    "Your score is the grumbles left on each Saturday night, plus {departure_penalty} for each"
+      + " household that leaves. Finish on {Verdict.statue.worst_score} or less, and you get a statue.",
+  ])
+}
 
 pub fn homes(town: Town) -> Lines {
   var rows: List<List<Text>> = [["Home", "Size", "Tenant", "Wants", "Grumbles"]]

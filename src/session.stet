@@ -19,7 +19,7 @@ pub fn respond(edit game: Game, line: Str) -> Reply {
   }
 
   lines = obey(edit game, command) catch refusal { paragraph(explain_refusal(game, refusal)) }
-  Reply { lines, is_last: command is :quit }
+  Reply { lines, is_last: command is :quit or game.record.is_complete() }
 }
 
 fn obey(edit game: Game, command: Command) -> Lines {

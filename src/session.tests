@@ -112,8 +112,8 @@ test "Saturday plays out in a log" {
              thirteen in the hall.
       15:25  The last bed is in, and every household has its key.
 
-    2 households moved, and the town went from 16 grumbles to 13. Type next for next
-    year.
+    2 households moved, and the town went from 16 grumbles to 13.
+    Your score so far is 13. Type next for next year.
     """
   expect answer(swap + ["vans 2", "next", "next"])
     .contains("Van 1 parks outside O13 with the Nguyens'")
@@ -184,6 +184,6 @@ test "the office is closed on Sunday, and opens again with a grant and the reque
     == "The office is closed on Sunday. Type next to go on."
 
   next_year = answer(["next", "next", "next"])
-  expect next_year.contains("YEAR 2, MONDAY") and next_year.contains("you have 1,000 crowns")
+  expect next_year.contains("YEAR 2 OF 6, MONDAY") and next_year.contains("you have 1,000 crowns")
   expect next_year.contains("* will leave town")
 }

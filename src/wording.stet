@@ -14,6 +14,9 @@ pub type Lines = List<Text>
 
 pub fn paragraph(text: Str) -> Lines { hanging("", text) }
 
+// Leaves a blank line between one paragraph and the next.
+pub fn paragraphs(texts: [Text]) -> Lines { texts.map(text => paragraph(text)).join([""]) }
+
 // Wraps the text into a column to the right of the label.
 pub fn hanging(label: Str, text: Str) -> Lines {
   var lines = Lines()
