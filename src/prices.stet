@@ -9,7 +9,7 @@ pub const storage_price = 40
 pub const overtime_start = 18 * 60
 pub const overtime_per_half_hour = 20
 
-pub fn building_price(rooms: Rooms) -> Int { 200 + 100 * rooms }
+pub fn building_price(rooms: Rooms) -> Int { 100 + 50 * rooms }
 
 // What it costs to change what's hired, which is negative for a refund. At the last minute there
 // are no refunds, and anything more costs double.

@@ -79,10 +79,12 @@ test "the plan shows chains, circles and stuck moves" {
 }
 
 test "a new apartment is paid for, and can be offered at once" {
-  expect answer(["build market 2"]) == "Work starts on M19, with 2 rooms. You have 100 crowns left."
+  expect answer(["build market 2"]) == "Work starts on M19, with 2 rooms. You have 300 crowns left."
   expect answer(["build m 2", "approve moreno m19"])
     == "The Morenos are promised M19. That frees M7."
-  expect answer(["build harbor 4"]) == "That takes 600 crowns, and you have 500."
+  expect answer(["build harbor 4", "build harbor 3"]) == "That takes 250 crowns, and you have 200."
+  expect answer(["build h 1", "build h 1", "build h 1"])
+    == "The builders can only finish 2 apartments a year."
   expect answer([each("build harbor 0", "build harbor 5", "build harbor big")])
     == "An apartment has from 1 to 4 rooms."
   expect answer(["build moon 1"]) == "The districts are Harbor, Market and Orchard."
@@ -124,7 +126,7 @@ test "Saturday waits until there are vans for it, and money for the overtime" {
 
   long_day = chain_of_two + swap + ["vans 1", "storage on"]
   expect answer(long_day + ["next", "next"]).contains("Overtime cost")
-  expect answer(long_day + ["build harbor 1", "next", "next"])
+  expect answer(long_day + ["build harbor 4", "next", "next"])
     .starts_with("Saturday can't begin. Overtime")
 }
 
