@@ -7,7 +7,7 @@ import ./town { HouseholdId, Town }
 pub table Verb | operands: Str    | summary: Str {
   requests     | ""               | "list who wants to move, and why"
   homes        | ""               | "list every home and who lives in it"
-  offers       | "[NAME or HOME]" | "list moves into free homes, or all for one name or home"
+  offers       | "[NAME or HOME]" | "list helpful moves, or all for one household or home"
   approve      | "NAME HOME"      | "promise a home to a household"
   cancel       | "NAME"           | "take a promise back"
   build        | "DISTRICT ROOMS" | "build an apartment, in time for Saturday"
@@ -24,7 +24,7 @@ pub fn Verb.usage(self) -> Text { "{@name} {@operands}".trim() }
 pub type Command =
   | requests
   | homes
-  | offers_of_vacancies
+  | suggested_offers
   | offers_to_household(HouseholdId)
   | offers_of_home(Home)
   | approve(HouseholdId, Home)
@@ -54,7 +54,7 @@ pub fn parse(line: Str, town: Town) -> Command {
   match (verb, words[1..]) {
     (:requests, []) => :requests
     (:homes, []) => :homes
-    (:offers, []) => :offers_of_vacancies
+    (:offers, []) => :suggested_offers
     (:offers, [address]) if has_digit(address) => :offers_of_home(find_home(town, address))
     (:offers, [name]) => :offers_to_household(find_household(town, name))
     (:approve, [name, address]) => :approve(find_household(town, name), find_home(town, address))

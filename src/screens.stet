@@ -116,18 +116,33 @@ fn offer_table(town: Town, offers: [Offer]) -> Lines {
   columns(rows)
 }
 
-// The moves that would start a chain or lengthen one.
-pub fn offers_of_vacancies(game: Game) -> Lines {
+// The moves that would start a chain or lengthen one, and the swaps that would help both sides.
+pub fn suggested_offers(game: Game) -> Lines {
   town = game.town
-  offers = open_offers(game).filter(offer => {
-    offer.gain > 0 and town.comes_free(offer.home) and town.households[offer.id].offer is none
-  })
+  helpful =
+    open_offers(game).filter(offer => offer.gain > 0 and town.households[offer.id].offer is none)
+  into_free_homes = helpful.filter(offer => town.comes_free(offer.home))
+  var lines = if into_free_homes.is_empty() {
+    paragraph(
+      "No free home would help anyone who's still waiting. Try offers NAME to look for a circle, or"
+        + " offers HOME to see who'd move as a favor."
+    )
+  } else {
+    offer_table(town, into_free_homes)
+  }
 
-  if not offers.is_empty() { return offer_table(town, offers) }
-  paragraph(
-    "No free home would help anyone who's still waiting. Try offers NAME to look for a swap, or"
-      + " offers HOME to see who'd move as a favor."
-  )
+  for at, first in helpful {
+    for second in helpful[at + 1..] {
+      if town.tenant(first.home) == second.id and town.tenant(second.home) == first.id {
+        lines.push(
+          "The {plural_name(town, first.id)} in {second.home.address()} and the"
+            + " {plural_name(town, second.id)} in {first.home.address()} would both gain by a swap."
+        )
+      }
+    }
+  }
+
+  lines
 }
 
 pub fn offers_to_household(game: Game, id: HouseholdId) -> Lines {

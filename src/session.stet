@@ -26,7 +26,7 @@ fn obey(edit game: Game, command: Command) -> Lines {
   match command {
     :requests => screens.requests(game.town)
     :homes => screens.homes(game.town)
-    :offers_of_vacancies => screens.offers_of_vacancies(game)
+    :suggested_offers => screens.suggested_offers(game)
     :offers_to_household(id) => screens.offers_to_household(game, id)
     :offers_of_home(home) => screens.offers_of_home(game, home)
     :approve(id, home) => {

@@ -38,6 +38,12 @@ test "offers follow the vacancy down a chain" {
   expect answer(["offers varga"]) == "There's no other home that the Vargas would take."
 }
 
+test "offers point out a swap that helps both sides, until one of them has a move" {
+  expect answer(["offers"])
+    .ends_with("The Chens in O13 and the Nguyens in O14 would both gain by a swap.")
+  expect not answer(["approve chen o15", "offers"]).contains("swap")
+}
+
 test "a bad offer is refused with its reason" {
   expect answer(["approve wren h5"]) == "The Wrens already live in H5."
   expect answer(["approve wren h1"])
