@@ -25,8 +25,10 @@ fn forecast(game: Game) -> Text {
   }
 
   overtime = prices.overtime(street.now)
-  cost = if overtime > 0 { ", and cost {crowns(overtime)} in overtime" } else { "" }
-  "The day would end at {clock(street.now)}{cost}."
+  var text = "The day would end at {clock(street.now)}"
+  if overtime > 0 { text += ", and cost {crowns(overtime)} in overtime" }
+  if overtime > game.cash { text += ", which you can't pay" }
+  text + "."
 }
 
 pub fn explain_obstacle(obstacle: Obstacle) -> Text {

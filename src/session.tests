@@ -132,6 +132,7 @@ test "Saturday waits until there are vans for it, and money for the overtime" {
 
   long_day = chain_of_two + swap + ["vans 1", "storage on"]
   expect answer(long_day + ["next", "next"]).contains("Overtime cost")
+  expect answer(long_day + ["build harbor 4", "plan"]).ends_with("which you can't pay.")
   expect answer(long_day + ["build harbor 4", "next", "next"])
     .starts_with("Saturday can't begin. Overtime")
 }
