@@ -1,0 +1,102 @@
+// Plays whole games through the player's own commands, and judges them by the printed log.
+import random { Rng }
+import ./game { Game }
+import ./session
+import ./town { Town }
+
+fn say(edit game: Game, line: Str) -> List<Text> {
+  lines = session.respond(edit game, line).lines
+  expect not lines.is_empty() and lines.all(each => each.size <= 80 and not each.contains("\n"))
+  lines
+}
+
+// Mostly approvals that the household would accept, since those are what build chains and circles.
+fn random_order(town: Town, edit rng: Rng) -> Text {
+  id = rng.below(town.households.size)
+  name = town.households[id].family.name
+  any_home = town.homes[rng.below(town.homes.size)]
+  acceptable = rng.choice(town.homes.filter(home => town.objection(id, home) is none))
+  match rng.below(30) {
+    0 => "build {any_home.district.name} {any_home.rooms}"
+    1 => "vans {rng.below(7)}"
+    2 => if rng.chance(0.5) { "storage on" } else { "storage off" }
+    3 => "cancel {name}"
+    4 => "approve {name} {any_home.address()}"
+    5 => ["plan", "homes", "requests", "offers", "help"][rng.below(5)]
+    6 => "offers {if rng.chance(0.5) { name } else { any_home.address() }}"
+    else => "approve {name} {(acceptable else any_home).address()}"
+  }
+}
+
+// A player can always get to Saturday, by hiring more or else by canceling moves.
+fn reach_saturday(edit game: Game) -> (Town, List<Text>) {
+  for _ in 0..100 {
+    morning = copy game.town
+    lines = say(edit game, "next")
+    if lines[0] == "SATURDAY" { return (morning, lines) }
+    if not lines[0].starts_with("Saturday can't begin") { continue }
+
+    vans = game.arranged.equipment.vans
+    _ = say(edit game, "vans {vans + 1}")
+    if game.arranged.equipment.vans == vans {
+      _ = say(edit game, "cancel {game.town.households[game.town.movers()[0]].family.name}")
+    }
+  }
+
+  panic("Saturday never began")
+}
+
+fn tenants(town: Town) -> Map<Text, Text> {
+  Map.of(town.households, each => (each.home.address(), "{each.family.name}s"))
+}
+
+// Follows the log as a reader would, and returns who it leaves at each address.
+fn tenants_by_log(morning: Town, log: [Text]) -> Map<Text, Text> {
+  var living = tenants(morning), aboard = Map<Text, Text>(), stored = Set<Text>()
+  for line in log {
+    words = line.words().map(word => Text(word.trim_chars(ascii_set(".'"))))
+    [_, "Van", van, ..] = words[..] else continue
+    match words[3..] {
+      ["has", "emptied", address, "of", "the", name, ..] => {
+        expect living.swap_remove(address) == name and aboard.put(van, name) is none
+      }
+      ["has", "the", name, "things", "back", ..] => {
+        expect stored.swap_remove(name) and aboard.put(van, name) is none
+      }
+      ["puts", "the", name, ..] => expect aboard.swap_remove(van) == name and stored.add(name)
+      ["parks", "outside", address, ..] => expect living.has(address)
+      ["unloads", "the", name, "into", address, ..] => {
+        expect aboard.swap_remove(van) == name and living.put(address, name) is none
+      }
+      else => panic("the log has a line that this test doesn't know")
+    }
+  }
+
+  expect aboard.is_empty() and stored.is_empty()
+  living
+}
+
+test "whatever the player orders, each Saturday's log takes every household to one home" (
+  seed: Int,
+) {
+  var game = Game.new(seed), rng = random.stream(seed, 1)
+  for year in 1..=6 {
+    if year > 1 { _ = say(edit game, "next") }
+    for _ in 0..rng.below(50) { _ = say(edit game, random_order(game.town, edit rng)) }
+    _ = say(edit game, "next")
+    expect game.town.has_no_stuck_moves()
+    for _ in 0..rng.below(5) { _ = say(edit game, random_order(game.town, edit rng)) }
+
+    (morning, log) = reach_saturday(edit game)
+    expect tenants_by_log(morning, log) == tenants(game.town)
+    expect tenants(game.town).size == morning.households.size
+    expect Set.of(tenants(game.town).values()).size == morning.households.size
+  }
+
+  expect game.record.is_complete()
+}
+
+test "any line at all gets an answer" (line: Text) {
+  var game = Game.new(1)
+  _ = say(edit game, line)
+}

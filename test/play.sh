@@ -1,0 +1,23 @@
+#!/bin/sh
+# Plays the built game, $PROGRAM. It runs in an empty folder.
+set -eu
+
+expect_text() {
+  grep -qF -- "$1" out || { echo "expected '$1', but got: $(cat out)"; exit 1; }
+}
+
+# The example in README.md.
+printf '%s\n' 'approve wren o16' 'approve amari h5' 'approve chen o14' 'approve nguyen o13' \
+  'vans 2' next next | "$PROGRAM" --seed 1 > out
+expect_text 'Van 2 unloads the Amaris into H5.'
+expect_text '4 households moved, and the town went from 16 grumbles to 10.'
+
+# A whole game in a random town ends by itself, though its input doesn't.
+yes next | "$PROGRAM" > out
+expect_text "THE COUNCIL'S VERDICT"
+
+# A huge line, and one that isn't text, are only mistakes. The last line needs no line ending.
+{ head -c 10000000 /dev/zero | tr '\0' x; printf '\noffers \377\033\r\nquit'; } | "$PROGRAM" > out
+expect_text "That isn't a command."
+expect_text 'No household has that name.'
+expect_text 'You leave the keys on the desk.'
