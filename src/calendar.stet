@@ -22,7 +22,7 @@ pub fn advance(edit game: Game) -> Lines {
 pub fn monday(game: Game) -> Lines {
   vacancies = game.town.empty_homes().map(home => "{home.address()} ({describe_size(home)})")
   var lines: Lines = ["YEAR {game.year} OF {years_in_office}, MONDAY"]
-  lines += screens.requests(game.town)
+  lines += screens.requests(game)
   lines.push("")
   lines += hanging("Standing empty: ", vacancies.join(", "))
   lines.push(

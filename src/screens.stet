@@ -6,7 +6,7 @@ import ./prices
 import ./score { Verdict, departure_penalty, years_in_office }
 import ./seasons { is_on_last_chance }
 import ./setbacks { mood }
-import ./town { HouseholdId, Town }
+import ./town { Household, HouseholdId, Town }
 import ./wording {
   Lines, clock, columns, complaints, describe_needs, describe_size, describe_tenant, paragraph,
   paragraphs, plural_name,
@@ -58,14 +58,19 @@ pub fn homes(town: Town) -> Lines {
   columns(rows)
 }
 
-pub fn requests(town: Town) -> Lines {
-  waiting = town.households.filter(household => household.grumbles() > 0)
+// Nobody leaves after the last year, since the game is over by then.
+fn might_leave(game: Game, household: Household) -> Bool {
+  game.year < years_in_office and is_on_last_chance(household)
+}
+
+pub fn requests(game: Game) -> Lines {
+  waiting = game.town.households.filter(household => household.grumbles() > 0)
   if waiting.is_empty() { return ["Nobody has asked to move."] }
 
   var rows: List<List<Text>> = [["Household", "Home", "Wants", "Grumbles", "Offer"]]
   for household in waiting.sorted_by(each => (-each.grumbles(), each.home.number)) {
     rows.push([
-      household.family.name + if is_on_last_chance(household) { " *" } else { "" },
+      household.family.name + if might_leave(game, household) { " *" } else { "" },
       household.home.address(),
       describe_needs(household.family),
       "{household.grumbles()}: {complaints(household.family, household.home)}",
@@ -74,7 +79,7 @@ pub fn requests(town: Town) -> Lines {
   }
 
   var lines = columns(rows)
-  if waiting.any(household => is_on_last_chance(household)) {
+  if waiting.any(household => might_leave(game, household)) {
     lines.push("  * will leave town, unless Saturday brings them down to 1 grumble or none")
   }
 

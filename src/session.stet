@@ -24,7 +24,7 @@ pub fn respond(edit game: Game, line: Str) -> Reply {
 
 fn obey(edit game: Game, command: Command) -> Lines {
   match command {
-    :requests => screens.requests(game.town)
+    :requests => screens.requests(game)
     :homes => screens.homes(game.town)
     :suggested_offers => screens.suggested_offers(game)
     :offers_to_household(id) => screens.offers_to_household(game, id)

@@ -196,3 +196,9 @@ test "the office is closed on Sunday, and opens again with a grant and the reque
   expect next_year.contains("YEAR 2 OF 6, MONDAY") and next_year.contains("you have 1,000 crowns")
   expect next_year.contains("* will leave town")
 }
+
+test "nobody threatens to leave in the last year, when it's too late to count" {
+  expect answer(List.filled(12, "next")).contains("* will leave town")
+  last_year = answer(List.filled(15, "next"))
+  expect last_year.contains("YEAR 6 OF 6") and not last_year.contains("*")
+}
