@@ -30,7 +30,9 @@ pub type Town {
   // An offer is of another of the town's homes, which suits the household at least as well.
   claim every household in @households {
     if household.offer is some(offer) {
-      @homes.has(offer) and offer != household.home and household.gain(offer) >= 0
+      @homes.has(offer)
+        and offer != household.home
+        and household.family.grumbles(offer) <= household.family.grumbles(household.home)
     }
   }
   // No home is promised to two households.

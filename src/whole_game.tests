@@ -76,10 +76,9 @@ fn tenants_by_log(morning: Town, log: [Text]) -> Map<Text, Text> {
   living
 }
 
-test "whatever the player orders, each Saturday's log takes every household to one home" (
-  seed: Int,
-) {
-  var game = Game.new(seed), rng = random.stream(seed, 1)
+// Checks each Saturday, and returns all their logs.
+fn play_at_random(seed: Int) -> List<Text> {
+  var game = Game.new(seed), rng = random.stream(seed, 1), logs = List<Text>()
   for year in 1..=6 {
     if year > 1 { _ = say(edit game, "next") }
     for _ in 0..rng.below(50) { _ = say(edit game, random_order(game.town, edit rng)) }
@@ -91,9 +90,23 @@ test "whatever the player orders, each Saturday's log takes every household to o
     expect tenants_by_log(morning, log) == tenants(game.town)
     expect tenants(game.town).size == morning.households.size
     expect Set.of(tenants(game.town).values()).size == morning.households.size
+    logs += log
   }
 
   expect game.record.is_complete()
+  logs
+}
+
+test "whatever the player orders, each log takes every household to one home" (seed: Int) {
+  _ = play_at_random(seed)
+}
+
+test "random play is busy enough to reach parked vans, storage and overtime" {
+  var logs = List<Text>()
+  for seed in 0..20 { logs += play_at_random(seed) }
+  expect ["parks outside", "into storage", "Overtime"].all(
+    words => logs.any(line => line.contains(words))
+  )
 }
 
 test "any line at all gets an answer" (line: Text) {
