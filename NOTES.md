@@ -15,3 +15,26 @@
    and the moves that don't depend on it are left alone.
 5. No home is promised to two households, and nobody is moved to a home that suits them worse.
 6. The office never spends money that it doesn't have, and an order that's refused changes nothing.
+
+## Other rules
+The game's `help` gives the prices, the grumbles and the scoring.
+- A year has three stops: Monday for planning, Friday evening, and Sunday, when orders are refused.
+- A move can be approved before the home's tenant has one. If that's still so on Friday, it's stuck,
+  and is reconsidered like a move that fell through.
+- Approving a second home for a household replaces the first.
+- On Friday a mover backs out 1 time in 20 if it would lose 2 grumbles or more, 1 in 8 if it would
+  lose 1, and 1 in 3 if none. It can't be approved again that year.
+- A new apartment is late 1 time in 6. It's ready the next year, and isn't refunded.
+- Friday evening allows two approvals, which never fall through by chance, and no building. Hiring
+  costs double, and nothing is refunded. On Monday, whatever is given back is refunded in full.
+- If Friday evening's changes leave a move stuck, `next` reconsiders it and stops to show the outcome.
+- Saturday doesn't begin if it would end after midnight, or if its overtime can't be paid.
+- At most six vans can be hired, and each carries one household's furniture at a time.
+- If storage is rented, every circle sends its lightest load through it. Otherwise that load waits on
+  its van, so a circle needs two.
+- Each year eight households grow, shrink or change jobs. A spare room makes growing likelier, and a
+  missing one makes shrinking likelier.
+- Between years, each empty home beyond two has an even chance of being taken by newcomers.
+- Nobody leaves town after the last year.
+- A name may be typed in the plural, an address by its number, and a district by its first letter.
+- The end of the input ends the game, with exit code 0.
