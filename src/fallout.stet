@@ -47,7 +47,6 @@ pub fn reconsider(edit town: Town) -> List<Reconsidered> {
       // The same homes come free as before, so there's one stuck household fewer.
       prove every each: Home { town.comes_free(each) == before.comes_free(each) }
       proof count_same(town.households, each => town.is_stuck(each), each => before.is_stuck(each))
-      proof count_with(before.households, id, town.households[id], each => before.is_stuck(each))
     } else {
       town.cancel(id)
     }
