@@ -48,7 +48,8 @@ Here's part of that day's log:
 **Checked as the game runs**
 - Each household's furniture, which travels as one load, reaches that household's home by midnight.
   The day is played out and checked before anything changes.
-- A van only takes a load that's there, and only if it's empty.
+- Only an empty van is loaded, and only with furniture that's there.
+- The home that's found for a stuck household is one that it could be offered.
 
 **Only tested**
 - That a workable plan does get carried out. The tests try every plan for five households with one to
