@@ -1,5 +1,5 @@
 import random
-import ./fixtures { for_every_plan, town_with }
+import ./fixtures { for_every_plan, midnight_chain, town_with }
 
 fn story(street: Street) -> List<Text> {
   street.log.map(event => {
@@ -65,6 +65,11 @@ test "a day that can't be finished doesn't begin" {
   expect play_out(town_with([1]), Equipment { has_storage: true }) fails :no_van
   expect play_out(town_with([1, 0]), Equipment { vans: 1 }) fails :nowhere_to_wait
   expect play_out(town_with([1, 2, 3, 4, 5, 6, 7]), Equipment { vans: 1 }) fails :ends_too_late(_)
+}
+
+test "a day may end at midnight, and no later" {
+  expect play_out(midnight_chain(), Equipment { vans: 1 }).now == 24 * 60
+  expect play_out(midnight_chain(last: :lemon), Equipment { vans: 1 }) fails :ends_too_late(1450)
 }
 
 test "a day without moves needs no vans" {

@@ -34,3 +34,15 @@ pub fn for_every_plan<E>(households: Size, visit: fn(Town) fails E) {
     visit(town_with(List.filled_by(households, id => Size(code / homes.pow(id) % homes))))
   }
 }
+
+// A chain of five in Market, which one van finishes at exactly midnight unless `last` is changed.
+pub fn midnight_chain(last: Heirloom = :pike) -> Town {
+  var town = Town.new()
+  for _ in 0..6 { _ = town.build(:market, 4) }
+  for id, heirloom in [Heirloom.piano, :piano, :piano, :loom, last] {
+    town.admit(Family { name: "F{id}", people: 4, work: :market, heirloom }, copy town.homes[id])
+    town.approve(id, copy town.homes[id + 1]) catch _ { panic("the homes are all alike") }
+  }
+
+  town
+}

@@ -1,0 +1,67 @@
+import ./fixtures { midnight_chain, town_with }
+
+fn game_in(town: Town, seed: Int = 1) -> Game { Game { town, rng: random.new(seed) } }
+
+// Friday evening, before a day that takes 240 crowns of overtime.
+fn before_the_longest_day(cash: Size) -> Game {
+  arranged = Arrangements { equipment: Equipment { vans: 1 } }
+  Game { ..game_in(midnight_chain()), phase: :friday, cash, arranged }
+}
+
+test "overtime is taken from the cash, down to the last crown" {
+  spare = each(0, 1, 500)
+  var game = before_the_longest_day(240 + spare)
+  expect game.hold_moving_day().overtime == 240
+  expect game.cash == spare
+}
+
+test "Saturday doesn't begin if the overtime is one crown too much" {
+  var game = before_the_longest_day(239)
+  expect game.hold_moving_day() fails :cannot_afford_overtime(240)
+}
+
+test "vans and storage have to be hired again each year" {
+  equipment = Equipment { vans: 2, has_storage: true }
+  var game = Game.new(1)
+  game.hire(equipment)
+  _ = game.begin_friday()
+  _ = game.hold_moving_day()
+  _ = game.begin_next_year()
+  expect game.arranged.equipment == Equipment { vans: 0, has_storage: false } and game.cash == 760
+
+  game.hire(equipment)
+  expect game.cash == 520
+}
+
+test "a household that backed out can't be approved again until the next year" {
+  var game = game_in(town_with([1, 2, 3, 4, 5, 6, 7, 8]))
+  [:backed_out(id, _), ..] = game.begin_friday().setbacks[..] else panic("nobody backed out")
+  expect game.approve(id, game.town.homes[9]) fails :backed_out(_)
+
+  for mover in game.town.movers() { game.cancel(mover) }
+  _ = game.hold_moving_day()
+  _ = game.begin_next_year()
+  family = game.town.households[id].family
+  home = game.build(family.work, family.people)
+  game.approve(id, home)
+  expect game.town.households[id].offer == home
+}
+
+test "each year allows two more apartments, and two more approvals on Friday" {
+  var game = Game { ..game_in(town_with([0])), cash: 10_000 }
+  for _ in 1..=2 {
+    family = game.town.households[0].family
+    first = game.build(family.work, family.people)
+    second = game.build(family.work, family.people)
+    expect game.build(:market, 1) fails :builders_busy
+
+    expect game.begin_friday().setbacks.is_empty()
+    game.approve(0, first)
+    game.approve(0, second)
+    expect game.approve(0, first) fails :no_calls_left
+
+    game.cancel(0)
+    _ = game.hold_moving_day()
+    _ = game.begin_next_year()
+  }
+}
