@@ -34,6 +34,11 @@ pub type Game {
 }
   // The office never spends money that it doesn't have.
   claim @cash >= 0
+  // Nothing that was hired, built or used up for one moving day counts toward the next.
+  claim if @phase is :sunday { @arranged == Arrangements {} }
+  claim if @phase is :monday {
+    @arranged.backed_out.is_empty() and @arranged.calls_left == friday_calls
+  }
 
 // Why an order can't be carried out.
 pub type Refusal =
@@ -92,7 +97,12 @@ pub fn Game.build(edit self, district: District, rooms: Rooms) -> Home {
 
 // Replaces what's hired.
 pub fn Game.hire(edit self, equipment: Equipment) {
+  spec price = prices.hiring_price((old @arranged).equipment, equipment, old @phase is :friday)
+  claim fails == (old @phase is :sunday or price > old @cash)
   claim if fails { identical(self, old self) }
+  claim if succeeds {
+    @arranged.equipment == equipment and @cash == old @cash - price
+  }
 
   if @phase is :sunday { fail Refusal.office_closed }
   @pay(prices.hiring_price(@arranged.equipment, equipment, is_last_minute: @phase is :friday))
@@ -137,6 +147,16 @@ pub fn Game.hold_moving_day(edit self) -> MovingDay {
     }
   }
 
+  // The day goes ahead whenever the forecast says that it can be finished and paid for.
+  claim succeeds
+    == (day.play_out(old @town, old @arranged.equipment) returns forecast
+      and prices.overtime(forecast.now) <= old @cash)
+
+  // The overtime that's announced is what's due, and what's paid.
+  claim if succeeds {
+    result.overtime == prices.overtime(result.street.now) and @cash == old @cash - result.overtime
+  }
+
   street = day.play_out(@town, @arranged.equipment) catch obstacle {
     fail Refusal.cannot_begin(obstacle)
   }
@@ -154,6 +174,7 @@ pub fn Game.hold_moving_day(edit self) -> MovingDay {
 
 pub fn Game.begin_next_year(edit self) -> List<News> {
   require @phase is :sunday and not @record.is_complete()
+  claim @arranged == Arrangements {} and @cash == old @cash + prices.yearly_grant
 
   @year += 1
   @phase = :monday

@@ -14,6 +14,8 @@ pub fn building_price(rooms: Rooms) -> Int { 100 + 50 * rooms }
 // What it costs to change what's hired, which is negative for a refund. At the last minute there
 // are no refunds, and anything more costs double.
 pub fn hiring_price(from: Equipment, to: Equipment, is_last_minute: Bool) -> Int {
+  claim if is_last_minute { result >= 0 }
+
   extra = equipment_price(to) - equipment_price(from)
   if is_last_minute { 2 * max(extra, 0) } else { extra }
 }
