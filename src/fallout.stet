@@ -1,5 +1,6 @@
 // What happens to the moves that depend on one that has fallen through.
 import ./homes { Home }
+import ./plans { is_true_report, keeps_independent_moves, plan_of, wastes_no_home }
 import ./town { Household, HouseholdId, Town }
 
 // The household has lost its offer. It either got another home instead, or stays where it is.
@@ -15,12 +16,9 @@ pub fn reconsider(edit town: Town) -> List<Reconsidered> {
   claim town.homes == old town.homes and town.households.size == old town.households.size
   claim every id, was in old town.households { is_same_but_for_offer(was, town.households[id]) }
 
-  // Moves that depend only on each other, or on empty homes, are left alone.
-  claim every group: List<HouseholdId> {
-    if is_independent(old town, group) {
-      every id in group { town.households[id] == (old town.households)[id] }
-    }
-  }
+  claim keeps_independent_moves(plan_of(old town), plan_of(town))
+  claim wastes_no_home(plan_of(old town), plan_of(town))
+  claim is_true_report(result, plan_of(old town), plan_of(town))
 
   // Every change is reported.
   claim every id, was in old town.households {
@@ -28,6 +26,7 @@ pub fn reconsider(edit town: Town) -> List<Reconsidered> {
   }
 
   claim terminates
+  claim never panics
 
   var changes = List<Reconsidered>()
   while town.households.find_where(each => town.is_stuck(each)) is some(id) {
@@ -35,6 +34,8 @@ pub fn reconsider(edit town: Town) -> List<Reconsidered> {
       town.households.count(each => each.offer is not none),
       town.households.count(each => town.is_stuck(each)),
     )
+
+    invariant is_true_report(changes, plan_of(old town), plan_of(town))
 
     lost = town.households[id].destination()
     instead = best_free_home(town, id)
@@ -54,21 +55,12 @@ pub fn reconsider(edit town: Town) -> List<Reconsidered> {
     changes.push(Reconsidered { household: id, lost, instead })
   }
 
+  proof plans.true_report_is_fair(changes, plan_of(old town), plan_of(town))
   changes
 }
 
 pub spec fn is_same_but_for_offer(was: Household, now: Household) -> Bool {
   now.family == was.family and now.home == was.home and (was.offer is not none or now.offer is none)
-}
-
-// Everyone in the group is moving, to a finished home that's empty or lived in by one of the group.
-pub spec fn is_independent(town: Town, group: [HouseholdId]) -> Bool {
-  every id in group {
-    town.households.get(id) is some(mover)
-      and mover.offer is some(offer)
-      and not town.unfinished.has(offer)
-      and every other, tenant in town.households { tenant.home != offer or group.has(other) }
-  }
 }
 
 // Nobody is asked for a favor at the last minute, so it has to be better than the home they have.

@@ -32,6 +32,23 @@ test "a stuck household gets the best home that's free, which saves the move beh
   expect town.households[2].offer == town.homes[1]
 }
 
+test "a household that's found another home can lose that one too" {
+  var town = Town.new()
+  for rooms in [homes.Rooms(4), 2, 1, 1] {
+    home = town.build(:market, rooms)
+    town.admit(Family { name: home.address(), people: 1, work: :market, heirloom: :pike }, home)
+  }
+
+  homes = copy town.homes
+  town.approve(0, homes[2])
+  town.approve(1, homes[3])
+  expect reconsider(edit town) == [
+    Reconsidered { household: 0, lost: homes[2], instead: homes[1] },
+    Reconsidered { household: 1, lost: homes[3], instead: none },
+    Reconsidered { household: 0, lost: homes[1], instead: none },
+  ]
+}
+
 // Follows the homes ahead of a household, until one is empty, or kept, or they come full circle.
 fn can_move(town: Town, id: HouseholdId) -> Bool {
   var at = id

@@ -1,0 +1,118 @@
+// The rules for reconsidering moves, which the claims in fallout.stet and game.stet are stated in.
+// None of this runs, and it doesn't use the town's own tests, so that a slip in one of those shows.
+import ./fallout { Reconsidered }
+import ./homes { Home }
+import ./town { Household, HouseholdId, Town }
+
+// A town's homes and offers at one moment.
+pub spec data Plan { homes: List<Home>, unfinished: List<Home>, households: List<Household> }
+
+pub spec fn plan_of(town: Town) -> Plan {
+  Plan { homes: town.homes, unfinished: town.unfinished, households: town.households }
+}
+
+pub spec fn Plan.with_offer(self, id: HouseholdId, offer: Home?) -> Plan {
+  household = @households.get(id) else return self
+  Plan { ..self, households: @households.with_item_at(id, Household { ..household, offer }) }
+}
+
+// The plan as someone would have it who had only read the report.
+pub spec fn Plan.after_changes(self, changes: [Reconsidered]) -> Plan {
+  change = changes.last() else return self
+  @after_changes(changes[..changes.size - 1]).with_offer(change.household, change.instead)
+}
+
+pub spec fn Plan.comes_free(self, home: Home) -> Bool {
+  not @unfinished.has(home)
+    and every tenant in @households { tenant.home != home or tenant.offer is not none }
+}
+
+pub spec fn Plan.is_to_be_had(self, home: Home) -> Bool {
+  @comes_free(home) and every other in @households { other.offer != home }
+}
+
+// Nothing that's to be had would suit the household better than this home.
+pub spec fn Plan.has_nothing_better(self, household: Household, than: Home) -> Bool {
+  every home in @homes {
+    if @is_to_be_had(home) {
+      household.family.grumbles(than) <= household.family.grumbles(home)
+    }
+  }
+}
+
+// The household was promised the home that it lost, which wasn't coming free. It gets the best home
+// that's to be had, and stays only if none is better than its own.
+pub spec fn Plan.calls_for(self, change: Reconsidered) -> Bool {
+  household = @households.get(change.household) else return false
+  household.offer == change.lost
+    and not @comes_free(change.lost)
+    and @has_nothing_better(household, than: change.instead else household.home)
+    and if change.instead is some(home) {
+      @is_to_be_had(home)
+        and household.family.grumbles(home) < household.family.grumbles(household.home)
+    }
+}
+
+// The report has every change and no others, and each was called for when it was made.
+pub spec fn is_true_report(changes: [Reconsidered], before: Plan, after: Plan) -> Bool {
+  after == before.after_changes(changes)
+    and every at, change in changes { before.after_changes(changes[..at]).calls_for(change) }
+}
+
+// Everyone in the group is moving, to a finished home that's empty or lived in by one of the group.
+pub spec fn Plan.is_independent(self, group: [HouseholdId]) -> Bool {
+  every id in group {
+    @households.get(id) is some(mover)
+      and mover.offer is some(offer)
+      and not @unfinished.has(offer)
+      and every other, tenant in @households {
+        tenant.home != offer or any member in group { member == other }
+      }
+  }
+}
+
+// Moves that depend only on each other, or on empty homes, are left alone.
+pub spec fn keeps_independent_moves(before: Plan, after: Plan) -> Bool {
+  every group: List<HouseholdId> {
+    if before.is_independent(group) {
+      every id in group { after.households.get(id) == before.households.get(id) }
+    }
+  }
+}
+
+// Nobody whose move was called off has to watch a better home stand empty.
+pub spec fn wastes_no_home(before: Plan, after: Plan) -> Bool {
+  every id, now in after.households {
+    if now.offer is none and before.households.get(id) is some(was) and was.offer is not none {
+      after.has_nothing_better(now, than: now.home)
+    }
+  }
+}
+
+pub proof fn true_report_is_fair(changes: [Reconsidered], before: Plan, after: Plan) {
+  require is_true_report(changes, before, after)
+  claim keeps_independent_moves(before, after) and wastes_no_home(before, after)
+  claim after.unfinished == before.unfinished and after.households.size == before.households.size
+  claim every id, was in before.households { after.households[id].home == was.home }
+  claim every id, was in before.households {
+    after.households[id] == was or any change in changes { change.household == id }
+  }
+
+  if changes.last() is some(change) {
+    earlier = changes[..changes.size - 1]
+    middle = before.after_changes(earlier)
+    prove every at in 0..earlier.size { earlier[..at] == changes[..at] }
+    true_report_is_fair(earlier, before, middle)
+    prove middle.calls_for(change)
+    change_frees_no_home(middle, change)
+  }
+}
+
+proof fn change_frees_no_home(plan: Plan, change: Reconsidered) {
+  require plan.calls_for(change)
+  claim every home in plan.homes {
+    if plan.with_offer(change.household, change.instead).is_to_be_had(home) {
+      plan.is_to_be_had(home)
+    }
+  }
+}
