@@ -34,7 +34,7 @@ test "a stuck household gets the best home that's free, which saves the move beh
 
 test "a household that's found another home can lose that one too" {
   var town = Town.new()
-  for rooms in [homes.Rooms(4), 2, 1, 1] {
+  for rooms in [4, 2, 1, 1] {
     home = town.build(:market, rooms)
     town.admit(Family { name: home.address(), people: 1, work: :market, heirloom: :pike }, home)
   }

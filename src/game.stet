@@ -3,6 +3,7 @@ import random { Rng }
 import ./day { Equipment, Obstacle }
 import ./fallout { Reconsidered }
 import ./homes { District, Home, Rooms }
+import ./plans { is_true_report, keeps_independent_moves, plan_of, wastes_no_home }
 import ./prices
 import ./score { Record }
 import ./seasons { News }
@@ -113,8 +114,16 @@ pub fn Game.begin_friday(edit self) -> Friday {
   require @phase is :monday
   claim @town.has_no_stuck_moves()
 
+  // The plan changes by the setbacks that are reported, and then only as reconsidering calls for.
+  spec upset = plan_of(old @town).after_setbacks(result.setbacks)
+  claim is_true_report(result.fallout, upset, plan_of(@town))
+  claim keeps_independent_moves(upset, plan_of(@town))
+  claim wastes_no_home(upset, plan_of(@town))
+
   news = setbacks.draw(@town, @arranged.new_homes, edit @rng)
-  for setback in news {
+  for at, setback in news {
+    invariant plan_of(@town) == plan_of(old @town).after_setbacks(news[..at])
+
     match setback {
       :unfinished(home) => @town.delay(home)
       :backed_out(id, _) => {
@@ -128,7 +137,14 @@ pub fn Game.begin_friday(edit self) -> Friday {
   Friday { setbacks: news, fallout: @reconsider() }
 }
 
-pub fn Game.reconsider(edit self) -> List<Reconsidered> { fallout.reconsider(edit @town) }
+pub fn Game.reconsider(edit self) -> List<Reconsidered> {
+  claim @town.has_no_stuck_moves()
+  claim is_true_report(result, plan_of(old @town), plan_of(@town))
+  claim keeps_independent_moves(plan_of(old @town), plan_of(@town))
+  claim wastes_no_home(plan_of(old @town), plan_of(@town))
+
+  fallout.reconsider(edit @town)
+}
 
 pub fn Game.hold_moving_day(edit self) -> MovingDay {
   require @phase is :friday

@@ -65,3 +65,15 @@ test "each year allows two more apartments, and two more approvals on Friday" {
     _ = game.begin_next_year()
   }
 }
+
+test "Friday calls off the moves behind a household that backs out, and no others" (seed: Int) {
+  // Each household waits for the next, and the last has an empty home.
+  var game = game_in(town_with([1, 2, 3, 4, 5, 6]), seed), first_to_move = 0
+  for setback in game.begin_friday().setbacks {
+    if setback is :backed_out(id, _) { first_to_move = max(first_to_move, id + 1) }
+  }
+
+  for id, household in game.town.households {
+    expect household.destination() == game.town.homes[if id < first_to_move { id } else { id + 1 }]
+  }
+}

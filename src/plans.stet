@@ -2,6 +2,7 @@
 // None of this runs, and it doesn't use the town's own tests, so that a slip in one of those shows.
 import ./fallout { Reconsidered }
 import ./homes { Home }
+import ./setbacks { Setback }
 import ./town { Household, HouseholdId, Town }
 
 // A town's homes and offers at one moment.
@@ -14,6 +15,16 @@ pub spec fn plan_of(town: Town) -> Plan {
 pub spec fn Plan.with_offer(self, id: HouseholdId, offer: Home?) -> Plan {
   household = @households.get(id) else return self
   Plan { ..self, households: @households.with_item_at(id, Household { ..household, offer }) }
+}
+
+// The plan once the bad news has come, and before anything is done about it.
+pub spec fn Plan.after_setbacks(self, setbacks: [Setback]) -> Plan {
+  setback = setbacks.last() else return self
+  before = @after_setbacks(setbacks[..setbacks.size - 1])
+  match setback {
+    :backed_out(id, _) => before.with_offer(id, none)
+    :unfinished(home) => Plan { ..before, unfinished: before.unfinished + [home] }
+  }
 }
 
 // The plan as someone would have it who had only read the report.
