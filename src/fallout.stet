@@ -39,9 +39,10 @@ pub fn reconsider(edit town: Town) -> List<Reconsidered> {
 
     lost = town.households[id].destination()
     instead = best_free_home(town, id)
+    change = Reconsidered { household: id, lost, instead }
+    spec before = town
+    proof plans.report_goes_on(changes, change, plan_of(old town), plan_of(town))
     if instead is some(home) {
-      spec before = town
-
       // allow(slow-guard): The check only visits a few dozen homes.
       town.approve(id, home) catch _ { panic("nobody objects to the best free home") }
 
@@ -52,7 +53,8 @@ pub fn reconsider(edit town: Town) -> List<Reconsidered> {
       town.cancel(id)
     }
 
-    changes.push(Reconsidered { household: id, lost, instead })
+    prove plan_of(town) == plan_of(before).with_offer(id, instead)
+    changes.push(change)
   }
 
   proof plans.true_report_is_fair(changes, plan_of(old town), plan_of(town))

@@ -35,6 +35,10 @@ pub type Game {
 }
   // The office never spends money that it doesn't have.
   claim @cash >= 0
+  // This year's apartments stand empty until Saturday, so any of them can turn out to be late.
+  claim every home in @arranged.new_homes {
+    every household in @town.households { household.home != home }
+  }
   // Nothing that was hired, built or used up for one moving day counts toward the next.
   claim if @phase is :sunday { @arranged == Arrangements {} }
   claim if @phase is :monday {

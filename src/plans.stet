@@ -100,6 +100,13 @@ pub spec fn wastes_no_home(before: Plan, after: Plan) -> Bool {
   }
 }
 
+pub proof fn report_goes_on(changes: [Reconsidered], next: Reconsidered, before: Plan, now: Plan) {
+  require is_true_report(changes, before, now), now.calls_for(next)
+  claim is_true_report(changes + [next], before, now.with_offer(next.household, next.instead))
+
+  prove every at in 0..=changes.size { (changes + [next])[..at] == changes[..at] }
+}
+
 pub proof fn true_report_is_fair(changes: [Reconsidered], before: Plan, after: Plan) {
   require is_true_report(changes, before, after)
   claim keeps_independent_moves(before, after) and wastes_no_home(before, after)

@@ -35,6 +35,11 @@ pub fn mood(household: Household, home: Home) -> Mood {
 }
 
 pub fn draw(town: Town, new_homes: [Home], edit rng: Rng) -> List<Setback> {
+  // Only this year's apartments are ever late.
+  claim every setback in result {
+    if setback is :unfinished(home) { new_homes.has(home) }
+  }
+
   var setbacks = List<Setback>()
   for home in new_homes {
     if rng.below(builders_late_one_in) == 0 { setbacks.push(:unfinished(home)) }

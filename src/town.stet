@@ -27,6 +27,8 @@ pub type Town {
   claim every a, first in @households {
     every b, second in @households { a == b or first.home != second.home }
   }
+  // Nobody lives in an unfinished home.
+  claim every household in @households { not @unfinished.has(household.home) }
   // An offer is of another of the town's homes, which suits the household at least as well.
   claim every household in @households {
     if household.offer is some(offer) {
@@ -91,12 +93,17 @@ pub fn Town.build(edit self, district: District, rooms: Rooms) -> Home {
   home
 }
 
-pub fn Town.delay(edit self, home: Home) { @unfinished.push(home) }
+pub fn Town.delay(edit self, home: Home) {
+  proved require @tenant(home) is none
+
+  @unfinished.push(home)
+}
 
 pub fn Town.finish_building(edit self) { @unfinished.clear() }
 
 pub fn Town.admit(edit self, family: Family, home: Home) {
   require @homes.has(home) and @tenant(home) is none
+  proved require not @unfinished.has(home)
 
   @households.push(Household { family, home })
 }
