@@ -1,7 +1,8 @@
 // Plays out moving day: the vans take the moves in order, and wait outside any home that isn't
 // empty yet.
-import ./chains { Chain, find_chains }
+import ./chains { find_chains }
 import ./homes { District }
+import ./jobs { Job, list_jobs }
 import ./street { Minute, Place, Site, Street, VanId }
 import ./town { HouseholdId, Town }
 
@@ -18,8 +19,6 @@ pub data Equipment { vans: VanCount = 0, has_storage: Bool = false }
 
 // Why the day can't begin.
 pub type Obstacle = stuck_moves | no_van | nowhere_to_wait | ends_too_late(Minute)
-
-data Job { household: HouseholdId, from: Site, to: Site }
 
 type Stage =
   | idle
@@ -55,11 +54,8 @@ pub fn play_out(town: Town, equipment: Equipment) -> Street {
     fail Obstacle.nowhere_to_wait
   }
 
-  var street = Street.new(town, day_start), jobs = Deque<Job>()
-  for chain in chains {
-    for job in jobs_for(town, chain, equipment) { jobs.push_back(job) }
-  }
-
+  var street = Street.new(town, day_start)
+  var jobs = Deque.of(list_jobs(town, chains, equipment.has_storage))
   work_until_done(town, edit street, edit jobs, equipment.vans)
   if not is_all_delivered(town, street) { panic("the jobs' order leaves no van waiting forever") }
   if street.now > midnight { fail Obstacle.ends_too_late(street.now) }
@@ -68,22 +64,6 @@ pub fn play_out(town: Town, equipment: Equipment) -> Street {
 
 fn is_all_delivered(town: Town, street: Street) -> Bool {
   street.places == town.households.map(household => Place.at(:home(household.destination())))
-}
-
-// A job only ever waits for earlier ones, except for a circle's first. That one either goes through
-// storage, or keeps its van parked while the others go round.
-fn jobs_for(town: Town, chain: Chain, equipment: Equipment) -> List<Job> {
-  var jobs = chain.movers.map(id => {
-    household = town.households[id]
-    Job { household: id, from: :home(household.home), to: :home(household.destination()) }
-  })
-
-  if chain.kind is :circle and equipment.has_storage {
-    jobs.push(Job { ..jobs[0], from: :storage })
-    jobs[0].to = :storage
-  }
-
-  jobs
 }
 
 fn work_until_done(town: Town, edit street: Street, edit jobs: Deque<Job>, vans: VanCount) {
