@@ -1,0 +1,24 @@
+// Why the day ends: each round either gets a crew to its next stage, or waits until one isn't busy.
+part of day
+
+spec fn Crew.stages_left(self) -> Int {
+  match @stage {
+    :fetching(_) => 4
+    :loading(_) => 3
+    :delivering(_) | :waiting(_) => 2
+    :unloading(_) => 1
+    :idle => 0
+  }
+}
+
+spec fn stages_left(jobs: [Job], next_job: JobId, crews: [Crew]) -> Int {
+  5 * (jobs.size - next_job) + crews.sum(crew => crew.stages_left())
+}
+
+spec fn count_busy(crews: [Crew], now: Minute) -> Int { crews.count(crew => crew.busy_until > now) }
+
+proof fn fewer_are_busy(crews: [Crew], now: Minute, next: Minute) {
+  require now < next
+  claim count_busy(crews, next) + crews.count(crew => crew.busy_until == next)
+    <= count_busy(crews, now)
+}
