@@ -1,5 +1,6 @@
 import random
 import ./fixtures { for_every_plan, midnight_chain, town_with }
+import ./street { Site }
 
 fn story(street: Street) -> List<Text> {
   street.log.map(event => {

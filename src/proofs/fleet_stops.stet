@@ -1,5 +1,5 @@
 // Why the day ends: each round either gets a crew to its next stage, or waits until one isn't busy.
-part of day
+part of fleet
 
 spec fn Crew.stages_left(self) -> Int {
   match @stage {
@@ -11,14 +11,14 @@ spec fn Crew.stages_left(self) -> Int {
   }
 }
 
-spec fn stages_left(jobs: [Job], next_job: JobId, crews: [Crew]) -> Int {
-  5 * (jobs.size - next_job) + crews.sum(crew => crew.stages_left())
+spec fn Fleet.stages_left(self) -> Int {
+  5 * (@jobs.size - @next_job) + @crews.sum(crew => crew.stages_left())
 }
 
-spec fn count_busy(crews: [Crew], now: Minute) -> Int { crews.count(crew => crew.busy_until > now) }
+spec fn Fleet.count_busy(self, now: Minute) -> Int { @crews.count(crew => crew.busy_until > now) }
 
 proof fn fewer_are_busy(crews: [Crew], now: Minute, next: Minute) {
   require now < next
-  claim count_busy(crews, next) + crews.count(crew => crew.busy_until == next)
-    <= count_busy(crews, now)
+  claim crews.count(crew => crew.busy_until > next) + crews.count(crew => crew.busy_until == next)
+    <= crews.count(crew => crew.busy_until > now)
 }

@@ -1,0 +1,145 @@
+// The vans at work: they take the jobs in order, and wait outside any home that isn't empty yet.
+part proofs/fleet_stops
+
+import ./homes { District }
+import ./jobs { Job }
+import ./street { Minute, Site, Street, VanId }
+import ./town { HouseholdId, Town }
+
+// The vans' yard and the storage are both here.
+const depot = District.market
+
+// A position in `Fleet.jobs`.
+type JobId = Size
+
+type Stage =
+  | idle
+  | fetching(JobId)
+  | loading(JobId)
+  | delivering(JobId)
+  | waiting(JobId)
+  | unloading(HouseholdId)
+
+// A crew's stage can end at `busy_until`, and it's in `district` by then.
+data Crew { stage: Stage = :idle, district: District = depot, busy_until: Minute }
+
+// Each van has a crew. No crew has yet taken `next_job`, or any after it.
+data Fleet { crews: List<Crew>, jobs: List<Job>, next_job: JobId = 0 }
+
+pub fn work_until_done(town: Town, edit street: Street, take jobs: List<Job>, vans: Size) {
+  claim terminates
+
+  var fleet = Fleet { crews: List.filled(vans, Crew { busy_until: street.now }), jobs }
+  loop {
+    invariant fleet.next_job <= fleet.jobs.size
+    decreases (fleet.stages_left(), fleet.count_busy(street.now))
+
+    if fleet.take_turns(town, edit street) { continue }
+
+    // Only now is it certain that a home won't be emptied within this same minute.
+    fleet.park_arrivals(edit street)
+    next = fleet.next_minute(street.now) else return
+    proof fewer_are_busy(fleet.crews, street.now, next)
+    street.advance_to(next)
+  }
+}
+
+// Gives each crew that isn't busy a chance to go on, and returns whether any did.
+fn Fleet.take_turns(edit self, town: Town, edit street: Street) -> Bool {
+  proved require @next_job <= @jobs.size
+  claim @next_job <= @jobs.size
+  claim if result {
+    @stages_left() < (old self).stages_left()
+  } else {
+    self == old self and street == old street
+  }
+
+  var has_anyone_acted = false
+  for van in 0..@crews.size {
+    invariant if has_anyone_acted {
+      @stages_left() < (old self).stages_left()
+    } else {
+      self == old self and street == old street
+    }
+
+    if @crews[van].busy_until > street.now { continue }
+    if @advance(van, town, edit street) { has_anyone_acted = true }
+  }
+
+  has_anyone_acted
+}
+
+// Takes the van's crew on to its next stage, or returns false if it can't go on yet.
+fn Fleet.advance(edit self, van: VanId, town: Town, edit street: Street) -> Bool {
+  crew = @crews[van]
+  @crews[van] = match crew.stage {
+    :idle => {
+      job = @jobs.get(@next_job) else return false
+      @next_job += 1
+      crew.drive(:fetching(@next_job - 1), job.from, street.now)
+    }
+    :fetching(id) => {
+      job = @jobs[id]
+
+      // A load can't be fetched from storage until all of it has been carried in.
+      if street.places[job.household] != :at(job.from) { return false }
+      if @crews.any(other => other.stage == :unloading(job.household)) { return false }
+      crew.carry(:loading(id), town, job, street.now)
+    }
+    :loading(id) => {
+      job = @jobs[id]
+
+      // allow(slow-guard): The check only visits a few dozen households.
+      street.load(van, job.household, job.from)
+      crew.drive(:delivering(id), job.to, street.now)
+    }
+    :delivering(id) | :waiting(id) => {
+      job = @jobs[id]
+      if job.to is :home(home) and street.is_occupied(home) { return false }
+      street.unload(van, job.household, job.to)
+      crew.carry(:unloading(job.household), town, job, street.now)
+    }
+    :unloading(_) => Crew { ..crew, stage: :idle }
+  }
+
+  true
+}
+
+fn Fleet.park_arrivals(edit self, edit street: Street) {
+  claim street.now == old street.now and street.places == old street.places
+  claim @stages_left() == (old self).stages_left()
+  claim @count_busy(street.now) == (old self).count_busy(street.now)
+
+  for van, edit crew in @crews {
+    if crew.stage is :delivering(id)
+        and crew.busy_until <= street.now
+        and @jobs[id].to is :home(home) {
+      street.wait_outside(van, @jobs[id].household, home)
+      crew.stage = :waiting(id)
+    }
+  }
+}
+
+// When the next crew finishes what it's doing, or none if they all have.
+fn Fleet.next_minute(self, now: Minute) -> Minute? {
+  claim if result is some(next) {
+    next > now and any crew in @crews { crew.busy_until == next }
+  } else {
+    every crew in @crews { crew.busy_until <= now }
+  }
+
+  @crews.map(crew => crew.busy_until).filter(minute => minute > now).min()
+}
+
+fn Crew.drive(self, stage: Stage, site: Site, now: Minute) -> Crew {
+  district = match site {
+    :home(home) => home.district
+    :storage => depot
+  }
+
+  Crew { stage, district, busy_until: now + 10 + 15 * @district.distance_to(district) }
+}
+
+fn Crew.carry(self, stage: Stage, town: Town, job: Job, now: Minute) -> Crew {
+  Crew { ..self, stage, busy_until: now + town.households[job.household].family.carrying_minutes() }
+}
