@@ -43,11 +43,6 @@ pub fn play_out(town: Town, equipment: Equipment) -> Street {
   var street = Street.new(town, day_start)
   jobs = list_jobs(town, chains, equipment.has_storage)
   work_until_done(town, edit street, jobs, equipment.vans)
-  if not is_all_delivered(town, street) { panic("the jobs' order leaves no van waiting forever") }
   if street.now > midnight { fail Obstacle.ends_too_late(street.now) }
   street
-}
-
-fn is_all_delivered(town: Town, street: Street) -> Bool {
-  street.places == town.households.map(household => Place.at(:home(household.destination())))
 }

@@ -1,10 +1,10 @@
 // The vans at work: they take the jobs in order, and wait outside any home that isn't empty yet.
-part proofs/fleet_stops
+part proofs/fleet_delivers, proofs/fleet_stops
 
 import ./homes { District }
-import ./jobs { Job }
-import ./street { Minute, Site, Street, VanId }
-import ./town { HouseholdId, Town }
+import ./jobs { Job, are_routes, is_on_route, is_taken_home, is_workable, waits_for }
+import ./street { Minute, Place, Site, Street, VanId }
+import ./town { Household, HouseholdId, Town }
 
 // The vans' yard and the storage are both here.
 const depot = District.market
@@ -27,27 +27,45 @@ data Crew { stage: Stage = :idle, district: District = depot, busy_until: Minute
 data Fleet { crews: List<Crew>, jobs: List<Job>, next_job: JobId = 0 }
 
 pub fn work_until_done(town: Town, edit street: Street, take jobs: List<Job>, vans: Size) {
+  proved require is_workable(town, jobs, vans)
+  proved require street.places == town.households.map(each => Place.at(:home(each.home)))
+  claim is_all_delivered(town, street.places)
   claim terminates
 
   var fleet = Fleet { crews: List.filled(vans, Crew { busy_until: street.now }), jobs }
   loop {
-    invariant fleet.next_job <= fleet.jobs.size
+    invariant is_workable(town, fleet.jobs, fleet.crews.size)
+      and fleet.is_on_track(town, street.places)
     decreases (fleet.stages_left(), fleet.count_busy(street.now))
 
     if fleet.take_turns(town, edit street) { continue }
 
+    spec before = fleet
+    proof standstill_is_the_end(fleet, town, street.places)
+
     // Only now is it certain that a home won't be emptied within this same minute.
     fleet.park_arrivals(edit street)
+    proof parking_keeps_track(before, fleet, town, street.places)
     next = fleet.next_minute(street.now) else return
-    proof fewer_are_busy(fleet.crews, street.now, next)
+    proof fewer_are_busy(fleet, street.now, next)
     street.advance_to(next)
+  }
+}
+
+pub spec fn is_all_delivered(town: Town, places: [Place]) -> Bool {
+  places.size == town.households.size and every id, household in town.households {
+    places[id] == :at(:home(household.offer else household.home))
   }
 }
 
 // Gives each crew that isn't busy a chance to go on, and returns whether any did.
 fn Fleet.take_turns(edit self, town: Town, edit street: Street) -> Bool {
-  proved require @next_job <= @jobs.size
-  claim @next_job <= @jobs.size
+  proved require are_routes(town, @jobs) and @is_on_track(town, street.places)
+  claim @is_on_track(town, street.places) and @jobs == old @jobs and @crews.size == old @crews.size
+  claim result or every crew in @crews {
+    crew.busy_until > street.now or @holds_up(crew, street.places)
+  }
+
   claim if result {
     @stages_left() < (old self).stages_left()
   } else {
@@ -56,6 +74,13 @@ fn Fleet.take_turns(edit self, town: Town, edit street: Street) -> Bool {
 
   var has_anyone_acted = false
   for van in 0..@crews.size {
+    invariant @is_on_track(town, street.places)
+      and @jobs == old @jobs
+      and @crews.size == old @crews.size
+    invariant has_anyone_acted or every tried in 0..van {
+      @crews[tried].busy_until > street.now or @holds_up(@crews[tried], street.places)
+    }
+
     invariant if has_anyone_acted {
       @stages_left() < (old self).stages_left()
     } else {
@@ -71,6 +96,14 @@ fn Fleet.take_turns(edit self, town: Town, edit street: Street) -> Bool {
 
 // Takes the van's crew on to its next stage, or returns false if it can't go on yet.
 fn Fleet.advance(edit self, van: VanId, town: Town, edit street: Street) -> Bool {
+  proved require van < @crews.size and are_routes(town, @jobs) and @is_on_track(town, street.places)
+  claim @is_on_track(town, street.places) and @jobs == old @jobs and @crews.size == old @crews.size
+  claim if result {
+    @stages_left() < (old self).stages_left()
+  } else {
+    self == old self and street == old street and @holds_up(@crews[van], street.places)
+  }
+
   crew = @crews[van]
   @crews[van] = match crew.stage {
     :idle => {
@@ -102,11 +135,13 @@ fn Fleet.advance(edit self, van: VanId, town: Town, edit street: Street) -> Bool
     :unloading(_) => Crew { ..crew, stage: :idle }
   }
 
+  proof step_keeps_track(old self, old street.places, van, self, street.places, town)
   true
 }
 
 fn Fleet.park_arrivals(edit self, edit street: Street) {
   claim street.now == old street.now and street.places == old street.places
+  claim is_same_but_for_parking(old self, self)
   claim @stages_left() == (old self).stages_left()
   claim @count_busy(street.now) == (old self).count_busy(street.now)
 

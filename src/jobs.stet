@@ -74,6 +74,18 @@ fn jobs_for(town: Town, chain: Chain, has_storage: Bool) -> List<Job> {
   jobs
 }
 
+// No move is stuck, the jobs take every mover home, and there's always a van that isn't parked.
+pub spec fn is_workable(town: Town, jobs: [Job], vans: Int) -> Bool {
+  town.has_no_stuck_moves()
+    and are_routes(town, jobs)
+    and every id in 0..town.households.size {
+      if is_mover(town, id) { is_taken_home(jobs, id) }
+    }
+    and parks_one_van_at_a_time(jobs)
+    and (vans >= 1 or jobs.size == 0)
+    and (vans >= 2 or parks_no_van(jobs))
+}
+
 // Each job is all or half of a mover's way from its old home to its new one. A household only has
 // two jobs if the first goes to storage and the second comes from there.
 pub spec fn are_routes(town: Town, jobs: [Job]) -> Bool {

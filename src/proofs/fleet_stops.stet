@@ -12,13 +12,17 @@ spec fn Crew.stages_left(self) -> Int {
 }
 
 spec fn Fleet.stages_left(self) -> Int {
+  claim if @next_job <= @jobs.size { result >= 0 }
+
   5 * (@jobs.size - @next_job) + @crews.sum(crew => crew.stages_left())
 }
 
 spec fn Fleet.count_busy(self, now: Minute) -> Int { @crews.count(crew => crew.busy_until > now) }
 
-proof fn fewer_are_busy(crews: [Crew], now: Minute, next: Minute) {
-  require now < next
-  claim crews.count(crew => crew.busy_until > next) + crews.count(crew => crew.busy_until == next)
-    <= crews.count(crew => crew.busy_until > now)
+proof fn fewer_are_busy(fleet: Fleet, now: Minute, next: Minute) {
+  require now < next, any crew in fleet.crews { crew.busy_until == next }
+  claim fleet.count_busy(next) < fleet.count_busy(now)
+
+  prove fleet.count_busy(next) + fleet.crews.count(crew => crew.busy_until == next)
+    <= fleet.count_busy(now)
 }
