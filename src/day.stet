@@ -3,7 +3,7 @@ import ./chains { find_chains }
 import ./fleet { work_until_done }
 import ./jobs { list_jobs }
 import ./street { Minute, Place, Street }
-import ./town { HouseholdId, Town }
+import ./town { Town }
 
 pub const day_start = 8 * 60
 pub const midnight = 24 * 60
@@ -29,7 +29,22 @@ pub fn play_out(town: Town, equipment: Equipment) -> Street {
   }
 
   claim if succeeds { town.has_no_stuck_moves() and result.now <= midnight }
+
+  // The day is only refused for a reason that's true.
+  claim if town.has_no_stuck_moves() { never fails :stuck_moves } else { fails :stuck_moves }
+  claim if fails :no_van {
+    equipment.vans == 0 and any household in town.households { household.offer is not none }
+  }
+
+  claim if fails :nowhere_to_wait {
+    equipment == Equipment { vans: 1 } and any chain in find_chains(town) { chain.kind is :circle }
+  }
+
+  claim if fails :ends_too_late(end) { end > midnight }
+
+  // Any other plan is carried out.
   claim terminates
+  claim never panics except [fleet.minutes_after]
 
   chains = find_chains(town)
   if not town.has_no_stuck_moves() { fail Obstacle.stuck_moves }

@@ -172,9 +172,18 @@ fn Crew.drive(self, stage: Stage, site: Site, now: Minute) -> Crew {
     :storage => depot
   }
 
-  Crew { stage, district, busy_until: now + 10 + 15 * @district.distance_to(district) }
+  Crew {
+    stage,
+    district,
+    busy_until: minutes_after(now, 10 + 15 * @district.distance_to(district)),
+  }
 }
 
 fn Crew.carry(self, stage: Stage, town: Town, job: Job, now: Minute) -> Crew {
-  Crew { ..self, stage, busy_until: now + town.households[job.household].family.carrying_minutes() }
+  minutes = town.households[job.household].family.carrying_minutes()
+  Crew { ..self, stage, busy_until: minutes_after(now, minutes) }
+}
+
+pub fn minutes_after(now: Minute, minutes: Size) -> Minute {
+  Minute.of(now + minutes) else panic("no day lasts for billions of years")
 }

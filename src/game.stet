@@ -2,6 +2,7 @@
 import random { Rng }
 import ./day { Equipment, Obstacle }
 import ./fallout { Reconsidered }
+import ./fleet
 import ./homes { District, Home, Rooms }
 import ./plans { is_true_report, keeps_independent_moves, plan_of, wastes_no_home }
 import ./prices
@@ -176,6 +177,9 @@ pub fn Game.hold_moving_day(edit self) -> MovingDay {
   claim if succeeds {
     result.overtime == prices.overtime(result.street.now) and @cash == old @cash - result.overtime
   }
+
+  claim terminates
+  claim never panics except [fleet.minutes_after]
 
   street = day.play_out(@town, @arranged.equipment) catch obstacle {
     fail Refusal.cannot_begin(obstacle)
