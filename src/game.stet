@@ -36,6 +36,16 @@ pub type Game {
 }
   // The office never spends money that it doesn't have.
   claim @cash >= 0
+  // Nothing else costs money, or is refunded.
+  claim every method except [build, hire, pay, hold_moving_day, begin_next_year] {
+    @cash == old @cash
+  }
+  // Nobody changes homes during the week.
+  claim every method except [hold_moving_day, begin_next_year] {
+    @town.households.size == old @town.households.size and every id, was in old @town.households {
+      @town.households[id].home == was.home and @town.households[id].family == was.family
+    }
+  }
   // This year's apartments stand empty until Saturday, so any of them can turn out to be late.
   claim every home in @arranged.new_homes {
     every household in @town.households { household.home != home }
@@ -70,6 +80,9 @@ pub fn Game.new(seed: Int) -> Game {
 
 pub fn Game.approve(edit self, id: HouseholdId, home: Home) {
   claim if fails { identical(self, old self) }
+  claim if succeeds { plan_of(@town) == plan_of(old @town).with_offer(id, home) }
+  claim if @phase is :sunday or @arranged.backed_out.has(id) { fails }
+  claim if @phase is :monday and (old @town).objection(id, home) is none { succeeds }
 
   if @phase is :sunday { fail Refusal.office_closed }
   if @arranged.backed_out.has(id) { fail Refusal.backed_out(id) }
@@ -82,13 +95,19 @@ pub fn Game.approve(edit self, id: HouseholdId, home: Home) {
 }
 
 pub fn Game.cancel(edit self, id: HouseholdId) {
+  claim fails == ((old @town.households)[id].offer is none)
   claim if fails { identical(self, old self) }
+  claim plan_of(@town) == plan_of(old @town).with_offer(id, none) and @arranged == old @arranged
 
   if @town.households[id].offer is none { fail Refusal.not_moving(id) }
   @town.cancel(id)
 }
 
 pub fn Game.build(edit self, district: District, rooms: Rooms) -> Home {
+  claim succeeds
+    == (@phase is :monday
+      and old @arranged.new_homes.size < builds_per_year
+      and prices.building_price(rooms) <= old @cash)
   claim if fails { identical(self, old self) }
   claim if succeeds { @cash == old @cash - prices.building_price(rooms) }
 

@@ -77,3 +77,10 @@ test "Friday calls off the moves behind a household that backs out, and no other
     expect household.destination() == game.town.homes[if id < first_to_move { id } else { id + 1 }]
   }
 }
+
+test "an order may take the last crown" {
+  var game = Game.new(1)
+  game.hire(Equipment { vans: 2 })
+  _ = game.build(:harbor, 4)
+  expect game.cash == 0
+}
