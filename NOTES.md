@@ -32,8 +32,8 @@ The game's `help` gives the prices, the grumbles and the scoring.
 - At most six vans can be hired, and each carries one household's furniture at a time.
 - If storage is rented, every circle sends its lightest load through it. Otherwise that load waits on
   its van, so a circle needs two.
-- Each year eight households grow, shrink or change jobs. A spare room makes growing likelier, and a
-  missing one makes shrinking likelier.
+- Each year eight households grow, shrink or change jobs, or all of them if there are fewer. A spare
+  room makes growing likelier, and a missing one makes shrinking likelier.
 - Between years, each empty home beyond two has an even chance of being taken by newcomers.
 - Nobody leaves town after the last year.
 - A name may be typed in the plural, an address by its number, and a district by its first letter.
