@@ -26,5 +26,5 @@ pub fn Record.verdict(self) -> Verdict {
 
 expect Record { grumbles: [3, 4], departures: 2 }.score() == 27
 
-expect [30, 31, 131].map(total => Record { grumbles: [total] }.verdict())
-  == [:statue, :street, :eviction]
+expect [30, 31, 50, 51, 85, 86, 130, 131].map(total => Record { grumbles: [total] }.verdict())
+  == [:statue, :street, :street, :clock, :clock, :thanks, :thanks, :eviction]

@@ -101,6 +101,7 @@ test "hiring is paid for, refunded, and answered with a forecast" {
   expect answer(swap + ["vans 1", "storage on"]).starts_with("You have 1 van and storage, with 360")
   expect answer(swap + ["vans 5", "vans 2"])
     .starts_with("You have 2 vans, with 300 crowns left. The day would end at")
+  expect answer(["storage on", "vans 1"]).starts_with("You have 1 van and storage, with 360")
   expect answer(["vans 6"]) == "That takes 600 crowns, and you have 500."
   expect answer([each("vans -1", "vans 7", "vans 9223372036854775808")])
     == "You can hire from 0 to 6 vans."
@@ -131,10 +132,17 @@ test "Saturday waits until there are vans for it, and money for the overtime" {
   expect answer(swap + ["next", "next"]) == "Saturday can't begin. Nobody can move without a van."
 
   long_day = chain_of_two + swap + ["vans 1", "storage on"]
-  expect answer(long_day + ["next", "next"]).contains("Overtime cost")
+  expect answer(long_day + ["next", "next"]).contains("Overtime cost 140\ncrowns.")
+  expect answer(long_day + ["next", "next", "next"]).ends_with("you have 720 crowns.")
   expect answer(long_day + ["build harbor 4", "plan"]).ends_with("which you can't pay.")
   expect answer(long_day + ["build harbor 4", "next", "next"])
     .starts_with("Saturday can't begin. Overtime")
+}
+
+test "the forecast doesn't warn of overtime that takes exactly the last crown" {
+  week = swap + ["build harbor 4", "approve patel h19", "vans 1", "storage on"]
+  expect answer(week + ["plan"]).ends_with("60 crowns in overtime.")
+  expect answer(week + ["next", "next", "plan"]).contains("with 0 crowns left")
 }
 
 test "stuck moves are reconsidered before the day begins" {
@@ -176,6 +184,8 @@ test "nobody moves into an apartment that the builders haven't finished" {
       - The Goodalls can't have M19. You find them O15 instead.
     """)
   expect answer(week + ["approve goodall m19"], seed: 6) == "M19 won't be finished in time."
+  expect answer(week + ["homes"], seed: 6).ends_with("M19   2 rooms  (unfinished)")
+  expect answer(week + ["plan"], seed: 6).contains("with 300 crowns left")
 }
 
 test "Friday evening allows two approvals, no building, and hiring at double the price" {
@@ -201,4 +211,23 @@ test "nobody threatens to leave in the last year, when it's too late to count" {
   expect answer(List.filled(12, "next")).contains("* will leave town")
   last_year = answer(List.filled(15, "next"))
   expect last_year.contains("YEAR 6 OF 6") and not last_year.contains("*")
+}
+
+test "the year's news says how each household's needs have changed" {
+  news = answer(["next", "next", "next"])
+  expect news.contains("The Itos lose a son to the navy, and need a room less.")
+  expect news.contains("The Vargas have a baby, and need a room more.")
+  expect news.contains("The Chens find a new job in Harbor.")
+}
+
+test "the verdict adds up each Saturday's grumbles, and the households that were seen to leave" {
+  var game = Game.new(1), lines = List<Text>()
+  for _ in 0..17 { lines += respond(edit game, "next").lines }
+  expect lines.count(line => line.contains("give up on the town")) == 9
+  expect lines.join("\n").contains("""
+    THE COUNCIL'S VERDICT
+      Grumbles on each Saturday night: 16, 22, 7, 15, 17, 19
+      Households that left town, at 10 each: 9
+      Score: 186
+    """)
 }

@@ -53,8 +53,8 @@ fn tenants(town: Town) -> Map<Text, Text> {
 // Follows the log as a reader would, and returns who it leaves at each address.
 fn tenants_by_log(morning: Town, log: [Text]) -> Map<Text, Text> {
   var living = tenants(morning), aboard = Map<Text, Text>(), stored = Set<Text>()
-  for line in log {
-    words = line.words().map(word => Text(word.trim_chars(ascii_set(".'"))))
+  for entry in log.join("\n").replace("\n    ", "").lines() {  // This rejoins wrapped lines.
+    words = entry.words().map(word => Text(word.trim_chars(ascii_set(".'"))))
     [_, "Van", van, ..] = words[..] else continue
     match words[3..] {
       ["has", "emptied", address, "of", "the", name, ..] => {
@@ -64,7 +64,9 @@ fn tenants_by_log(morning: Town, log: [Text]) -> Map<Text, Text> {
         expect stored.swap_remove(name) and aboard.put(van, name) is none
       }
       ["puts", "the", name, ..] => expect aboard.swap_remove(van) == name and stored.add(name)
-      ["parks", "outside", address, ..] => expect living.has(address)
+      ["parks", "outside", address, "with", "the", name, _, "until", "the", tenant, ..] => {
+        expect aboard.get(van) == name and living.get(address) == tenant
+      }
       ["unloads", "the", name, "into", address, ..] => {
         expect aboard.swap_remove(van) == name and living.put(address, name) is none
       }
