@@ -12,8 +12,7 @@ pub data Chain { kind: Kind, movers: List<HouseholdId> }
 
 // The circles come last.
 pub fn find_chains(town: Town) -> List<Chain> {
-  // Every household with an offer is in exactly one of the chains, and no other household is in
-  // any.
+  // Every household with an offer is in exactly one of the chains, and the others are in none.
   claim every id, household in town.households {
     is_listed(result, id) == (household.offer is not none)
   }
@@ -46,10 +45,6 @@ pub fn find_chains(town: Town) -> List<Chain> {
   lightest_first = town.movers().sorted_by(each => town.households[each].family.carrying_minutes())
   for at, id in lightest_first {
     invariant are_separate_chains(town, chains)
-    invariant every other in 0..town.households.size {
-      if is_head(town, other) { is_listed(chains, other) }
-    }
-
     invariant every done in lightest_first[..at] { is_listed(chains, done) }
 
     if not chains.any(chain => chain.movers.has(id)) {

@@ -74,19 +74,6 @@ fn Fleet.take_turns(edit self, town: Town, edit street: Street) -> Bool {
 
   var has_anyone_acted = false
   for van in 0..@crews.size {
-    invariant @is_on_track(town, street.places)
-      and @jobs == old @jobs
-      and @crews.size == old @crews.size
-    invariant has_anyone_acted or every tried in 0..van {
-      @crews[tried].busy_until > street.now or @holds_up(@crews[tried], street.places)
-    }
-
-    invariant if has_anyone_acted {
-      @stages_left() < (old self).stages_left()
-    } else {
-      self == old self and street == old street
-    }
-
     if @crews[van].busy_until > street.now { continue }
     if @advance(van, town, edit street) { has_anyone_acted = true }
   }
@@ -184,6 +171,7 @@ fn Crew.carry(self, stage: Stage, town: Town, job: Job, now: Minute) -> Crew {
   Crew { ..self, stage, busy_until: minutes_after(now, minutes) }
 }
 
+// This is the one panic that the claims about moving day leave out.
 pub fn minutes_after(now: Minute, minutes: Size) -> Minute {
   Minute.of(now + minutes) else panic("no day lasts for billions of years")
 }

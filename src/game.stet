@@ -36,7 +36,7 @@ pub type Game {
 }
   // The office never spends money that it doesn't have.
   claim @cash >= 0
-  // Nothing else costs money, or is refunded.
+  // Only building, hiring, overtime and the grant change the cash.
   claim every method except [build, hire, pay, hold_moving_day, begin_next_year] {
     @cash == old @cash
   }

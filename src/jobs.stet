@@ -22,7 +22,6 @@ pub fn list_jobs(town: Town, chains: [Chain], has_storage: Bool) -> List<Job> {
 
   var jobs = List<Job>()
   for at, chain in chains {
-    invariant are_routes(town, jobs) and parks_one_van_at_a_time(jobs)
     invariant every job in jobs {
       any done in 0..at { chains[done].movers.has(job.household) }
     }
@@ -31,13 +30,8 @@ pub fn list_jobs(town: Town, chains: [Chain], has_storage: Bool) -> List<Job> {
       every id in chains[done].movers { is_taken_home(jobs, id) }
     }
 
-    invariant if has_storage or every each in chains { each.kind is not :circle } {
-      parks_no_van(jobs)
-    }
-
     more = jobs_for(town, chain, has_storage)
     proof nobody_else_waits_for_chain(town, jobs, chain, more)
-    proof unrelated_jobs_join(town, jobs, more)
     jobs += more
   }
 
@@ -70,7 +64,6 @@ fn jobs_for(town: Town, chain: Chain, has_storage: Bool) -> List<Job> {
   }
 
   prove every at, id in chain.movers { jobs[at].household == id and jobs[at].from is :home(_) }
-  prove every id in chain.movers { is_taken_home(jobs, id) }
   jobs
 }
 

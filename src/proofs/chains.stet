@@ -12,11 +12,6 @@ spec fn is_head(town: Town, id: Int) -> Bool {
 pub proof fn chain_is_closed(town: Town, chain: Chain, id: HouseholdId, ahead: HouseholdId) {
   require is_chain(town, chain), is_behind(town, id, ahead), is_mover(town, ahead)
   claim chain.movers.has(id) == chain.movers.has(ahead)
-
-  if chain.movers.find(id) is some(at) and at > 0 { prove chain.movers[at - 1] == ahead }
-  if chain.movers.find(ahead) is some(at) and at + 1 < chain.movers.size {
-    prove chain.movers[at + 1] == id
-  }
 }
 
 proof fn chains_are_closed(town: Town, chains: [Chain], id: HouseholdId, ahead: HouseholdId) {
@@ -51,9 +46,6 @@ proof fn new_chain_is_separate(town: Town, chains: [Chain], chain: Chain) {
   prove every at in 0..chain.movers.size { not is_listed(chains, chain.movers[at]) } by {
     followers_are_unlisted(town, chains, chain.movers, at)
   }
-
-  prove (chains + [chain])[chains.size] == chain
-  prove every at, each in chains { (chains + [chain])[at] == each }
 }
 
 // Once the heads' chains are listed, each mover that's left is promised the home of another that's
@@ -75,7 +67,6 @@ proof fn the_rest_are_circles(town: Town, chains: [Chain], movers: [HouseholdId]
   prove every id in left {
     left.has(ahead_of(town, id)) and is_behind(town, id, ahead_of(town, id))
   } by {
-    prove is_mover(town, id) and not is_head(town, id)
     chains_are_closed(town, chains, id, ahead_of(town, id))
   }
 

@@ -127,38 +127,12 @@ proof fn step_keeps_track(
   require are_routes(town, was.jobs), was.is_on_track(town, from), is_step(was, from, van, now, to)
   claim now.is_on_track(town, to)
 
+  // The step takes no load away from another job.
   crew = was.crews[van]
-  prove was.is_crew_on_track(van, from)
-  prove every id in 0..was.jobs.size {
-    now.is_done(id)
-      == (was.is_done(id) or (crew.is_loaded() and crew.job() is some(held) and held == id))
-  }
-
   prove every id in 0..was.jobs.size {
     if was.can_expect_load(id, from) and not (crew.job() is some(held) and held == id) {
       now.can_expect_load(id, to)
     }
-  } by {
-    cases crew.stage
-  }
-
-  prove now.is_crew_on_track(van, to) by { cases crew.stage }
-  prove every other in 0..was.crews.size {
-    if other != van { now.is_crew_on_track(other, to) }
-  } by {
-    prove was.is_crew_on_track(other, from)
-    cases crew.stage
-  }
-
-  prove every id, job in now.jobs {
-    if now.is_done(id) { has_had_effect(job, to) }
-  } by {
-    cases crew.stage
-  }
-
-  prove every id, household in town.households { now.is_load_on_track(id, household, to[id]) } by {
-    prove was.is_load_on_track(id, household, from[id])
-    cases crew.stage
   }
 }
 
@@ -176,32 +150,12 @@ spec fn is_same_but_for_parking(was: Fleet, now: Fleet) -> Bool {
 proof fn parking_keeps_track(was: Fleet, now: Fleet, town: Town, places: [Place]) {
   require was.is_on_track(town, places), is_same_but_for_parking(was, now)
   claim now.is_on_track(town, places)
-
-  prove every van, crew in was.crews { now.crews[van].job() == crew.job() }
-  prove every id in 0..was.jobs.size { now.is_done(id) == was.is_done(id) }
-  prove every id in 0..was.jobs.size {
-    if was.can_expect_load(id, places) { now.can_expect_load(id, places) }
-  }
 }
 
 spec fn Fleet.is_at_a_standstill(self, town: Town, places: [Place]) -> Bool {
   is_workable(town, @jobs, @crews.size)
     and @is_on_track(town, places)
     and every crew in @crews { @holds_up(crew, places) }
-}
-
-// Nothing holds up a load on its way to storage, so no crew is left waiting there.
-proof fn only_loaded_vans_wait(fleet: Fleet, town: Town, places: [Place], van: Int) {
-  require fleet.is_at_a_standstill(town, places), 0 <= van < fleet.crews.size
-  claim fleet.crews[van].is_loaded() or fleet.crews[van].stage is :idle
-
-  prove fleet.is_crew_on_track(van, places) and fleet.holds_up(fleet.crews[van], places)
-  prove every crew in fleet.crews { crew.stage is not :unloading(_) }
-  prove every other, crew in fleet.crews {
-    if crew.job() is some(id) { id < fleet.jobs.size and fleet.jobs[id].to is :home(_) }
-  } by {
-    prove fleet.is_crew_on_track(other, places) and fleet.holds_up(crew, places)
-  }
 }
 
 // The van is waiting for a job that no crew has taken.
@@ -218,24 +172,13 @@ proof fn loaded_van_is_parked(fleet: Fleet, town: Town, places: [Place], van: In
     fleet.crews[van].is_loaded()
   claim fleet.is_parked(fleet.crews[van])
 
-  prove fleet.is_crew_on_track(van, places) and fleet.holds_up(fleet.crews[van], places)
-
   if fleet.crews[van].job() is some(id) and places.find(:at(fleet.jobs[id].to)) is some(tenant) {
     job = fleet.jobs[id]
     prove is_on_route(town, job) and tenant != job.household
     prove fleet.is_load_on_track(tenant, town.households[tenant], places[tenant])
-    prove job.to == :home(town.households[tenant].home)
-    prove is_taken_home(fleet.jobs, tenant)
     if fleet.jobs.find_where(each => each.household == tenant and each.from is :home(_))
         is some(later) {
-      prove is_on_route(town, fleet.jobs[later])
       prove waits_for(job, fleet.jobs[later]) and not fleet.is_done(later)
-      prove every other, crew in fleet.crews {
-        not (crew.job() is some(held) and held == later)
-      } by {
-        only_loaded_vans_wait(fleet, town, places, other)
-        prove fleet.is_crew_on_track(other, places)
-      }
     }
   }
 }
@@ -245,31 +188,21 @@ proof fn every_job_is_done(fleet: Fleet, town: Town, places: [Place]) {
   require fleet.is_at_a_standstill(town, places)
   claim every id in 0..fleet.jobs.size { fleet.is_done(id) }
 
+  // Nothing holds up a load on its way to storage, so no empty van is left waiting there.
+  prove every crew in fleet.crews { crew.stage is :idle or crew.is_loaded() }
+
   prove every van, crew in fleet.crews { crew.stage is :idle or fleet.is_parked(crew) } by {
-    only_loaded_vans_wait(fleet, town, places, van)
     if crew.is_loaded() { loaded_van_is_parked(fleet, town, places, van) }
   }
 
   if fleet.next_job < fleet.jobs.size {
     prove fleet.is_parked(fleet.crews[0])
-    prove fleet.crews.size >= 2
     prove fleet.is_parked(fleet.crews[1]) and fleet.crews[0].job() != fleet.crews[1].job()
   }
-
-  prove fleet.next_job == fleet.jobs.size
 }
 
 proof fn standstill_is_the_end(fleet: Fleet, town: Town, places: [Place]) {
   claim if fleet.is_at_a_standstill(town, places) { is_all_delivered(town, places) }
 
-  if fleet.is_at_a_standstill(town, places) {
-    every_job_is_done(fleet, town, places)
-    prove every job in fleet.jobs { is_on_route(town, job) and has_had_effect(job, places) }
-    prove every id, household in town.households {
-      places[id] == :at(:home(household.offer else household.home))
-    } by {
-      prove fleet.is_load_on_track(id, household, places[id])
-      if household.offer is not none { prove is_taken_home(fleet.jobs, id) }
-    }
-  }
+  if fleet.is_at_a_standstill(town, places) { every_job_is_done(fleet, town, places) }
 }

@@ -22,7 +22,4 @@ spec fn Fleet.count_busy(self, now: Minute) -> Int { @crews.count(crew => crew.b
 proof fn fewer_are_busy(fleet: Fleet, now: Minute, next: Minute) {
   require now < next, any crew in fleet.crews { crew.busy_until == next }
   claim fleet.count_busy(next) < fleet.count_busy(now)
-
-  prove fleet.count_busy(next) + fleet.crews.count(crew => crew.busy_until == next)
-    <= fleet.count_busy(now)
 }

@@ -27,19 +27,3 @@ proof fn nobody_else_waits_for_chain(town: Town, jobs: [Job], chain: Chain, more
     }
   }
 }
-
-proof fn unrelated_jobs_join(town: Town, jobs: [Job], more: [Job]) {
-  require are_unrelated(jobs, more)
-  claim if are_routes(town, jobs) and are_routes(town, more) { are_routes(town, jobs + more) }
-  claim if parks_no_van(jobs) and parks_no_van(more) { parks_no_van(jobs + more) }
-  claim if parks_one_van_at_a_time(jobs) and parks_one_van_at_a_time(more) {
-    parks_one_van_at_a_time(jobs + more)
-  }
-
-  claim every id in 0..town.households.size {
-    if is_taken_home(jobs, id) or is_taken_home(more, id) { is_taken_home(jobs + more, id) }
-  }
-
-  prove every at, job in jobs { (jobs + more)[at] == job }
-  prove every at, job in more { (jobs + more)[jobs.size + at] == job }
-}
