@@ -117,6 +117,14 @@ pub fn Town.change_family(edit self, id: HouseholdId, family: Family) {
 }
 
 pub fn Town.objection(self, id: HouseholdId, home: Home) -> Objection? {
+  // Any other finished home can be offered, if it's no worse and nobody else is promised it.
+  spec asker = @households[id]
+  claim (result is none)
+    == (home != asker.home
+      and not @unfinished.has(home)
+      and asker.family.grumbles(home) <= asker.family.grumbles(asker.home)
+      and every at, other in @households { at == id or other.offer != home })
+
   household = @households[id]
   if household.home == home { return :lives_there }
   if @unfinished.has(home) { return :unfinished }
