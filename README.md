@@ -36,25 +36,48 @@ Here's part of that day's log:
 
 **Proved**
 - Nobody unloads into a home that still has someone's furniture in it (src/street.stet).
-- Each household always has exactly one home, and shares it with no other. No home is promised
-  twice, or to a household that would grumble more there (src/town.stet).
+- Each household always has exactly one home, which is finished, and shares it with no other. No home
+  is promised twice, or to a household that would grumble more there (src/town.stet).
+- Each mover is in exactly one chain or circle, and nobody else is in any (src/chains.stet).
+- The vans always finish, and take each household's furniture, which travels as one load, to the home
+  that it was promised. Everyone else's stays where it is (src/day.stet).
 - Each household ends Saturday in the home that it was promised, or else in its old one, and owns the
-  same furniture (src/game.stet).
+  same furniture. Nobody changes homes earlier in the week (src/game.stet).
+- Saturday is only refused if a move is stuck, movers have no van, a circle has one van and no
+  storage, the timetable runs past midnight, or the overtime is more than the cash. Holding it can't
+  hang or crash, short of a day so long that the clock overflows (src/day.stet, src/game.stet).
 - Saturday never begins with a move into an unfinished home, or the home of someone who's staying.
-  Reconsidering always comes to an end, leaves no such move, and reports each offer that it changes.
-  It leaves alone the moves that depend only on each other and on empty homes (src/fallout.stet).
-- The office's cash is never negative, and an order that it refuses changes nothing (src/game.stet).
+  Reconsidering always comes to an end, can't crash, and leaves no such move (src/fallout.stet).
+- When Friday comes, the offers change by the setbacks and reconsidered moves that it reports, and in
+  no other way. A household is only reconsidered if its new home isn't coming free. It gets the best
+  home that's free when its turn comes, and stays only if none is better than its own. Moves that
+  depend only on each other and on empty homes are left alone. The same goes for reconsidering after
+  Friday evening's changes (src/game.stet, src/plans.stet).
+- The office's cash is never negative. Building, hiring and overtime take exactly their price, each
+  year adds the grant, and nothing else changes it. An order that's refused changes nothing
+  (src/game.stet).
+- On Monday the office can hire whatever it can pay for, build likewise up to the year's limit, and
+  approve any other finished home that's no worse and isn't promised to someone else (src/game.stet).
+- Each new year starts with nothing hired, nobody barred for backing out, and all of its apartments
+  and Friday approvals still to use (src/game.stet).
+
+The proofs are about the game's state and the reports that it hands to the screens, and stop short of
+what's typed and printed. They take the grumbles, the prices and the timetable as the code works them
+out, and they trust Stet's libraries.
 
 **Checked as the game runs**
-- Each household's furniture, which travels as one load, reaches that household's home by midnight.
-  The day is played out and checked before anything changes.
-- Only an empty van is loaded, and only with furniture that's there.
-- The home that's found for a stuck household is one that it could be offered.
+- An order names one of the town's households and homes, and the days come in their order.
+- Newcomers take an empty home, and there's a surname left for them.
+- When the log names the household that a van is waiting for, there is one.
 
 **Only tested**
-- That a workable plan does get carried out. The tests try every plan for five households with one to
-  three vans, and random plans for a whole town.
 - That the printed log tells what happened. The tests play whole games at random, and follow the log
   as a reader would.
-- Which home a stuck household gets instead, the timetable, the prices, Friday's setbacks, the changes
-  between years, the score, and reading commands.
+- That `next` reconsiders stuck moves before it begins Saturday, and that a player can always get to
+  Saturday by hiring or canceling.
+- The timetable, and so which days run past midnight. The tests pin a few days to the minute, and
+  follow every plan for five households with one to three vans, and random plans for a whole town.
+- How grumbles are counted, the prices, the odds of Friday's setbacks, and the limit on Friday's
+  approvals.
+- The changes between years, and that the news tells them all.
+- The score, the other screens, and reading commands.
