@@ -38,6 +38,13 @@ test "offers follow the vacancy down a chain" {
   expect answer(["offers varga"]) == "There's no other home that the Vargas would take."
 }
 
+test "offers don't call a home unwanted when it's only promised or unfinished" {
+  expect answer(["approve moreno m9", "offers eriksen"])
+    == "Every other home that the Eriksens would take is promised or unfinished: M9."
+  expect answer(["build m 2", "approve goodall m19", "next", "offers m19"], seed: 6)
+    == "M19 won't be finished in time."
+}
+
 test "offers point out a swap that helps both sides, until one of them has a move" {
   expect answer(["offers"])
     .ends_with("The Chens in O13 and the Nguyens in O14 would both gain by a swap.")
