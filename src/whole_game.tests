@@ -1,4 +1,4 @@
-// Plays whole games through the player's own commands, and judges them by the printed log.
+// Plays whole games through the player's own commands, and judges them by what's printed.
 import random { Rng }
 import ./game { Game }
 import ./session
@@ -78,15 +78,22 @@ fn tenants_by_log(morning: Town, log: [Text]) -> Map<Text, Text> {
   living
 }
 
-// Checks each Saturday, and returns all their logs.
-fn play_at_random(seed: Int) -> List<Text> {
+// Checks each Saturday, and returns all their logs. `visit` sees the game after each Monday's and
+// Friday's orders, and on each Sunday that a player gets to see.
+fn play_at_random(seed: Int, visit: fn(Game)) -> List<Text> {
   var game = Game.new(seed), rng = random.stream(seed, 1), logs = List<Text>()
   for year in 1..=6 {
-    if year > 1 { _ = say(edit game, "next") }
+    if year > 1 {
+      visit(game)
+      _ = say(edit game, "next")
+    }
+
     for _ in 0..rng.below(50) { _ = say(edit game, random_order(game.town, edit rng)) }
+    visit(game)
     _ = say(edit game, "next")
     expect game.town.has_no_stuck_moves()
     for _ in 0..rng.below(5) { _ = say(edit game, random_order(game.town, edit rng)) }
+    visit(game)
 
     (morning, log) = reach_saturday(edit game)
     expect tenants_by_log(morning, log) == tenants(game.town)
@@ -100,15 +107,44 @@ fn play_at_random(seed: Int) -> List<Text> {
 }
 
 test "whatever the player orders, each log takes every household to one home" (seed: Int) {
-  _ = play_at_random(seed)
+  _ = play_at_random(seed, _ => {})
 }
 
 test "random play is busy enough to reach parked vans, storage and overtime" {
   var logs = List<Text>()
-  for seed in 0..20 { logs += play_at_random(seed) }
+  for seed in 0..20 {
+    logs += play_at_random(seed, _ => {})
+  }
+
   expect ["parks outside", "into storage", "Overtime"].all(
     words => logs.any(line => line.contains(words))
   )
+}
+
+// What the game would say to the line, unwrapped.
+fn would_say(take game: Game, line: Str) -> Text { say(edit game, line).join(" ") }
+
+test "offers say that there are no takers exactly when that's so" (seed: Int) {
+  _ = play_at_random(seed, game => {
+    town = game.town
+    var wanted = Set<Text>()
+    for id, household in town.households {
+      would_take = town.homes.filter(home => {
+        home != household.home
+          and household.gain(home) >= 0
+          and not game.arranged.backed_out.has(id)
+      })
+
+      wanted.extend(would_take.map(home => home.address()))
+      expect would_say(game, "offers {household.family.name}").contains("no other home")
+        == would_take.all(home => household.offer == home)
+    }
+
+    for home in town.homes {
+      expect would_say(game, "offers {home.address()}").contains("Nobody would")
+        == not (wanted.has(home.address()) or town.unfinished.has(home))
+    }
+  })
 }
 
 test "any line at all gets an answer" (line: Text) {
