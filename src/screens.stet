@@ -153,15 +153,25 @@ pub fn suggested_offers(game: Game) -> Lines {
 pub fn offers_to_household(game: Game, id: HouseholdId) -> Lines {
   town = game.town
   offers = open_offers(game).filter(offer => offer.id == id)
-  if offers.is_empty() {
-    return ["There's no other home that the {plural_name(town, id)} would take."]
+  if not offers.is_empty() { return offer_table(town, offers) }
+
+  household = town.households[id]
+  name = plural_name(town, id)
+  out_of_reach = town.homes.filter(home => {
+    home != household.home and household.offer != home and household.gain(home) >= 0
+  })
+
+  if out_of_reach.is_empty() or game.arranged.backed_out.has(id) {
+    return ["There's no other home that the {name} would take."]
   }
 
-  offer_table(town, offers)
+  addresses = out_of_reach.map(home => home.address()).join(", ")
+  paragraph("Every other home that the {name} would take is promised or unfinished: {addresses}.")
 }
 
 pub fn offers_of_home(game: Game, home: Home) -> Lines {
   town = game.town
+  if town.unfinished.has(home) { return ["{home.address()} won't be finished in time."] }
   if town.next_tenant(home) is some(id) {
     return ["{home.address()} is promised to the {plural_name(town, id)}."]
   }
