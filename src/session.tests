@@ -183,6 +183,21 @@ test "when a household backs out, the chain behind it is reconsidered on Friday"
   expect not answer(week + ["offers o16"], seed: 4).contains("Quill")
 }
 
+test "a household that has backed out isn't said to want to leave" {
+  week: List<Str> = [
+    "approve quill o16", "approve tembo o18", "approve zeller o17", "approve ito m8", "next",
+  ]
+  expect answer(week + ["offers tembo"], seed: 4)
+    .contains("O18  2 -> 0    keen     the Quills are staying")
+  expect answer(week + ["approve tembo o18"], seed: 4).replace("\n", " ")
+    == "The Tembos are promised O18, where the Quills are staying, so that move is stuck."
+      + " You have 1 approval left."
+  expect answer(week + ["approve tembo o18", "plan"], seed: 4)
+    .starts_with("STUCK on O18, where the Quills are staying:")
+  expect answer(week + ["requests"], seed: 4)
+    .ends_with("Quill      O18   3 rooms in Orchard  1: 1 room spare  staying")
+}
+
 test "nobody moves into an apartment that the builders haven't finished" {
   week: List<Str> = ["build m 2", "approve goodall m19", "next"]
   expect answer(week, seed: 6).starts_with("""
