@@ -121,8 +121,9 @@ test "random play is busy enough to reach parked vans, storage and overtime" {
   )
 }
 
-// What the game would say to the line, unwrapped.
-fn would_say(take game: Game, line: Str) -> Text { say(edit game, line).join(" ") }
+// These try the line on a copy of the game.
+fn would_print(take game: Game, line: Str) -> List<Text> { say(edit game, line) }
+fn would_say(game: Game, line: Str) -> Text { would_print(game, line).join(" ") }
 
 test "offers say that there are no takers exactly when that's so" (seed: Int) {
   _ = play_at_random(seed, game => {
@@ -143,6 +144,34 @@ test "offers say that there are no takers exactly when that's so" (seed: Int) {
     for home in town.homes {
       expect would_say(game, "offers {home.address()}").contains("Nobody would")
         == not (wanted.has(home.address()) or town.unfinished.has(home))
+    }
+  })
+}
+
+// Whether the office would refuse to approve any move for the household, since it has backed out.
+fn has_made_up_its_mind(game: Game, name: Str) -> Bool {
+  would_say(game, "approve {name} 1").contains("made up their minds")
+}
+
+test "every screen says that a household is staying exactly when it has backed out" (seed: Int) {
+  var rng = random.stream(seed, 2)
+  _ = play_at_random(seed, game => {
+    requests = would_print(game, "requests")
+    overview = would_say(game, "plan") + would_say(game, "offers")
+    for tenant in game.town.households {
+      name = tenant.family.name
+      is_staying = has_made_up_its_mind(game, name)
+      for row in requests {
+        if row.words().first() == name { expect row.ends_with("staying") == is_staying }
+      }
+
+      other = game.town.households[rng.below(game.town.households.size)].family.name
+      address = tenant.home.address()
+      questions: List<Text> = ["offers {address}", "offers {other}", "approve {other} {address}"]
+      said = overview + questions.map(line => would_say(game, line)).join(" ")
+      for phrase in ["are staying", "are leaving", "want to leave", "are content"] {
+        if said.contains("the {name}s {phrase}") { expect (phrase == "are staying") == is_staying }
+      }
     }
   })
 }
