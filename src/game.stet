@@ -78,6 +78,13 @@ pub fn Game.new(seed: Int) -> Game {
   Game { town, rng }
 }
 
+pub fn Game.has_backed_out(self, id: HouseholdId) -> Bool { @arranged.backed_out.has(id) }
+
+// Whether the home's tenant has backed out, so that it can't come free this year.
+pub fn Game.is_kept(self, home: Home) -> Bool {
+  @town.tenant(home) is some(id) and @has_backed_out(id)
+}
+
 pub fn Game.approve(edit self, id: HouseholdId, home: Home) {
   claim if fails { identical(self, old self) }
   claim if succeeds { plan_of(@town) == plan_of(old @town).with_offer(id, home) }
@@ -85,7 +92,7 @@ pub fn Game.approve(edit self, id: HouseholdId, home: Home) {
   claim if @phase is :monday and (old @town).objection(id, home) is none { succeeds }
 
   if @phase is :sunday { fail Refusal.office_closed }
-  if @arranged.backed_out.has(id) { fail Refusal.backed_out(id) }
+  if @has_backed_out(id) { fail Refusal.backed_out(id) }
   if @town.households[id].offer == home { return }
   if @arranged.calls_left == 0 { fail Refusal.no_calls_left }
 

@@ -74,7 +74,7 @@ pub fn requests(game: Game) -> Lines {
       household.home.address(),
       describe_needs(household.family),
       "{household.grumbles()}: {complaints(household.family, household.home)}",
-      household.offer?.address() else "",
+      describe_offer(game, household),
     ])
   }
 
@@ -86,6 +86,10 @@ pub fn requests(game: Game) -> Lines {
   lines
 }
 
+fn describe_offer(game: Game, household: Household) -> Text {
+  if game.is_kept(household.home) { "staying" } else { household.offer?.address() else "" }
+}
+
 data Offer { id: HouseholdId, home: Home, gain: Int }
 
 // Every offer that could be approved and hasn't been, with the most helpful first.
@@ -94,7 +98,7 @@ fn open_offers(game: Game) -> List<Offer> {
   var offers = List<Offer>()
   for home in town.homes {
     for id, household in town.households {
-      if game.arranged.backed_out.has(id) { continue }
+      if game.has_backed_out(id) { continue }
       if household.offer != home and town.objection(id, home) is none {
         offers.push(Offer { id, home, gain: household.gain(home) })
       }
@@ -104,17 +108,17 @@ fn open_offers(game: Game) -> List<Offer> {
   offers.sorted_by(offer => -offer.gain)
 }
 
-fn offer_table(town: Town, offers: [Offer]) -> Lines {
+fn offer_table(game: Game, offers: [Offer]) -> Lines {
   var rows: List<List<Text>> = [["Household", "From", "To", "Grumbles", "Mood", "Where"]]
   for offer in offers {
-    household = town.households[offer.id]
+    household = game.town.households[offer.id]
     rows.push([
       household.family.name,
       household.home.address(),
       offer.home.address(),
       "{household.grumbles()} -> {household.family.grumbles(offer.home)}",
       mood(household, offer.home).name,
-      describe_tenant(town, offer.home),
+      describe_tenant(game, offer.home),
     ])
   }
 
@@ -133,7 +137,7 @@ pub fn suggested_offers(game: Game) -> Lines {
         + " offers HOME to see who'd move as a favor."
     )
   } else {
-    offer_table(town, into_free_homes)
+    offer_table(game, into_free_homes)
   }
 
   for at, first in helpful {
@@ -153,7 +157,7 @@ pub fn suggested_offers(game: Game) -> Lines {
 pub fn offers_to_household(game: Game, id: HouseholdId) -> Lines {
   town = game.town
   offers = open_offers(game).filter(offer => offer.id == id)
-  if not offers.is_empty() { return offer_table(town, offers) }
+  if not offers.is_empty() { return offer_table(game, offers) }
 
   household = town.households[id]
   name = plural_name(town, id)
@@ -161,7 +165,7 @@ pub fn offers_to_household(game: Game, id: HouseholdId) -> Lines {
     home != household.home and household.offer != home and household.gain(home) >= 0
   })
 
-  if out_of_reach.is_empty() or game.arranged.backed_out.has(id) {
+  if out_of_reach.is_empty() or game.has_backed_out(id) {
     return ["There's no other home that the {name} would take."]
   }
 
@@ -178,5 +182,5 @@ pub fn offers_of_home(game: Game, home: Home) -> Lines {
 
   offers = open_offers(game).filter(offer => offer.home == home)
   if offers.is_empty() { return ["Nobody would move to {home.address()}."] }
-  offer_table(town, offers)
+  offer_table(game, offers)
 }

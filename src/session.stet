@@ -31,7 +31,7 @@ fn obey(edit game: Game, command: Command) -> Lines {
     :offers_of_home(home) => screens.offers_of_home(game, home)
     :approve(id, home) => {
       game.approve(id, home)
-      var text = confirm_approval(game.town, id, home)
+      var text = confirm_approval(game, id, home)
       if game.phase is :friday {
         text += " You have {game.arranged.calls_left.with_noun("approval")} left."
       }
@@ -63,13 +63,18 @@ fn obey(edit game: Game, command: Command) -> Lines {
   }
 }
 
-fn confirm_approval(town: Town, id: HouseholdId, home: Home) -> Text {
+fn confirm_approval(game: Game, id: HouseholdId, home: Home) -> Text {
+  town = game.town
   old_home = town.households[id].home
   var text = "The {plural_name(town, id)} are promised {home.address()}"
+  if game.is_kept(home) {
+    return "{text}, where {describe_tenant(game, home)}, so that move is stuck."
+  }
+
   text += if town.comes_free(home) {
     "."
   } else {
-    ", where {describe_tenant(town, home)} but have no move approved."
+    ", where {describe_tenant(game, home)} but have no move approved."
   }
 
   text += " That frees {old_home.address()}"

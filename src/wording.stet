@@ -3,6 +3,7 @@ import unicode
 import unicode/wrapping
 import ./day { Equipment }
 import ./families { Family }
+import ./game { Game }
 import ./homes { Home }
 import ./street { Minute }
 import ./town { HouseholdId, Town }
@@ -44,12 +45,14 @@ pub fn describe_equipment(equipment: Equipment) -> Text {
 pub fn plural_name(town: Town, id: HouseholdId) -> Text { "{town.households[id].family.name}s" }
 
 // Whether a home is likely to come free, in words that follow "where".
-pub fn describe_tenant(town: Town, home: Home) -> Text {
+pub fn describe_tenant(game: Game, home: Home) -> Text {
+  town = game.town
   if town.unfinished.has(home) { return "the builders are still at work" }
   id = town.tenant(home) else return "nobody lives"
   tenant = town.households[id]
   name = plural_name(town, id)
   if tenant.offer is not none { return "the {name} are leaving" }
+  if game.has_backed_out(id) { return "the {name} are staying" }
   if tenant.grumbles() > 0 { "the {name} want to leave" } else { "the {name} are content" }
 }
 
