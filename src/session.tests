@@ -229,6 +229,10 @@ test "the office is closed on Sunday, and opens again with a grant and the reque
   expect next_year.contains("* will leave town")
 }
 
+test "on Sunday it's too late to keep a household that's leaving town" {
+  expect answer(List.filled(5, "next") + ["requests"]).ends_with("  * will leave town")
+}
+
 test "nobody threatens to leave in the last year, when it's too late to count" {
   expect answer(List.filled(12, "next")).contains("* will leave town")
   last_year = answer(List.filled(15, "next"))
