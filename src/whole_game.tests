@@ -176,6 +176,28 @@ test "every screen says that a household is staying exactly when it has backed o
   })
 }
 
+test "two bad Saturdays in a row drive a household out, and the warning is true on each day" (
+  seed: Int,
+) {
+  var had_bad_saturday = Set<Text>()
+  _ = play_at_random(seed, game => {
+    badly_housed =
+      game.town.households.filter(each => each.grumbles() >= 2).map(each => each.family.name)
+    at_risk = badly_housed.filter(name => had_bad_saturday.has(name) and game.year < 6)
+    requests = would_say(game, "requests")
+    expect at_risk.all(name => requests.contains("{name} *"))
+    expect requests.count("*") - requests.count("* will leave town") == at_risk.size
+    expect requests.contains("unless Saturday") == (at_risk.size > 0 and game.phase is not :sunday)
+
+    if game.phase is :sunday {
+      news = would_say(game, "next")
+      expect at_risk.all(name => news.contains("The {name}s give up"))
+      expect news.count("give up") == at_risk.size
+      had_bad_saturday = Set.of(badly_housed).difference(Set.of(at_risk))
+    }
+  })
+}
+
 test "any line at all gets an answer" (line: Text) {
   var game = Game.new(1)
   _ = say(edit game, line)
