@@ -80,7 +80,12 @@ pub fn requests(game: Game) -> Lines {
 
   var lines = columns(rows)
   if waiting.any(household => might_leave(game, household)) {
-    lines.push("  * will leave town, unless Saturday brings them down to 1 grumble or none")
+    var warning = "  * will leave town"
+    if game.phase is not :sunday {
+      warning += ", unless Saturday brings them down to 1 grumble or none"
+    }
+
+    lines.push(warning)
   }
 
   lines
