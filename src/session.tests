@@ -110,6 +110,8 @@ test "hiring is paid for, refunded, and answered with a forecast" {
     .starts_with("You have 2 vans, with 300 crowns left. The day would end at")
   expect answer(["storage on", "vans 1"]).starts_with("You have 1 van and storage, with 360")
   expect answer(["vans 6"]) == "That takes 600 crowns, and you have 500."
+  expect answer(List.filled(4, "next") + ["vans 6"])
+    == "That takes 1,200 crowns, and you have 1,000."
   expect answer([each("vans -1", "vans 7", "vans 9223372036854775808")])
     == "You can hire from 0 to 6 vans."
 }
