@@ -105,7 +105,7 @@ fn explain_refusal(game: Game, refusal: Refusal) -> Text {
   match refusal {
     :bad_offer(id, home, objection) => explain_objection(game.town, id, home, objection)
     :not_moving(id) => "The {plural_name(game.town, id)} have no move to cancel."
-    :cannot_afford(price) => "That takes {crowns(price)}, and you have {game.cash}."
+    :cannot_afford(price) => "That takes {crowns(price)}, and you have {game.cash.with_commas()}."
     :office_closed => "The office is closed on Sunday. Type next to go on."
     :builders_busy => "The builders can only finish {builds_per_year} apartments a year."
     :too_late_to_build => "Nobody can build an apartment overnight."
@@ -113,7 +113,7 @@ fn explain_refusal(game: Game, refusal: Refusal) -> Text {
     :no_calls_left => "It's too late at night to call anyone else."
     :cannot_begin(obstacle) => "Saturday can't begin. {plan_screen.explain_obstacle(obstacle)}"
     :cannot_afford_overtime(price) => {
-      "Saturday can't begin. Overtime would take {crowns(price)}, and you have {game.cash}."
+      "Saturday can't begin. Overtime would take {crowns(price)}, and you have {game.cash.with_commas()}."
         + " Cancel a move to shorten the day."
     }
   }
