@@ -4,7 +4,7 @@ import ./day { Equipment, Obstacle }
 import ./fallout { Reconsidered }
 import ./fleet
 import ./homes { District, Home, Rooms }
-import ./plans { is_true_report, keeps_independent_moves, plan_of, wastes_no_home }
+import ./plans { Plan, is_true_report, keeps_independent_moves, plan_of, wastes_no_home }
 import ./prices
 import ./score { Record }
 import ./seasons { News }
@@ -91,6 +91,18 @@ pub fn Game.approve(edit self, id: HouseholdId, home: Home) {
   claim if @phase is :sunday or @arranged.backed_out.has(id) { fails }
   claim if @phase is :monday and (old @town).objection(id, home) is none { succeeds }
 
+  // On Friday, each new promise takes one of the evening's approvals.
+  spec is_new = (old @town.households)[id].offer != home
+  claim if @phase is :friday and not @arranged.backed_out.has(id) and is_new {
+    succeeds == (old @arranged.calls_left > 0 and (old @town).objection(id, home) is none)
+  }
+
+  claim if succeeds and @phase is :friday and is_new {
+    @arranged == Arrangements { ..old @arranged, calls_left: old @arranged.calls_left - 1 }
+  } else {
+    @arranged == old @arranged
+  }
+
   if @phase is :sunday { fail Refusal.office_closed }
   if @has_backed_out(id) { fail Refusal.backed_out(id) }
   if @town.households[id].offer == home { return }
@@ -118,6 +130,15 @@ pub fn Game.build(edit self, district: District, rooms: Rooms) -> Home {
   claim if fails { identical(self, old self) }
   claim if succeeds { @cash == old @cash - prices.building_price(rooms) }
 
+  // The town gains the apartment that was ordered, and it counts once toward the year's limit.
+  claim if succeeds {
+    result.district == district
+      and result.rooms == rooms
+      and plan_of(@town) == Plan { ..plan_of(old @town), homes: old @town.homes + [result] }
+      and @arranged
+        == Arrangements { ..old @arranged, new_homes: old @arranged.new_homes + [result] }
+  }
+
   if @phase is :sunday { fail Refusal.office_closed }
   if @phase is :friday { fail Refusal.too_late_to_build }
   if @arranged.new_homes.size >= builds_per_year { fail Refusal.builders_busy }
@@ -133,8 +154,10 @@ pub fn Game.hire(edit self, equipment: Equipment) {
   claim fails == (old @phase is :sunday or price > old @cash)
   claim if fails { identical(self, old self) }
   claim if succeeds {
-    @arranged.equipment == equipment and @cash == old @cash - price
+    @arranged == Arrangements { ..old @arranged, equipment } and @cash == old @cash - price
   }
+
+  claim plan_of(@town) == plan_of(old @town)
 
   if @phase is :sunday { fail Refusal.office_closed }
   @pay(prices.hiring_price(@arranged.equipment, equipment, is_last_minute: @phase is :friday))
@@ -151,9 +174,14 @@ pub fn Game.begin_friday(edit self) -> Friday {
   claim keeps_independent_moves(upset, plan_of(@town))
   claim wastes_no_home(upset, plan_of(@town))
 
+  // Everyone who backs out is barred for the year, and nobody else. What's hired stays hired.
+  claim @arranged.backed_out == setbacks.who_backed_out(result.setbacks)
+  claim @arranged == Arrangements { ..old @arranged, backed_out: @arranged.backed_out }
+
   news = setbacks.draw(@town, @arranged.new_homes, edit @rng)
   for at, setback in news {
     invariant plan_of(@town) == plan_of(old @town).after_setbacks(news[..at])
+    invariant @arranged.backed_out == setbacks.who_backed_out(news[..at])
 
     match setback {
       :unfinished(home) => @town.delay(home)

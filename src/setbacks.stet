@@ -28,6 +28,10 @@ const excuses: List<Text> = [
 
 pub type Setback = backed_out(HouseholdId, excuse: Text) | unfinished(Home)
 
+pub spec fn who_backed_out(setbacks: [Setback]) -> List<HouseholdId> {
+  setbacks.filter_map(setback => if setback is :backed_out(id, _) { id } else { none })
+}
+
 // The less a household gains by a move, the likelier it is to back out.
 pub fn mood(household: Household, home: Home) -> Mood {
   gain = household.gain(home)
