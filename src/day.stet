@@ -42,6 +42,11 @@ pub fn play_out(town: Town, equipment: Equipment) -> Street {
 
   claim if fails :ends_too_late(end) { end > midnight }
 
+  // A day without moves is never refused, and takes no time.
+  claim if every household in town.households { household.offer is none } {
+    succeeds and result.now == day_start
+  }
+
   // Any other plan is carried out.
   claim terminates
   claim never panics except [fleet.minutes_after]

@@ -30,12 +30,19 @@ pub fn work_until_done(town: Town, edit street: Street, take jobs: List<Job>, va
   proved require is_workable(town, jobs, vans)
   proved require street.places == town.households.map(each => Place.at(:home(each.home)))
   claim is_all_delivered(town, street.places)
+  claim if (old jobs).is_empty() { street.now == old street.now }
   claim terminates
 
   var fleet = Fleet { crews: List.filled(vans, Crew { busy_until: street.now }), jobs }
   loop {
     invariant is_workable(town, fleet.jobs, fleet.crews.size)
       and fleet.is_on_track(town, street.places)
+    invariant if (old jobs).is_empty() {
+      street.now == old street.now
+        and fleet.stages_left() == 0
+        and fleet.count_busy(street.now) == 0
+    }
+
     decreases (fleet.stages_left(), fleet.count_busy(street.now))
 
     if fleet.take_turns(town, edit street) { continue }

@@ -227,6 +227,11 @@ pub fn Game.hold_moving_day(edit self) -> MovingDay {
     == (day.play_out(old @town, old @arranged.equipment) returns forecast
       and prices.overtime(forecast.now) <= old @cash)
 
+  // The office is never trapped on Friday: with every move canceled, the day is held for nothing.
+  claim if every household in old @town.households { household.offer is none } {
+    succeeds and @cash == old @cash
+  }
+
   // The overtime that's announced is what's due, and what's paid.
   claim if succeeds {
     result.overtime == prices.overtime(result.street.now) and @cash == old @cash - result.overtime
