@@ -63,10 +63,16 @@ test "each spare home has an even chance of drawing newcomers, whom it suits" {
   expect 1_400 < arrivals < 1_600
 }
 
-data Entry { home: Home, people: Int, work: District }
+data Entry { home: Home, people: Int, work: District, heirloom: Heirloom }
 
 fn entry_for(household: Household) -> Entry {
-  Entry { home: household.home, people: household.family.people, work: household.family.work }
+  family = household.family
+  Entry {
+    home: household.home,
+    people: family.people,
+    work: family.work,
+    heirloom: family.heirloom,
+  }
 }
 
 fn census(town: Town) -> Map<Text, Entry> {

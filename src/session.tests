@@ -109,6 +109,7 @@ test "hiring is paid for, refunded, and answered with a forecast" {
   expect answer(swap + ["vans 5", "vans 2"])
     .starts_with("You have 2 vans, with 300 crowns left. The day would end at")
   expect answer(["storage on", "vans 1"]).starts_with("You have 1 van and storage, with 360")
+  expect answer(["vans 1", "storage on", "storage off"]).starts_with("You have 1 van, with 400")
   expect answer(["vans 6"]) == "That takes 600 crowns, and you have 500."
   expect answer(List.filled(4, "next") + ["vans 6"])
     == "That takes 1,200 crowns, and you have 1,000."
@@ -152,6 +153,12 @@ test "the forecast doesn't warn of overtime that takes exactly the last crown" {
   week = swap + ["build harbor 4", "approve patel h19", "vans 1", "storage on"]
   expect answer(week + ["plan"]).ends_with("60 crowns in overtime.")
   expect answer(week + ["next", "next", "plan"]).contains("with 0 crowns left")
+}
+
+test "the forecast says how far past midnight the day would run, rounded up to the hour" {
+  expect plan_screen.explain_obstacle(:ends_too_late(24 * 60 + each(5, 60)))
+    .contains("about 1 hour past")
+  expect plan_screen.explain_obstacle(:ends_too_late(27 * 60)).contains("about 3 hours past")
 }
 
 test "stuck moves are reconsidered before the day begins" {
