@@ -2,10 +2,21 @@
 
 ## Open questions
 - SPEC.md doesn't say what "reconsidered" means. Here a household whose new home won't come free is
-  given the best other home that will, if that beats the one it has. Otherwise it stays, and whoever
+  given the best other free home, if that beats the one it has. Otherwise it stays, and whoever
   wanted its home is reconsidered in turn.
+  - Should a home count as free while its tenant's own move is stuck? Here it does, since the tenant
+    may yet be found a home. So a household can be given one and lose it again, while an empty home
+    that it would have taken goes to someone else. Offering only homes that are sure to come free
+    would prevent that, but would miss some moves that can be made.
+  - May reconsidering close a circle that the hired vans can't do? Here it may, and a player with one
+    van then has to hire more at Friday's price, or cancel. It could pass over such homes instead.
 - SPEC.md doesn't say what happens when there aren't enough vans. Here Saturday doesn't begin until
-  the moves can all be finished, so the player has to hire more or cancel some.
+  the moves can all be finished, so the player has to hire more or cancel some. The game could call
+  off the moves that don't fit instead.
+- Should storage be used when parking a van would be quicker? Here it always is if it's rented, so
+  renting it can make the day longer. The crews could take whichever way ends sooner.
+- Should a van or storage that's given back on Friday be free to take again? Here it costs double,
+  though it was paid for and never refunded.
 
 ## Rules that must always hold
 1. Nobody unloads into a home that's still occupied.
@@ -21,6 +32,9 @@ The game's `help` gives the prices, the grumbles and the scoring.
 - A year has three stops: Monday for planning, Friday evening, and Sunday, when orders are refused.
 - A move can be approved before the home's tenant has one. If that's still so on Friday, it's stuck,
   and is reconsidered like a move that fell through.
+- On Friday that goes even for the home of a household that has backed out. The game says that the
+  move is stuck, and it still takes one of the evening's approvals.
+- `offers` still lists moves on Sunday, and when Friday's approvals are used up.
 - Approving a second home for a household replaces the first.
 - On Friday a mover backs out 1 time in 20 if it would lose 2 grumbles or more, 1 in 8 if it would
   lose 1, and 1 in 3 if none. It can't be approved again that year.
@@ -34,7 +48,8 @@ The game's `help` gives the prices, the grumbles and the scoring.
   its van, so a circle needs two.
 - Each year eight households grow, shrink or change jobs, or all of them if there are fewer. A spare
   room makes growing likelier, and a missing one makes shrinking likelier.
-- Between years, each empty home beyond two has an even chance of being taken by newcomers.
+- Between years, each empty home beyond two has an even chance of being taken by newcomers. That
+  leaves out late apartments, and the homes of households that are only now leaving town.
 - Nobody leaves town after the last year.
 - A name may be typed in the plural, an address by its number, and a district by its first letter.
 - The end of the input ends the game, with exit code 0.

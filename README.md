@@ -46,18 +46,25 @@ Here's part of that day's log:
 - Saturday is only refused if a move is stuck, movers have no van, a circle has one van and no
   storage, the timetable runs past midnight, or the overtime is more than the cash. Holding it can't
   hang or crash, short of a day so long that the clock overflows (src/day.stet, src/game.stet).
+- A Saturday with every move canceled is never refused, and costs nothing (src/game.stet).
 - Saturday never begins with a move into an unfinished home, or the home of someone who's staying.
   Reconsidering always comes to an end, can't crash, and leaves no such move (src/fallout.stet).
 - When Friday comes, the offers change by the setbacks and reconsidered moves that it reports, and in
   no other way. A household is only reconsidered if its new home isn't coming free. It gets the best
-  home that's free when its turn comes, and stays only if none is better than its own. Moves that
-  depend only on each other and on empty homes are left alone. The same goes for reconsidering after
-  Friday evening's changes (src/game.stet, src/plans.stet).
+  home that's free when its turn comes, and stays only if none is better than its own. A finished
+  home counts as free if it isn't promised and any tenant has a move approved, even one that's stuck,
+  so a household can lose the home that it was found. Moves that depend only on each other and on
+  empty homes are left alone. The same goes for reconsidering after Friday evening's changes
+  (src/game.stet, src/plans.stet).
 - The office's cash is never negative. Building, hiring and overtime take exactly their price, each
   year adds the grant, and nothing else changes it. An order that's refused changes nothing
   (src/game.stet).
 - On Monday the office can hire whatever it can pay for, build likewise up to the year's limit, and
   approve any other finished home that's no worse and isn't promised to someone else (src/game.stet).
+- On Friday the same goes for approving while the evening's approvals last, and each new promise takes
+  one. Everyone who backed out is barred, and nobody else (src/game.stet).
+- Building adds just the apartment that was ordered, which counts once toward the limit. Building and
+  hiring change no promise, and nothing but hiring changes what's hired for Saturday (src/game.stet).
 - Each new year starts with nothing hired, nobody barred for backing out, and all of its apartments
   and Friday approvals still to use (src/game.stet).
 
@@ -73,11 +80,11 @@ out, and they trust Stet's libraries.
 **Only tested**
 - That the printed log tells what happened. The tests play whole games at random, and follow the log
   as a reader would.
-- That `next` reconsiders stuck moves before it begins Saturday, and that a player can always get to
-  Saturday by hiring or canceling.
+- That `next` reconsiders stuck moves before it begins Saturday.
 - The timetable, and so which days run past midnight. The tests pin a few days to the minute, and
   follow every plan for five households with one to three vans, and random plans for a whole town.
-- How grumbles are counted, the prices, the odds of Friday's setbacks, and the limit on Friday's
-  approvals.
-- The changes between years, and that the news tells them all.
+- How grumbles are counted, the prices, the odds of Friday's setbacks, and that the limits on
+  apartments and on Friday's approvals are both two.
+- The changes between years, that the news tells them all, and that everyone who stays in town keeps
+  their home and their heirloom meanwhile.
 - The score, the other screens, and reading commands.

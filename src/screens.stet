@@ -97,7 +97,8 @@ fn describe_offer(game: Game, household: Household) -> Text {
 
 data Offer { id: HouseholdId, home: Home, gain: Int }
 
-// Every offer that could be approved and hasn't been, with the most helpful first.
+// Every offer that a household would accept, of a finished home that isn't promised yet, with the
+// most helpful first.
 fn open_offers(game: Game) -> List<Offer> {
   town = game.town
   var offers = List<Offer>()
