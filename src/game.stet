@@ -40,6 +40,10 @@ pub type Game {
   claim every method except [build, hire, pay, hold_moving_day, begin_next_year] {
     @cash == old @cash
   }
+  // What's hired stays hired until Saturday is over.
+  claim every method except [hire, hold_moving_day] {
+    @arranged.equipment == old @arranged.equipment
+  }
   // Nobody changes homes during the week.
   claim every method except [hold_moving_day, begin_next_year] {
     @town.households.size == old @town.households.size and every id, was in old @town.households {
@@ -174,7 +178,7 @@ pub fn Game.begin_friday(edit self) -> Friday {
   claim keeps_independent_moves(upset, plan_of(@town))
   claim wastes_no_home(upset, plan_of(@town))
 
-  // Everyone who backs out is barred for the year, and nobody else. What's hired stays hired.
+  // Everyone who backs out is barred for the year, and nobody else.
   claim @arranged.backed_out == setbacks.who_backed_out(result.setbacks)
   claim @arranged == Arrangements { ..old @arranged, backed_out: @arranged.backed_out }
 
@@ -201,6 +205,7 @@ pub fn Game.reconsider(edit self) -> List<Reconsidered> {
   claim is_true_report(result, plan_of(old @town), plan_of(@town))
   claim keeps_independent_moves(plan_of(old @town), plan_of(@town))
   claim wastes_no_home(plan_of(old @town), plan_of(@town))
+  claim @arranged == old @arranged
 
   fallout.reconsider(edit @town)
 }
