@@ -138,6 +138,29 @@ test "Saturday plays out in a log" {
     .contains("Van 1 parks outside O13 with the Nguyens'")
 }
 
+test "storage is left unused if parking a van is quicker, and still costs its rent" {
+  week = swap + ["vans 2", "storage on"]
+  expect answer(week)
+    == "You have 2 vans and storage, with 260 crowns left. The day would end at 10:45."
+  expect answer(week + ["next", "next"]) == answer(swap + ["vans 2", "next", "next"])
+}
+
+test "storage is used if that's quicker than parking a van" {
+  week: List<Str> = ["approve kowal m9", "approve farrow m11", "approve ito h4", "vans 2"]
+  expect answer(week, seed: 45).ends_with("The day would end at 14:20.")
+  expect answer(week + ["storage on"], seed: 45).ends_with("The day would end at 13:20.")
+}
+
+test "renting storage doesn't push a day with two circles past midnight" {
+  week: List<Str> = [
+    "approve zeller o16", "approve ito m8", "approve chen m10", "approve eriksen m9",
+    "approve wren o13", "approve yoon m12", "approve varga h6", "approve tembo o18",
+    "approve quill o17", "vans 2", "storage on",
+  ]
+  expect answer(week, seed: 4)
+    .ends_with("260 crowns left. The day would end at 21:15,\nand cost 140 crowns in overtime.")
+}
+
 test "Saturday waits until there are vans for it, and money for the overtime" {
   expect answer(swap + ["next", "next"]) == "Saturday can't begin. Nobody can move without a van."
 
