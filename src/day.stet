@@ -66,3 +66,10 @@ pub fn play_out(town: Town, equipment: Equipment) -> Street {
   if street.now > midnight { fail Obstacle.ends_too_late(street.now) }
   street
 }
+
+// Any day that can be held without storage can be held with it, and ends no later.
+pub proof fn storage_never_hurts(town: Town, vans: VanCount) {
+  claim if play_out(town, Equipment { vans }) returns plain {
+    play_out(town, Equipment { vans, has_storage: true }) returns rented and rented.now <= plain.now
+  }
+}

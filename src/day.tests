@@ -133,6 +133,28 @@ test "every plan for five households is carried out, or refused for a reason" {
   for_every_plan(5, town => check_day(town, equipment))
 }
 
+// The day as it would go if every circle went through storage, or none did.
+fn day_by_one_way(town: Town, vans: VanCount, uses_storage: Bool) -> Street {
+  var street = Street.new(town, day_start)
+  work_until_done(town, edit street, list_jobs(town, find_chains(town), uses_storage), vans)
+  street
+}
+
+test "with storage and a van to park, the crews take the quicker way, and storage on a tie" {
+  vans = VanCount(each(2, 3, 6))
+  var ties = 0
+  for_every_plan(5, town => {
+    if not town.has_no_stuck_moves() { return }
+    stored = day_by_one_way(town, vans, uses_storage: true)
+    parked = day_by_one_way(town, vans, uses_storage: false)
+    if stored.now == parked.now and stored != parked { ties += 1 }
+    expect play_out(town, Equipment { vans, has_storage: true })
+      == if parked.now < stored.now { parked } else { stored }
+  })
+
+  expect ties > 0
+}
+
 test "a whole town can move at once, in any mix of chains and circles" (
   seed: Int,
   equipment: Equipment,
