@@ -1,6 +1,10 @@
 # Notes
 
 ## Open questions
+- Should `storage on` be refused if its rent leaves too little for the overtime? Unused storage still
+  costs its rent, so with 150 crowns and 140 of overtime, renting it holds Saturday up. Here rule 7 is
+  taken to be about the timetable, so the order goes through and the forecast warns of it. On Monday
+  `storage off` undoes it, but on Friday the player has to shorten the day.
 - SPEC.md doesn't say what "reconsidered" means. Here a household whose new home won't come free is
   given the best other free home, if that beats the one it has. Otherwise it stays, and whoever
   wanted its home is reconsidered in turn.
@@ -13,8 +17,6 @@
 - SPEC.md doesn't say what happens when there aren't enough vans. Here Saturday doesn't begin until
   the moves can all be finished, so the player has to hire more or cancel some. The game could call
   off the moves that don't fit instead.
-- Should storage be used when parking a van would be quicker? Here it always is if it's rented, so
-  renting it can make the day longer. The crews could take whichever way ends sooner.
 - Should a van or storage that's given back on Friday be free to take again? Here it costs double,
   though it was paid for and never refunded.
 
@@ -26,6 +28,8 @@
    and the moves that don't depend on it are left alone.
 5. No home is promised to two households, and nobody is moved to a home that suits them worse.
 6. The office never spends money that it doesn't have, and an order that's refused changes nothing.
+7. Renting storage never makes a day end later, or stops one that could have been held (but see the
+   open question about its rent).
 
 ## Other rules
 The game's `help` gives the prices, the grumbles and the scoring.
@@ -44,8 +48,10 @@ The game's `help` gives the prices, the grumbles and the scoring.
 - If Friday evening's changes leave a move stuck, `next` reconsiders it and stops to show the outcome.
 - Saturday doesn't begin if it would end after midnight, or if its overtime can't be paid.
 - At most six vans can be hired, and each carries one household's furniture at a time.
-- If storage is rented, every circle sends its lightest load through it. Otherwise that load waits on
-  its van, so a circle needs two.
+- A circle's lightest load either goes through storage, or waits on its van, which takes two vans.
+- With storage and two vans or more, the crews send every circle through storage or none, whichever
+  ends the day sooner. On a tie, or with one van, they use storage. The forecast, the log, the overtime
+  and the midnight limit all go by that way, and unused storage still costs its rent.
 - Each year eight households grow, shrink or change jobs, or all of them if there are fewer. A spare
   room makes growing likelier, and a missing one makes shrinking likelier.
 - Between years, each empty home beyond two has an even chance of being taken by newcomers. That

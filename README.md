@@ -46,6 +46,9 @@ Here's part of that day's log:
 - Saturday is only refused if a move is stuck, movers have no van, a circle has one van and no
   storage, the timetable runs past midnight, or the overtime is more than the cash. Holding it can't
   hang or crash, short of a day so long that the clock overflows (src/day.stet, src/game.stet).
+- With the same moves and vans, a day that can be finished by midnight without storage can be with
+  it, and ends no later. That leaves out the rent, which can take cash that the overtime needed
+  (src/day.stet).
 - A Saturday with every move canceled is never refused, and costs nothing (src/game.stet).
 - Saturday never begins with a move into an unfinished home, or the home of someone who's staying.
   Reconsidering always comes to an end, can't crash, and leaves no such move (src/fallout.stet).
@@ -83,6 +86,7 @@ out, and they trust Stet's libraries.
 - That `next` reconsiders stuck moves before it begins Saturday.
 - The timetable, and so which days run past midnight. The tests pin a few days to the minute, and
   follow every plan for five households with one to three vans, and random plans for a whole town.
+- That the crews do use storage when it's quicker, and on a tie.
 - How grumbles are counted, the prices, the odds of Friday's setbacks, and that the limits on
   apartments and on Friday's approvals are both two.
 - The changes between years, that the news tells them all, and that everyone who stays in town keeps

@@ -1,7 +1,7 @@
 // Decides whether moving day can be held, and plays it out.
 import ./chains { find_chains }
 import ./fleet { work_until_done }
-import ./jobs { list_jobs }
+import ./jobs { Job, is_workable, list_jobs }
 import ./street { Minute, Place, Street }
 import ./town { Town }
 
@@ -54,22 +54,36 @@ pub fn play_out(town: Town, equipment: Equipment) -> Street {
   chains = find_chains(town)
   if not town.has_no_stuck_moves() { fail Obstacle.stuck_moves }
   if not chains.is_empty() and equipment.vans == 0 { fail Obstacle.no_van }
-  if chains.any(chain => chain.kind is :circle)
-      and equipment.vans < 2
-      and not equipment.has_storage {
-    fail Obstacle.nowhere_to_wait
+  has_circle = chains.any(chain => chain.kind is :circle)
+  can_park = equipment.vans >= 2
+  if has_circle and not can_park and not equipment.has_storage { fail Obstacle.nowhere_to_wait }
+
+  // The crews use storage if they have it, unless parking a van ends the day sooner.
+  uses_storage = has_circle and equipment.has_storage
+  var street = carry_out(town, list_jobs(town, chains, uses_storage), equipment.vans)
+  if uses_storage and can_park {
+    parked = carry_out(town, list_jobs(town, chains, uses_storage: false), equipment.vans)
+    if parked.now < street.now { street = parked }
   }
 
-  var street = Street.new(town, day_start)
-  jobs = list_jobs(town, chains, equipment.has_storage)
-  work_until_done(town, edit street, jobs, equipment.vans)
   if street.now > midnight { fail Obstacle.ends_too_late(street.now) }
   street
 }
 
-// Any day that can be held without storage can be held with it, and ends no later.
+fn carry_out(town: Town, take jobs: List<Job>, vans: VanCount) -> Street {
+  proved require is_workable(town, jobs, vans)
+
+  var street = Street.new(town, day_start)
+  work_until_done(town, edit street, jobs, vans)
+  street
+}
+
+// Any day that can be finished without storage can be finished with it, and ends no later.
 pub proof fn storage_never_hurts(town: Town, vans: VanCount) {
-  claim if play_out(town, Equipment { vans }) returns plain {
-    play_out(town, Equipment { vans, has_storage: true }) returns rented and rented.now <= plain.now
+  spec without = Equipment { vans }
+  spec with_storage = Equipment { vans, has_storage: true }
+  claim if play_out(town, with_storage) fails _ { not (play_out(town, without) returns _) }
+  claim if play_out(town, without) returns plain and play_out(town, with_storage) returns rented {
+    rented.now <= plain.now
   }
 }

@@ -141,15 +141,16 @@ fn day_by_one_way(town: Town, vans: VanCount, uses_storage: Bool) -> Street {
 }
 
 test "with storage and a van to park, the crews take the quicker way, and storage on a tie" {
-  vans = VanCount(each(2, 3, 6))
   var ties = 0
   for_every_plan(5, town => {
     if not town.has_no_stuck_moves() { return }
-    stored = day_by_one_way(town, vans, uses_storage: true)
-    parked = day_by_one_way(town, vans, uses_storage: false)
-    if stored.now == parked.now and stored != parked { ties += 1 }
-    expect play_out(town, Equipment { vans, has_storage: true })
-      == if parked.now < stored.now { parked } else { stored }
+    for vans in [2, 3, 6] {
+      stored = day_by_one_way(town, vans, uses_storage: true)
+      parked = day_by_one_way(town, vans, uses_storage: false)
+      if stored.now == parked.now and stored != parked { ties += 1 }
+      expect play_out(town, Equipment { vans, has_storage: true })
+        == if parked.now < stored.now { parked } else { stored }
+    }
   })
 
   expect ties > 0

@@ -8,7 +8,7 @@ import ./town { HouseholdId, Town }
 // One trip, with all of one household's furniture.
 pub data Job { household: HouseholdId, from: Site, to: Site }
 
-pub fn list_jobs(town: Town, chains: [Chain], has_storage: Bool) -> List<Job> {
+pub fn list_jobs(town: Town, chains: [Chain], uses_storage: Bool) -> List<Job> {
   proved require are_separate_chains(town, chains)
   claim are_routes(town, result)
   claim every id in 0..town.households.size {
@@ -16,7 +16,7 @@ pub fn list_jobs(town: Town, chains: [Chain], has_storage: Bool) -> List<Job> {
   }
 
   claim parks_one_van_at_a_time(result)
-  claim if has_storage or every chain in chains { chain.kind is not :circle } {
+  claim if uses_storage or every chain in chains { chain.kind is not :circle } {
     parks_no_van(result)
   }
 
@@ -30,7 +30,7 @@ pub fn list_jobs(town: Town, chains: [Chain], has_storage: Bool) -> List<Job> {
       every id in chains[done].movers { is_taken_home(jobs, id) }
     }
 
-    more = jobs_for(town, chain, has_storage)
+    more = jobs_for(town, chain, uses_storage)
     proof nobody_else_waits_for_chain(town, jobs, chain, more)
     jobs += more
   }
@@ -40,7 +40,7 @@ pub fn list_jobs(town: Town, chains: [Chain], has_storage: Bool) -> List<Job> {
 
 // A job only ever waits for earlier ones, except for a circle's first. That one either goes through
 // storage, or keeps its van parked while the others go round.
-fn jobs_for(town: Town, chain: Chain, has_storage: Bool) -> List<Job> {
+fn jobs_for(town: Town, chain: Chain, uses_storage: Bool) -> List<Job> {
   proved require is_chain(town, chain)
   claim are_routes(town, result)
   claim every job in result { chain.movers.has(job.household) }
@@ -48,7 +48,7 @@ fn jobs_for(town: Town, chain: Chain, has_storage: Bool) -> List<Job> {
   claim every later in 0..result.size {
     every at in 0..later {
       if waits_for(result[at], result[later]) {
-        at == 0 and chain.kind is :circle and not has_storage
+        at == 0 and chain.kind is :circle and not uses_storage
       }
     }
   }
@@ -58,7 +58,7 @@ fn jobs_for(town: Town, chain: Chain, has_storage: Bool) -> List<Job> {
     Job { household: id, from: :home(household.home), to: :home(household.destination()) }
   })
 
-  if chain.kind is :circle and has_storage {
+  if chain.kind is :circle and uses_storage {
     jobs.push(Job { ..jobs[0], from: :storage })
     jobs[0].to = :storage
   }

@@ -151,14 +151,22 @@ test "storage is used if that's quicker than parking a van" {
   expect answer(week + ["storage on"], seed: 45).ends_with("The day would end at 13:20.")
 }
 
+// In town 4, a chain of five and two swaps.
+const busy_day: List<Str> = [
+  "approve zeller o16", "approve ito m8", "approve chen m10", "approve eriksen m9",
+  "approve wren o13", "approve yoon m12", "approve varga h6", "approve tembo o18",
+  "approve quill o17", "vans 2",
+]
+
 test "renting storage doesn't push a day with two circles past midnight" {
-  week: List<Str> = [
-    "approve zeller o16", "approve ito m8", "approve chen m10", "approve eriksen m9",
-    "approve wren o13", "approve yoon m12", "approve varga h6", "approve tembo o18",
-    "approve quill o17", "vans 2", "storage on",
-  ]
-  expect answer(week, seed: 4)
+  expect answer(busy_day + ["storage on"], seed: 4)
     .ends_with("260 crowns left. The day would end at 21:15,\nand cost 140 crowns in overtime.")
+}
+
+test "the forecast warns if the rent for storage leaves too little for the overtime" {
+  week = busy_day + ["build harbor 1", "storage on"]
+  expect answer(week, seed: 4).ends_with("140 crowns in overtime, which you can't pay.")
+  expect answer(week + ["storage off"], seed: 4).ends_with("crowns in overtime.")
 }
 
 test "Saturday waits until there are vans for it, and money for the overtime" {
