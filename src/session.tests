@@ -260,6 +260,33 @@ test "Friday evening allows two approvals, no building, and hiring at double the
   expect answer(["vans 2", "next", "vans 1"]).starts_with("You have 1 van, with 300 crowns")
 }
 
+test "on Friday, what's already paid for is free to take again, and what was refunded isn't" {
+  expect answer(["vans 2", "next", "vans 1", "vans 2"]).starts_with("You have 2 vans, with 300")
+
+  var week: List<Str> = ["storage on", "vans 3", "vans 2", "next"]
+  evening: List<(Str, Str)> = [
+    ("vans 1", "You have 1 van and storage, with 260 crowns"),
+    ("vans 2", "You have 2 vans and storage, with 260 crowns"),
+    ("storage off", "You have 2 vans, with 260 crowns"),
+    ("storage on", "You have 2 vans and storage, with 260 crowns"),
+    ("vans 3", "You have 3 vans and storage, with 60 crowns"),
+    ("vans 0", "You have storage but no vans, with 60 crowns"),
+    ("vans 3", "You have 3 vans and storage, with 60 crowns"),
+    ("vans 4", "That takes 200 crowns, and you have 60."),
+  ]
+  for (order, reply) in evening {
+    week.push(order)
+    expect answer(week).starts_with(reply)
+  }
+}
+
+test "a van that's given back on Friday doesn't pay for storage, nor storage for a van" {
+  expect answer(["vans 2", "next", "vans 0", "storage on"])
+    .starts_with("You have storage but no vans, with 220 crowns")
+  expect answer(["storage on", "next", "storage off", "vans 1"])
+    .starts_with("You have 1 van, with 260 crowns")
+}
+
 test "the office is closed on Sunday, and opens again with a grant and the requests it left" {
   expect answer(["next", "next", each("approve wren o16", "vans 1", "build m 1")])
     == "The office is closed on Sunday. Type next to go on."
