@@ -1,3 +1,4 @@
+import ./day { VanCount }
 import ./fixtures { midnight_chain, town_with }
 
 fn game_in(town: Town, seed: Int = 1) -> Game { Game { town, rng: random.new(seed) } }
@@ -31,6 +32,47 @@ test "vans and storage have to be hired again each year" {
 
   game.hire(equipment)
   expect game.cash == 520
+}
+
+// Each van and the storage by name, with its price on Monday.
+fn price_list(equipment: Equipment) -> Map<Text, Int> {
+  var items = Map<Text, Int>()
+  for van in 1..=equipment.vans { items["van {van}"] = 100 }
+  if equipment.has_storage { items["storage"] = 40 }
+  items
+}
+
+test "each van and the storage is paid for once a year, however the orders go" (seed: Int) {
+  var rng = random.stream(seed, 1), game = Game.new(seed)
+  for _ in 1..=3 {
+    var receipts = Map<Text, Int>()
+    for is_friday in [false, true] {
+      if is_friday { _ = game.begin_friday() }
+      for _ in 0..rng.below(8) {
+        equipment = Equipment { vans: VanCount(rng.below(7)), has_storage: rng.chance(0.5) }
+
+        // Monday's receipts are handed back for a refund, and Friday's are kept.
+        var after = if is_friday { copy receipts } else { Map<Text, Int>() }
+        for item, price in price_list(equipment) {
+          if not after.has(item) {
+            after[item] = if is_friday { 2 * price } else { price }
+          }
+        }
+
+        cash_left = game.cash + receipts.values().sum() - after.values().sum()
+        if cash_left < 0 {
+          expect game.hire(equipment) fails :cannot_afford(_)
+        } else {
+          game.hire(equipment)
+          expect game.cash == cash_left
+          receipts = after
+        }
+      }
+    }
+
+    _ = game.hold_moving_day()
+    _ = game.begin_next_year()
+  }
 }
 
 test "a household that backed out can't be approved again until the next year" {
