@@ -17,8 +17,6 @@
 - SPEC.md doesn't say what happens when there aren't enough vans. Here Saturday doesn't begin until
   the moves can all be finished, so the player has to hire more or cancel some. The game could call
   off the moves that don't fit instead.
-- Should a van or storage that's given back on Friday be free to take again? Here it costs double,
-  though it was paid for and never refunded.
 
 ## Rules that must always hold
 1. Nobody unloads into a home that's still occupied.
@@ -30,6 +28,7 @@
 6. The office never spends money that it doesn't have, and an order that's refused changes nothing.
 7. Renting storage never makes a day end later, or stops one that could have been held (but see the
    open question about its rent).
+8. The office never pays twice for the same van or storage in one year.
 
 ## Other rules
 The game's `help` gives the prices, the grumbles and the scoring.
@@ -43,8 +42,11 @@ The game's `help` gives the prices, the grumbles and the scoring.
 - On Friday a mover backs out 1 time in 20 if it would lose 2 grumbles or more, 1 in 8 if it would
   lose 1, and 1 in 3 if none. It can't be approved again that year.
 - A new apartment is late 1 time in 6. It's ready the next year, and isn't refunded.
-- Friday evening allows two approvals, which never fall through by chance, and no building. Hiring
-  costs double, and nothing is refunded. On Monday, whatever is given back is refunded in full.
+- Friday evening allows two approvals, which never fall through by chance, and no building.
+- On Monday, whatever is given back is refunded in full, and is no longer paid for. On Friday nothing
+  is refunded, but whatever was hired when the evening began, or has been since, is free to take
+  again. Only vans beyond that number, and storage that isn't paid for yet, cost double. A van never
+  pays for storage, or storage for a van, and nothing carries into the next year.
 - If Friday evening's changes leave a move stuck, `next` reconsiders it and stops to show the outcome.
 - Saturday doesn't begin if it would end after midnight, or if its overtime can't be paid.
 - At most six vans can be hired, and each carries one household's furniture at a time.

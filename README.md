@@ -62,14 +62,17 @@ Here's part of that day's log:
 - The office's cash is never negative. Building, hiring and overtime take exactly their price, each
   year adds the grant, and nothing else changes it. An order that's refused changes nothing
   (src/game.stet).
+- On Friday, any van or storage that was hired when the evening began, or has been since, is free to
+  take again. Each further van, and storage that isn't paid for yet, costs double (src/game.stet,
+  src/prices.stet).
 - On Monday the office can hire whatever it can pay for, build likewise up to the year's limit, and
   approve any other finished home that's no worse and isn't promised to someone else (src/game.stet).
 - On Friday the same goes for approving while the evening's approvals last, and each new promise takes
   one. Everyone who backed out is barred, and nobody else (src/game.stet).
 - Building adds just the apartment that was ordered, which counts once toward the limit. Building and
   hiring change no promise, and nothing but hiring changes what's hired for Saturday (src/game.stet).
-- Each new year starts with nothing hired, nobody barred for backing out, and all of its apartments
-  and Friday approvals still to use (src/game.stet).
+- Each new year starts with nothing hired or paid for, nobody barred for backing out, and all of its
+  apartments and Friday approvals still to use (src/game.stet).
 
 The proofs are about the game's state and the reports that it hands to the screens, and stop short of
 what's typed and printed. They take the grumbles, the prices and the timetable as the code works them

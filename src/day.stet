@@ -13,6 +13,15 @@ pub type VanCount = Int where 0 <= it <= max_vans
 
 pub data Equipment { vans: VanCount = 0, has_storage: Bool = false }
 
+// The least equipment that includes both.
+pub fn Equipment.union(self, other: Equipment) -> Equipment {
+  Equipment { vans: max(@vans, other.vans), has_storage: @has_storage or other.has_storage }
+}
+
+pub spec fn Equipment.includes(self, other: Equipment) -> Bool {
+  @vans >= other.vans and (@has_storage or not other.has_storage)
+}
+
 // Why the day can't begin.
 pub type Obstacle = stuck_moves | no_van | nowhere_to_wait | ends_too_late(Minute)
 

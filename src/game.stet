@@ -17,9 +17,11 @@ pub const friday_calls = 2
 
 pub type Phase = monday | friday | sunday
 
-// What the office has arranged for this year's moving day.
+// What the office has arranged for this year's moving day. `paid_for` is what's hired, and also
+// whatever was given back too late for a refund.
 pub data Arrangements {
   equipment: Equipment = Equipment {},
+  paid_for: Equipment = Equipment {},
   new_homes: List<Home> = [],
   backed_out: List<HouseholdId> = [],
   calls_left: Size = friday_calls,
@@ -40,10 +42,13 @@ pub type Game {
   claim every method except [build, hire, pay, hold_moving_day, begin_next_year] {
     @cash == old @cash
   }
-  // What's hired stays hired until Saturday is over.
+  // What's hired stays hired, and paid for, until Saturday is over.
   claim every method except [hire, hold_moving_day] {
-    @arranged.equipment == old @arranged.equipment
+    @arranged.equipment == old @arranged.equipment and @arranged.paid_for == old @arranged.paid_for
   }
+  // All that's hired is paid for. Nothing that was refunded on Monday is.
+  claim @arranged.paid_for.includes(@arranged.equipment)
+  claim if @phase is :monday { @arranged.paid_for == @arranged.equipment }
   // Nobody changes homes during the week.
   claim every method except [hold_moving_day, begin_next_year] {
     @town.households.size == old @town.households.size and every id, was in old @town.households {
@@ -154,17 +159,33 @@ pub fn Game.build(edit self, district: District, rooms: Rooms) -> Home {
 
 // Replaces what's hired.
 pub fn Game.hire(edit self, equipment: Equipment) {
-  spec price = prices.hiring_price((old @arranged).equipment, equipment, old @phase is :friday)
+  spec was_paid_for = (old @arranged).paid_for
+  spec price = prices.hiring_price(was_paid_for, equipment, old @phase is :friday)
   claim fails == (old @phase is :sunday or price > old @cash)
   claim if fails { identical(self, old self) }
   claim if succeeds {
-    @arranged == Arrangements { ..old @arranged, equipment } and @cash == old @cash - price
+    @arranged == Arrangements { ..old @arranged, equipment, paid_for: @arranged.paid_for }
+      and @cash == old @cash - price
+  }
+
+  // Nothing is paid for twice: on Friday, what's paid for stays so, and is free to take again.
+  claim if @phase is :friday {
+    @arranged.paid_for.includes(was_paid_for)
+      and if was_paid_for.includes(equipment) { succeeds and @cash == old @cash }
+  }
+
+  // And nothing counts as paid for that wasn't.
+  claim if succeeds and @phase is :friday {
+    @arranged.paid_for.vans == max(was_paid_for.vans, equipment.vans)
+      and @arranged.paid_for.has_storage == (was_paid_for.has_storage or equipment.has_storage)
   }
 
   claim plan_of(@town) == plan_of(old @town)
 
   if @phase is :sunday { fail Refusal.office_closed }
-  @pay(prices.hiring_price(@arranged.equipment, equipment, is_last_minute: @phase is :friday))
+  is_last_minute = @phase is :friday
+  @pay(prices.hiring_price(@arranged.paid_for, equipment, is_last_minute))
+  @arranged.paid_for = if is_last_minute { @arranged.paid_for.union(equipment) } else { equipment }
   @arranged.equipment = equipment
 }
 

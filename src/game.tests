@@ -5,7 +5,8 @@ fn game_in(town: Town, seed: Int = 1) -> Game { Game { town, rng: random.new(see
 
 // Friday evening, before a day that takes 240 crowns of overtime.
 fn before_the_longest_day(cash: Size) -> Game {
-  arranged = Arrangements { equipment: Equipment { vans: 1 } }
+  equipment = Equipment { vans: 1 }
+  arranged = Arrangements { equipment, paid_for: equipment }
   Game { ..game_in(midnight_chain()), phase: :friday, cash, arranged }
 }
 

@@ -11,13 +11,21 @@ pub const overtime_per_half_hour = 20
 
 pub fn building_price(rooms: Rooms) -> Int { 100 + 50 * rooms }
 
-// What it costs to change what's hired, which is negative for a refund. At the last minute there
-// are no refunds, and anything more costs double.
-pub fn hiring_price(from: Equipment, to: Equipment, is_last_minute: Bool) -> Int {
-  claim if is_last_minute { result >= 0 }
+// What it costs to have `wanted` hired, which is negative for a refund. At the last minute there
+// are no refunds, and anything that isn't paid for yet costs double.
+pub fn hiring_price(paid_for: Equipment, wanted: Equipment, is_last_minute: Bool) -> Int {
+  // A van never pays for storage, or storage for a van.
+  spec new_vans = max(wanted.vans - paid_for.vans, 0)
+  spec new_storage = Int(wanted.has_storage and not paid_for.has_storage)
+  claim if is_last_minute {
+    result == 2 * (new_vans * van_price + new_storage * storage_price)
+  }
 
-  extra = equipment_price(to) - equipment_price(from)
-  if is_last_minute { 2 * max(extra, 0) } else { extra }
+  if is_last_minute {
+    2 * (equipment_price(paid_for.union(wanted)) - equipment_price(paid_for))
+  } else {
+    equipment_price(wanted) - equipment_price(paid_for)
+  }
 }
 
 fn equipment_price(equipment: Equipment) -> Int {

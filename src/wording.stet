@@ -37,8 +37,12 @@ pub fn crowns(amount: Int) -> Text { amount.with_noun("crown") }
 pub fn clock(minute: Minute) -> Text { "{(minute / 60).zero_pad(2)}:{(minute % 60).zero_pad(2)}" }
 
 pub fn describe_equipment(equipment: Equipment) -> Text {
-  vans = if equipment.vans == 0 { "no vans" } else { equipment.vans.with_noun("van") }
-  if equipment.has_storage { "{vans} and storage" } else { vans }
+  match (equipment.vans, equipment.has_storage) {
+    (0, false) => "no vans"
+    (0, true) => "storage but no vans"
+    (vans, false) => vans.with_noun("van")
+    (vans, true) => "{vans.with_noun("van")} and storage"
+  }
 }
 
 // A household as it's named in a sentence, after "the".
