@@ -203,12 +203,14 @@ test "stuck moves are reconsidered before the day begins" {
   expect answer(stuck + ["next"]).starts_with("SATURDAY")
 }
 
+// In town 4, this leads to a Friday when the Quills back out and stay in O18.
+const quills_back_out: List<Str> = [
+  "approve quill o16", "approve tembo o18", "approve zeller o17", "approve ito m8", "vans 2",
+  "next",
+]
+
 test "when a household backs out, the chain behind it is reconsidered on Friday" {
-  week: List<Str> = [
-    "approve quill o16", "approve tembo o18", "approve zeller o17", "approve ito m8", "vans 2",
-    "next",
-  ]
-  expect answer(week, seed: 4).starts_with("""
+  expect answer(quills_back_out, seed: 4).starts_with("""
     FRIDAY
       ! The Quills are staying, because they measured the new kitchen and wept.
       - The Tembos can't have O18. They stay in O17.
@@ -218,24 +220,34 @@ test "when a household backs out, the chain behind it is reconsidered on Friday"
       Zeller   M8  -> M10  grumbles 2 -> 0  keen
       Ito      M10 -> M8   grumbles 1 -> 0  willing
     """)
-  expect answer(week + ["approve quill o16"], seed: 4)
+  expect answer(quills_back_out + ["approve quill o16"], seed: 4)
     == "The Quills have made up their minds for this year."
-  expect not answer(week + ["offers o16"], seed: 4).contains("Quill")
+  expect not answer(quills_back_out + ["offers o16"], seed: 4).contains("Quill")
 }
 
 test "a household that has backed out isn't said to want to leave" {
-  week: List<Str> = [
-    "approve quill o16", "approve tembo o18", "approve zeller o17", "approve ito m8", "next",
-  ]
-  expect answer(week + ["offers tembo"], seed: 4)
-    .contains("O18  2 -> 0    keen     the Quills are staying")
-  expect answer(week + ["approve tembo o18"], seed: 4).replace("\n", " ")
-    == "The Tembos are promised O18, where the Quills are staying, so that move is stuck."
-      + " You have 1 approval left."
-  expect answer(week + ["approve tembo o18", "plan"], seed: 4)
-    .starts_with("STUCK on O18, where the Quills are staying:")
-  expect answer(week + ["requests"], seed: 4)
+  expect answer(quills_back_out + ["requests"], seed: 4)
     .ends_with("Quill      O18   3 rooms in Orchard  1: 1 room spare  staying")
+}
+
+test "the home of a household that has backed out is refused, which takes no approval" {
+  // The Zellers have a promise already, and the Wrens wouldn't take O18 anyway.
+  refused = quills_back_out + [each("approve tembo o18", "approve zeller o18", "approve wren o18")]
+  expect answer(refused, seed: 4) == "The Quills are staying in O18."
+  expect answer(refused + ["plan"], seed: 4) == answer(quills_back_out + ["plan"], seed: 4)
+  expect answer(refused + ["approve varga h6"], seed: 4).replace("\n", " ")
+    == "The Vargas are promised H6, where the Yoons want to leave but have no move approved. That"
+      + " frees M12. You have 1 approval left."
+}
+
+test "the home of a household that has backed out isn't offered" {
+  expect answer(quills_back_out + ["offers o18"], seed: 4) == "The Quills are staying in O18."
+  expect answer(quills_back_out + ["offers tembo"], seed: 4) == """
+      Household  From  To   Grumbles  Mood     Where
+      Tembo      O17   M12  2 -> 1    willing  the Vargas want to leave
+      Tembo      O17   H6   2 -> 2    wary     the Yoons want to leave
+      Tembo      O17   O16  2 -> 2    wary     nobody lives
+    """
 }
 
 test "nobody moves into an apartment that the builders haven't finished" {
