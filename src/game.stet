@@ -59,6 +59,12 @@ pub type Game {
   claim every home in @arranged.new_homes {
     every household in @town.households { household.home != home }
   }
+  // A household that has backed out stays where it is, and nobody is promised its home.
+  claim every id in @arranged.backed_out {
+    @town.households.get(id) is some(stayer)
+      and stayer.offer is none
+      and every other in @town.households { other.offer != stayer.home }
+  }
   // Nothing that was hired, built or used up for one moving day counts toward the next.
   claim if @phase is :sunday { @arranged == Arrangements {} }
   claim if @phase is :monday {

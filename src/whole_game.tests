@@ -78,8 +78,8 @@ fn tenants_by_log(morning: Town, log: [Text]) -> Map<Text, Text> {
   living
 }
 
-// Checks each Saturday, and returns all their logs. `visit` sees the game after each Monday's and
-// Friday's orders, and on each Sunday that a player gets to see.
+// Checks each Saturday, and returns all their logs. `visit` sees the game after each Monday's
+// orders, before and after each Friday's, and on each Sunday that a player gets to see.
 fn play_at_random(seed: Int, visit: fn(Game)) -> List<Text> {
   var game = Game.new(seed), rng = random.stream(seed, 1), logs = List<Text>()
   for year in 1..=6 {
@@ -92,6 +92,7 @@ fn play_at_random(seed: Int, visit: fn(Game)) -> List<Text> {
     visit(game)
     _ = say(edit game, "next")
     expect game.town.has_no_stuck_moves()
+    visit(game)
     for _ in 0..rng.below(5) { _ = say(edit game, random_order(game.town, edit rng)) }
     visit(game)
 
@@ -172,6 +173,29 @@ test "every screen says that a household is staying exactly when it has backed o
       for phrase in ["are staying", "are leaving", "want to leave", "are content"] {
         if said.contains("the {name}s {phrase}") { expect (phrase == "are staying") == is_staying }
       }
+    }
+  })
+}
+
+// The household and the address in each row of the offers that the line would list.
+fn listed_offers(game: Game, line: Str) -> List<(Text, Text)> {
+  would_print(game, line).filter(row => row.contains(" -> ")).map(row => {
+    words = row.words().list()
+    (Text(words[0]), Text(words[2]))
+  })
+}
+
+fn ways_to_ask_for_offers(town: Town) -> List<Text> {
+  names = town.households.map(household => "offers {household.family.name}")
+  names + town.homes.map(home => "offers {home.address()}") + ["offers"]
+}
+
+test "no list of offers has a home whose tenant has backed out" (seed: Int) {
+  _ = play_at_random(seed, game => {
+    kept = game.arranged.backed_out.map(id => game.town.households[id].home.address())
+    if kept.is_empty() { return }
+    for line in ways_to_ask_for_offers(game.town) {
+      for (_, address) in listed_offers(game, line) { expect not kept.has(address) }
     }
   })
 }
