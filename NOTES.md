@@ -35,8 +35,10 @@ The game's `help` gives the prices, the grumbles and the scoring.
 - A year has three stops: Monday for planning, Friday evening, and Sunday, when orders are refused.
 - A move can be approved before the home's tenant has one. If that's still so on Friday, it's stuck,
   and is reconsidered like a move that fell through.
-- On Friday that goes even for the home of a household that has backed out. The game says that the
-  move is stuck, and it still takes one of the evening's approvals.
+- The home of a household that has backed out is refused to any other, whether or not it would suit
+  them. That takes no approval, and any earlier promise stands. No list of offers includes the home,
+  and `offers HOME` says who's staying there. If that leaves a household no offers, `offers NAME` says
+  which homes it would have taken, and why it can't.
 - `offers` still lists moves on Sunday, and when Friday's approvals are used up.
 - Approving a second home for a household replaces the first.
 - On Friday a mover backs out 1 time in 20 if it would lose 2 grumbles or more, 1 in 8 if it would

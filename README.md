@@ -68,7 +68,8 @@ Here's part of that day's log:
 - On Monday the office can hire whatever it can pay for, build likewise up to the year's limit, and
   approve any other finished home that's no worse and isn't promised to someone else (src/game.stet).
 - On Friday the same goes for approving while the evening's approvals last, and each new promise takes
-  one. Everyone who backed out is barred, and nobody else (src/game.stet).
+  one. Everyone who backed out is barred, and nobody else. Their homes are never promised to anyone
+  (src/game.stet).
 - Building adds just the apartment that was ordered, which counts once toward the limit. Building and
   hiring change no promise, and nothing but hiring changes what's hired for Saturday (src/game.stet).
 - Each new year starts with nothing hired or paid for, nobody barred for backing out, and all of its

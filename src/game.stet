@@ -80,6 +80,7 @@ pub type Refusal =
   | builders_busy
   | too_late_to_build
   | backed_out(HouseholdId)
+  | home_kept(by: HouseholdId)
   | no_calls_left
   | cannot_begin(Obstacle)
   | cannot_afford_overtime(price: Int)
@@ -95,10 +96,13 @@ pub fn Game.new(seed: Int) -> Game {
 
 pub fn Game.has_backed_out(self, id: HouseholdId) -> Bool { @arranged.backed_out.has(id) }
 
-// Whether the home's tenant has backed out, so that it can't come free this year.
-pub fn Game.is_kept(self, home: Home) -> Bool {
-  @town.tenant(home) is some(id) and @has_backed_out(id)
+// The home's tenant, if it has backed out, so that the home can't come free this year.
+pub fn Game.keeper(self, home: Home) -> HouseholdId? {
+  id = try @town.tenant(home)
+  if @has_backed_out(id) { id } else { none }
 }
+
+pub fn Game.is_kept(self, home: Home) -> Bool { @keeper(home) is not none }
 
 pub fn Game.approve(edit self, id: HouseholdId, home: Home) {
   claim if fails { identical(self, old self) }
@@ -108,8 +112,13 @@ pub fn Game.approve(edit self, id: HouseholdId, home: Home) {
 
   // On Friday, each new promise takes one of the evening's approvals.
   spec is_new = (old @town.households)[id].offer != home
+  spec is_kept = any stayer in (old @arranged).backed_out {
+    (old @town.households)[stayer].home == home
+  }
+
   claim if @phase is :friday and not @arranged.backed_out.has(id) and is_new {
-    succeeds == (old @arranged.calls_left > 0 and (old @town).objection(id, home) is none)
+    succeeds
+      == (old @arranged.calls_left > 0 and not is_kept and (old @town).objection(id, home) is none)
   }
 
   claim if succeeds and @phase is :friday and is_new {
@@ -122,6 +131,7 @@ pub fn Game.approve(edit self, id: HouseholdId, home: Home) {
   if @has_backed_out(id) { fail Refusal.backed_out(id) }
   if @town.households[id].offer == home { return }
   if @arranged.calls_left == 0 { fail Refusal.no_calls_left }
+  if @keeper(home) is some(tenant) { fail Refusal.home_kept(tenant) }
 
   // allow(slow-guard): The check only visits a few dozen homes.
   @town.approve(id, home) catch objection { fail Refusal.bad_offer(id, home, objection) }
@@ -213,6 +223,9 @@ pub fn Game.begin_friday(edit self) -> Friday {
   for at, setback in news {
     invariant plan_of(@town) == plan_of(old @town).after_setbacks(news[..at])
     invariant @arranged.backed_out == setbacks.who_backed_out(news[..at])
+    invariant every id in @arranged.backed_out {
+      @town.households.get(id) is some(stayer) and stayer.offer is none
+    }
 
     match setback {
       :unfinished(home) => @town.delay(home)
@@ -224,7 +237,7 @@ pub fn Game.begin_friday(edit self) -> Friday {
   }
 
   @phase = :friday
-  Friday { setbacks: news, fallout: @reconsider() }
+  Friday { setbacks: news, fallout: fallout.reconsider(edit @town) }
 }
 
 pub fn Game.reconsider(edit self) -> List<Reconsidered> {

@@ -9,7 +9,7 @@ import ./wording { Lines, clock, columns, crowns, describe_equipment, describe_t
 
 pub fn plan(game: Game) -> Lines {
   town = game.town
-  find_chains(town).flat_map(chain => paragraph(heading(game, chain)) + moves(town, chain))
+  find_chains(town).flat_map(chain => paragraph(heading(town, chain)) + moves(town, chain))
     + outlook(game)
 }
 
@@ -43,12 +43,12 @@ pub fn explain_obstacle(obstacle: Obstacle) -> Text {
   }
 }
 
-fn heading(game: Game, chain: Chain) -> Text {
-  first_home = game.town.households[chain.movers[0]].destination()
+fn heading(town: Town, chain: Chain) -> Text {
+  first_home = town.households[chain.movers[0]].destination()
   match chain.kind {
     :from_vacancy => "A chain of {chain.movers.size}, from the vacancy at {first_home.address()}:"
     :circle => "A circle of {chain.movers.size}, where the first load has to wait somewhere:"
-    :stuck => "STUCK on {first_home.address()}, where {describe_tenant(game, first_home)}:"
+    :stuck => "STUCK on {first_home.address()}, where {describe_tenant(town, first_home)}:"
   }
 }
 

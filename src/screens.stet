@@ -8,8 +8,8 @@ import ./seasons { is_on_last_chance }
 import ./setbacks { mood }
 import ./town { Household, HouseholdId, Town }
 import ./wording {
-  Lines, clock, columns, complaints, describe_needs, describe_size, describe_tenant, paragraph,
-  paragraphs, plural_name,
+  Lines, clock, columns, complaints, describe_needs, describe_size, describe_staying,
+  describe_tenant, paragraph, paragraphs, plural_name,
 }
 
 pub fn welcome(seed: Int) -> Lines {
@@ -97,12 +97,13 @@ fn describe_offer(game: Game, household: Household) -> Text {
 
 data Offer { id: HouseholdId, home: Home, gain: Int }
 
-// Every offer that a household would accept, of a finished home that isn't promised yet, with the
-// most helpful first.
+// Every offer that a household would accept, of a finished home that isn't promised or kept, with
+// the most helpful first.
 fn open_offers(game: Game) -> List<Offer> {
   town = game.town
   var offers = List<Offer>()
   for home in town.homes {
+    if game.is_kept(home) { continue }
     for id, household in town.households {
       if game.has_backed_out(id) { continue }
       if household.offer != home and town.objection(id, home) is none {
@@ -124,7 +125,7 @@ fn offer_table(game: Game, offers: [Offer]) -> Lines {
       offer.home.address(),
       "{household.grumbles()} -> {household.family.grumbles(offer.home)}",
       mood(household, offer.home).name,
-      describe_tenant(game, offer.home),
+      describe_tenant(game.town, offer.home),
     ])
   }
 
@@ -176,12 +177,19 @@ pub fn offers_to_household(game: Game, id: HouseholdId) -> Lines {
   }
 
   addresses = out_of_reach.map(home => home.address()).join(", ")
-  paragraph("Every other home that the {name} would take is promised or unfinished: {addresses}.")
+  reasons = if out_of_reach.any(home => game.is_kept(home)) {
+    "promised, unfinished or kept by a household that's staying"
+  } else {
+    "promised or unfinished"
+  }
+
+  paragraph("Every other home that the {name} would take is {reasons}: {addresses}.")
 }
 
 pub fn offers_of_home(game: Game, home: Home) -> Lines {
   town = game.town
   if town.unfinished.has(home) { return ["{home.address()} won't be finished in time."] }
+  if game.keeper(home) is some(id) { return [describe_staying(town, id)] }
   if town.next_tenant(home) is some(id) {
     return ["{home.address()} is promised to the {plural_name(town, id)}."]
   }

@@ -8,7 +8,8 @@ import ./plan_screen
 import ./screens
 import ./town { HouseholdId, Objection, Town }
 import ./wording {
-  Lines, complaints, crowns, describe_size, describe_tenant, paragraph, plural_name,
+  Lines, complaints, crowns, describe_size, describe_staying, describe_tenant, paragraph,
+  plural_name,
 }
 
 pub data Reply { lines: Lines, is_last: Bool = false }
@@ -31,7 +32,7 @@ fn obey(edit game: Game, command: Command) -> Lines {
     :offers_of_home(home) => screens.offers_of_home(game, home)
     :approve(id, home) => {
       game.approve(id, home)
-      var text = confirm_approval(game, id, home)
+      var text = confirm_approval(game.town, id, home)
       if game.phase is :friday {
         text += " You have {game.arranged.calls_left.with_noun("approval")} left."
       }
@@ -63,18 +64,13 @@ fn obey(edit game: Game, command: Command) -> Lines {
   }
 }
 
-fn confirm_approval(game: Game, id: HouseholdId, home: Home) -> Text {
-  town = game.town
+fn confirm_approval(town: Town, id: HouseholdId, home: Home) -> Text {
   old_home = town.households[id].home
   var text = "The {plural_name(town, id)} are promised {home.address()}"
-  if game.is_kept(home) {
-    return "{text}, where {describe_tenant(game, home)}, so that move is stuck."
-  }
-
   text += if town.comes_free(home) {
     "."
   } else {
-    ", where {describe_tenant(game, home)} but have no move approved."
+    ", where {describe_tenant(town, home)} but have no move approved."
   }
 
   text += " That frees {old_home.address()}"
@@ -110,6 +106,7 @@ fn explain_refusal(game: Game, refusal: Refusal) -> Text {
     :builders_busy => "The builders can only finish {builds_per_year} apartments a year."
     :too_late_to_build => "Nobody can build an apartment overnight."
     :backed_out(id) => "The {plural_name(game.town, id)} have made up their minds for this year."
+    :home_kept(tenant) => describe_staying(game.town, tenant)
     :no_calls_left => "It's too late at night to call anyone else."
     :cannot_begin(obstacle) => "Saturday can't begin. {plan_screen.explain_obstacle(obstacle)}"
     :cannot_afford_overtime(price) => {

@@ -250,6 +250,13 @@ test "the home of a household that has backed out isn't offered" {
     """
 }
 
+test "offers say why, if the only home that a household would take is kept" {
+  expect answer(["approve brandt o17", "next", "offers okafor"], seed: 11) == """
+    Every other home that the Okafors would take is promised, unfinished or kept by
+    a household that's staying: O15.
+    """
+}
+
 test "nobody moves into an apartment that the builders haven't finished" {
   week: List<Str> = ["build m 2", "approve goodall m19", "next"]
   expect answer(week, seed: 6).starts_with("""

@@ -39,9 +39,12 @@ pub fn mood(household: Household, home: Home) -> Mood {
 }
 
 pub fn draw(town: Town, new_homes: [Home], edit rng: Rng) -> List<Setback> {
-  // Only this year's apartments are ever late.
+  // Only this year's apartments are ever late, and only the town's households back out.
   claim every setback in result {
-    if setback is :unfinished(home) { new_homes.has(home) }
+    match setback {
+      :unfinished(home) => new_homes.has(home)
+      :backed_out(id, _) => id < town.households.size
+    }
   }
 
   var setbacks = List<Setback>()

@@ -1,6 +1,7 @@
 // Plays whole games through the player's own commands, and judges them by what's printed.
 import random { Rng }
 import ./game { Game }
+import ./homes { Home }
 import ./session
 import ./town { Town }
 
@@ -126,9 +127,14 @@ test "random play is busy enough to reach parked vans, storage and overtime" {
 fn would_print(take game: Game, line: Str) -> List<Text> { say(edit game, line) }
 fn would_say(game: Game, line: Str) -> Text { would_print(game, line).join(" ") }
 
+fn kept_homes(game: Game) -> List<Home> {
+  game.arranged.backed_out.map(id => game.town.households[id].home)
+}
+
 test "offers say that there are no takers exactly when that's so" (seed: Int) {
   _ = play_at_random(seed, game => {
     town = game.town
+    kept = kept_homes(game)
     var wanted = Set<Text>()
     for id, household in town.households {
       would_take = town.homes.filter(home => {
@@ -138,13 +144,18 @@ test "offers say that there are no takers exactly when that's so" (seed: Int) {
       })
 
       wanted.extend(would_take.map(home => home.address()))
-      expect would_say(game, "offers {household.family.name}").contains("no other home")
-        == would_take.all(home => household.offer == home)
+      said = would_say(game, "offers {household.family.name}")
+      expect said.contains("no other home") == would_take.all(home => household.offer == home)
+      if said.starts_with("Every other home") {
+        expect said.contains("staying") == would_take.any(home => kept.has(home))
+      }
     }
 
     for home in town.homes {
-      expect would_say(game, "offers {home.address()}").contains("Nobody would")
-        == not (wanted.has(home.address()) or town.unfinished.has(home))
+      said = would_say(game, "offers {home.address()}")
+      expect said.ends_with("are staying in {home.address()}.") == kept.has(home)
+      expect said.contains("Nobody would")
+        == not (wanted.has(home.address()) or town.unfinished.has(home) or kept.has(home))
     }
   })
 }
@@ -192,7 +203,7 @@ fn ways_to_ask_for_offers(town: Town) -> List<Text> {
 
 test "no list of offers has a home whose tenant has backed out" (seed: Int) {
   _ = play_at_random(seed, game => {
-    kept = game.arranged.backed_out.map(id => game.town.households[id].home.address())
+    kept = kept_homes(game).map(home => home.address())
     if kept.is_empty() { return }
     for line in ways_to_ask_for_offers(game.town) {
       for (_, address) in listed_offers(game, line) { expect not kept.has(address) }

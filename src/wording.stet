@@ -3,7 +3,6 @@ import unicode
 import unicode/wrapping
 import ./day { Equipment }
 import ./families { Family }
-import ./game { Game }
 import ./homes { Home }
 import ./street { Minute }
 import ./town { HouseholdId, Town }
@@ -49,15 +48,17 @@ pub fn describe_equipment(equipment: Equipment) -> Text {
 pub fn plural_name(town: Town, id: HouseholdId) -> Text { "{town.households[id].family.name}s" }
 
 // Whether a home is likely to come free, in words that follow "where".
-pub fn describe_tenant(game: Game, home: Home) -> Text {
-  town = game.town
+pub fn describe_tenant(town: Town, home: Home) -> Text {
   if town.unfinished.has(home) { return "the builders are still at work" }
   id = town.tenant(home) else return "nobody lives"
   tenant = town.households[id]
   name = plural_name(town, id)
   if tenant.offer is not none { return "the {name} are leaving" }
-  if game.has_backed_out(id) { return "the {name} are staying" }
   if tenant.grumbles() > 0 { "the {name} want to leave" } else { "the {name} are content" }
+}
+
+pub fn describe_staying(town: Town, id: HouseholdId) -> Text {
+  "The {plural_name(town, id)} are staying in {town.households[id].home.address()}."
 }
 
 pub fn describe_size(home: Home) -> Text { home.rooms.with_noun("room") }
