@@ -315,6 +315,14 @@ test "the office is closed on Sunday, and opens again with a grant and the reque
   expect next_year.contains("* will leave town")
 }
 
+test "when nothing can be approved, offers say so" {
+  offers = each("offers", "offers chen", "offers tembo", "offers o15", "offers o18")
+  expect answer(quills_back_out + ["next", offers], seed: 4)
+    == "The office is closed on Sunday. Type next to go on."
+  expect answer(quills_back_out + ["approve varga h6", "approve yoon m12", offers], seed: 4)
+    == "It's too late at night to call anyone else."
+}
+
 test "on Sunday it's too late to keep a household that's leaving town" {
   expect answer(List.filled(5, "next") + ["requests"]).ends_with("  * will leave town")
 }
