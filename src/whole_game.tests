@@ -211,6 +211,25 @@ test "no list of offers has a home whose tenant has backed out" (seed: Int) {
   })
 }
 
+test "whatever offers list can be approved, and when nothing can, they answer as approve does" (
+  seed: Int,
+) {
+  _ = play_at_random(seed, game => {
+    for line in ways_to_ask_for_offers(game.town) {
+      if game.phase is :sunday {
+        expect would_say(game, line) == "The office is closed on Sunday. Type next to go on."
+      } else if game.arranged.calls_left == 0 {
+        expect would_say(game, line) == "It's too late at night to call anyone else."
+      } else {
+        for (name, address) in listed_offers(game, line) {
+          expect would_say(game, "approve {name} {address}")
+            .starts_with("The {name}s are promised {address}")
+        }
+      }
+    }
+  })
+}
+
 test "two bad Saturdays in a row drive a household out, and the warning is true on each day" (
   seed: Int,
 ) {
