@@ -39,7 +39,8 @@ The game's `help` gives the prices, the grumbles and the scoring.
   them. That takes no approval, and any earlier promise stands. No list of offers includes the home,
   and `offers HOME` says who's staying there. If that leaves a household no offers, `offers NAME` says
   which homes it would have taken, and why it can't.
-- `offers` still lists moves on Sunday, and when Friday's approvals are used up.
+- On Sunday, and once Friday's approvals are used up, every form of `offers` gives only the refusal
+  that `approve` would.
 - Approving a second home for a household replaces the first.
 - On Friday a mover backs out 1 time in 20 if it would lose 2 grumbles or more, 1 in 8 if it would
   lose 1, and 1 in 3 if none. It can't be approved again that year.

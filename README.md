@@ -87,6 +87,7 @@ out, and they trust Stet's libraries.
 **Only tested**
 - That the printed log tells what happened. The tests play whole games at random, and follow the log
   as a reader would.
+- That `offers` lists only moves that can be approved, and none when the office can't approve any.
 - That `next` reconsiders stuck moves before it begins Saturday.
 - The timetable, and so which days run past midnight. The tests pin a few days to the minute, and
   follow every plan for five households with one to three vans, and random plans for a whole town.

@@ -104,6 +104,12 @@ pub fn Game.keeper(self, home: Home) -> HouseholdId? {
 
 pub fn Game.is_kept(self, home: Home) -> Bool { @keeper(home) is not none }
 
+// Why no new promise at all can be made just now, if that's so.
+pub fn Game.why_nothing_can_be_approved(self) -> Refusal? {
+  if @phase is :sunday { return :office_closed }
+  if @arranged.calls_left == 0 { :no_calls_left } else { none }
+}
+
 pub fn Game.approve(edit self, id: HouseholdId, home: Home) {
   claim if fails { identical(self, old self) }
   claim if succeeds { plan_of(@town) == plan_of(old @town).with_offer(id, home) }

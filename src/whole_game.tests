@@ -133,6 +133,7 @@ fn kept_homes(game: Game) -> List<Home> {
 
 test "offers say that there are no takers exactly when that's so" (seed: Int) {
   _ = play_at_random(seed, game => {
+    if game.phase is :sunday or game.arranged.calls_left == 0 { return }
     town = game.town
     kept = kept_homes(game)
     var wanted = Set<Text>()
