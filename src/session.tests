@@ -257,6 +257,28 @@ test "offers say why, if the only home that a household would take is kept" {
     """
 }
 
+test "a household that's found a home and loses it again gets one line, which says it stays" {
+  orders: List<Str> = ["approve yoon m7", "approve tembo h2"]
+  report = """
+      - The Yoons can't have M7. They stay in M9.
+      - The Tembos can't have H2. They stay in M10.
+    """
+  expect answer(["build h 2"] + orders + ["next"], seed: 309).contains("backed out.\n{report}\n\n")
+  expect answer(["next"] + orders + ["next"], seed: 309).starts_with("{report}\nYou have")
+}
+
+test "a household that's found one home and then another gets one line, with the last" {
+  expect answer(["approve jansen m11", "approve farrow h5", "vans 1", "next"], seed: 77)
+    .starts_with("""
+      FRIDAY
+        The telephone doesn't ring. Nobody has backed out.
+        - The Jansens can't have M11. They stay in M10.
+        - The Farrows can't have H5. You find them O16 instead.
+
+      A chain of 1, from the vacancy at O16:
+      """)
+}
+
 test "nobody moves into an apartment that the builders haven't finished" {
   week: List<Str> = ["build m 2", "approve goodall m19", "next"]
   expect answer(week, seed: 6).starts_with("""
