@@ -231,6 +231,29 @@ test "whatever offers list can be approved, and when nothing can, they answer as
   })
 }
 
+test "Friday's reports give each promise that changed one line, with its real outcome" (seed: Int) {
+  _ = play_at_random(seed, before => {
+    if before.phase is :sunday { return }
+    var after = copy before, expected = List<Text>()
+    lines = say(edit after, "next")
+    if after.phase is not :friday { return }
+
+    for id, now in after.town.households {
+      promised = before.town.households[id].offer else continue
+      if now.offer == promised or after.arranged.backed_out.has(id) { continue }
+      outcome = if now.offer is some(home) {
+        "You find them {home.address()} instead."
+      } else {
+        "They stay in {now.home.address()}."
+      }
+
+      expected.push("  - The {now.family.name}s can't have {promised.address()}. {outcome}")
+    }
+
+    expect lines.filter(line => line.starts_with("  - ")).sorted() == expected.sorted()
+  })
+}
+
 test "two bad Saturdays in a row drive a household out, and the warning is true on each day" (
   seed: Int,
 ) {
