@@ -29,6 +29,8 @@
 7. Renting storage never makes a day end later, or stops one that could have been held (but see the
    open question about its rent).
 8. The office never pays twice for the same van or storage in one year.
+9. Friday's report names each household whose promise was reconsidered exactly once, with its real
+   outcome.
 
 ## Other rules
 The game's `help` gives the prices, the grumbles and the scoring.
@@ -51,6 +53,8 @@ The game's `help` gives the prices, the grumbles and the scoring.
   again. Only vans beyond that number, and storage that isn't paid for yet, cost double. A van never
   pays for storage, or storage for a van, and nothing carries into the next year.
 - If Friday evening's changes leave a move stuck, `next` reconsiders it and stops to show the outcome.
+- Either report gives a household one line, with the home that it was promised before that
+  reconsidering and where it ends up. The lines go by when each was last reconsidered.
 - Saturday doesn't begin if it would end after midnight, or if its overtime can't be paid.
 - At most six vans can be hired, and each carries one household's furniture at a time.
 - A circle's lightest load either goes through storage, or waits on its van, which takes two vans.

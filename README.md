@@ -59,6 +59,8 @@ Here's part of that day's log:
   so a household can lose the home that it was found. Moves that depend only on each other and on
   empty homes are left alone. The same goes for reconsidering after Friday evening's changes
   (src/game.stet, src/plans.stet).
+- The outcomes of reconsidering name each reconsidered household exactly once, and no other, with the
+  home that it had been promised and the one that it ends up with (src/fallout.stet).
 - The office's cash is never negative. Building, hiring and overtime take exactly their price, each
   year adds the grant, and nothing else changes it. An order that's refused changes nothing
   (src/game.stet).
@@ -88,6 +90,7 @@ out, and they trust Stet's libraries.
 - That the printed log tells what happened. The tests play whole games at random, and follow the log
   as a reader would.
 - That `offers` lists only moves that can be approved, and none when the office can't approve any.
+- That Friday's reports print the outcomes of reconsidering, and the order of their lines.
 - That `next` reconsiders stuck moves before it begins Saturday.
 - The timetable, and so which days run past midnight. The tests pin a few days to the minute, and
   follow every plan for five households with one to three vans, and random plans for a whole town.

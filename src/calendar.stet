@@ -69,7 +69,7 @@ fn reconsider_again(edit game: Game) -> Lines {
 }
 
 fn describe_fallout(town: Town, changes: [Reconsidered]) -> Lines {
-  changes.flat_map(change => {
+  fallout.outcomes(changes).flat_map(change => {
     outcome = if change.instead is some(home) {
       "You find them {home.address()} instead."
     } else {

@@ -1,6 +1,9 @@
 // What happens to the moves that depend on one that has fallen through.
 import ./homes { Home }
-import ./plans { is_true_report, keeps_independent_moves, plan_of, wastes_no_home }
+import ./plans {
+  Plan, are_real_outcomes, is_true_report, keeps_independent_moves, mentions, plan_of,
+  wastes_no_home,
+}
 import ./town { Household, HouseholdId, Town }
 
 // The household has lost its offer. It either got another home instead, or stays where it is.
@@ -63,6 +66,46 @@ pub fn reconsider(edit town: Town) -> List<Reconsidered> {
 
 pub spec fn is_same_but_for_offer(was: Household, now: Household) -> Bool {
   now.family == was.family and now.home == was.home and (was.offer is not none or now.offer is none)
+}
+
+// Joins each household's changes into one, from the home that it first lost to where it ends up.
+// They come in the order that the households were last reconsidered.
+pub fn outcomes(changes: [Reconsidered]) -> List<Reconsidered> {
+  // Each household that was reconsidered is there exactly once, and no other.
+  claim result.all_distinct(each => each.household)
+  claim every id: HouseholdId { mentions(result, id) == mentions(changes, id) }
+
+  // It's told with the promise that it had at the start, and the one that it has at the end.
+  claim every before: Plan, after: Plan {
+    if is_true_report(changes, before, after) { are_real_outcomes(result, before, after) }
+  }
+
+  var joined = List<Reconsidered>()
+  for at, change in changes {
+    invariant joined.all_distinct(each => each.household)
+    invariant every id: HouseholdId { mentions(joined, id) == mentions(changes[..at], id) }
+    invariant every before: Plan, after: Plan {
+      if is_true_report(changes[..at], before, after) { are_real_outcomes(joined, before, after) }
+    }
+
+    spec so_far = joined
+    earlier = joined.find_where(each => each.household == change.household)
+    lost = if earlier is some(position) { joined.remove(position).lost } else { change.lost }
+    joined.push(Reconsidered { ..change, lost })
+    prove every before: Plan, after: Plan {
+      if is_true_report(changes[..at + 1], before, after) {
+        are_real_outcomes(joined, before, after)
+      }
+    } by {
+      if is_true_report(changes[..at + 1], before, after) {
+        spec middle = before.after_changes(changes[..at])
+        plans.report_without_last(changes[..at], change, before, after)
+        prove are_real_outcomes(so_far, before, middle)
+      }
+    }
+  }
+
+  joined
 }
 
 // Nobody is asked for a favor at the last minute, so it has to be better than the home they have.

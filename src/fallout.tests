@@ -49,6 +49,16 @@ test "a household that's found another home can lose that one too" {
   ]
 }
 
+test "outcomes come in the order that each household was last reconsidered" (ids: List<u8>) {
+  home = Home { number: 1, district: :market, rooms: 1 }
+  changes = ids.map(id => Reconsidered { household: id % 4, lost: home, instead: none })
+  last_turns = outcomes(changes).map(outcome => {
+    changes.find_last_where(change => change.household == outcome.household) else panic("made up")
+  })
+
+  expect last_turns.is_sorted()
+}
+
 // Follows the homes ahead of a household, until one is empty, or kept, or they come full circle.
 fn can_move(town: Town, id: HouseholdId) -> Bool {
   var at = id

@@ -70,6 +70,23 @@ pub spec fn is_true_report(changes: [Reconsidered], before: Plan, after: Plan) -
     and every at, change in changes { before.after_changes(changes[..at]).calls_for(change) }
 }
 
+pub spec fn mentions(changes: [Reconsidered], id: Int) -> Bool {
+  any change in changes { change.household == id }
+}
+
+// Each outcome goes from a household's offer before to its offer after, and nobody else's changed.
+pub spec fn are_real_outcomes(outcomes: [Reconsidered], before: Plan, after: Plan) -> Bool {
+  every outcome in outcomes {
+    before.households.get(outcome.household) is some(was)
+      and was.offer == outcome.lost
+      and after.households.get(outcome.household) is some(now)
+      and now.offer == outcome.instead
+  }
+    and every id: HouseholdId {
+      mentions(outcomes, id) or after.households.get(id) == before.households.get(id)
+    }
+}
+
 // Everyone in the group is moving, to a finished home that's empty or lived in by one of the group.
 pub spec fn Plan.is_independent(self, group: [HouseholdId]) -> Bool {
   every id in group {
@@ -103,6 +120,19 @@ pub spec fn wastes_no_home(before: Plan, after: Plan) -> Bool {
 pub proof fn report_goes_on(changes: [Reconsidered], next: Reconsidered, before: Plan, now: Plan) {
   require is_true_report(changes, before, now), now.calls_for(next)
   claim is_true_report(changes + [next], before, now.with_offer(next.household, next.instead))
+}
+
+pub proof fn report_without_last(
+  changes: [Reconsidered],
+  last: Reconsidered,
+  before: Plan,
+  after: Plan,
+) {
+  require is_true_report(changes + [last], before, after)
+
+  spec middle = before.after_changes(changes)
+  claim is_true_report(changes, before, middle) and middle.calls_for(last)
+  claim after == middle.with_offer(last.household, last.instead)
 }
 
 pub proof fn true_report_is_fair(changes: [Reconsidered], before: Plan, after: Plan) {
