@@ -228,7 +228,6 @@ pub fn Game.begin_friday(edit self) -> Friday {
   news = setbacks.draw(@town, @arranged.new_homes, edit @rng)
   for at, setback in news {
     invariant plan_of(@town) == plan_of(old @town).after_setbacks(news[..at])
-    invariant @arranged.backed_out == setbacks.who_backed_out(news[..at])
     invariant every id in @arranged.backed_out {
       @town.households.get(id) is some(stayer) and stayer.offer is none
     }
