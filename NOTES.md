@@ -5,18 +5,6 @@
   costs its rent, so with 150 crowns and 140 of overtime, renting it holds Saturday up. Here rule 7 is
   taken to be about the timetable, so the order goes through and the forecast warns of it. On Monday
   `storage off` undoes it, but on Friday the player has to shorten the day.
-- SPEC.md doesn't say what "reconsidered" means. Here a household whose new home won't come free is
-  given the best other free home, if that beats the one it has. Otherwise it stays, and whoever
-  wanted its home is reconsidered in turn.
-  - Should a home count as free while its tenant's own move is stuck? Here it does, since the tenant
-    may yet be found a home. So a household can be given one and lose it again, while an empty home
-    that it would have taken goes to someone else. Offering only homes that are sure to come free
-    would prevent that, but would miss some moves that can be made.
-  - May reconsidering close a circle that the hired vans can't do? Here it may, and a player with one
-    van then has to hire more at Friday's price, or cancel. It could pass over such homes instead.
-- SPEC.md doesn't say what happens when there aren't enough vans. Here Saturday doesn't begin until
-  the moves can all be finished, so the player has to hire more or cancel some. The game could call
-  off the moves that don't fit instead.
 
 ## Rules that must always hold
 1. Nobody unloads into a home that's still occupied.
@@ -37,6 +25,10 @@ The game's `help` gives the prices, the grumbles and the scoring.
 - A year has three stops: Monday for planning, Friday evening, and Sunday, when orders are refused.
 - A move can be approved before the home's tenant has one. If that's still so on Friday, it's stuck,
   and is reconsidered like a move that fell through.
+- A reconsidered household gets the best other free home that beats its own. Otherwise it stays, and
+  whoever wanted its home is reconsidered in turn. A home counts as free even while its tenant's move
+  is stuck.
+- Reconsidering may close a circle that the hired vans can't do.
 - The home of a household that has backed out is refused to any other, whether or not it would suit
   them. That takes no approval, and any earlier promise stands. No list of offers includes the home,
   and `offers HOME` says who's staying there. If that leaves a household no offers, `offers NAME` says
@@ -55,7 +47,8 @@ The game's `help` gives the prices, the grumbles and the scoring.
 - If Friday evening's changes leave a move stuck, `next` reconsiders it and stops to show the outcome.
 - Either report gives a household one line, with the home that it was promised before that
   reconsidering and where it ends up. The lines go by when each was last reconsidered.
-- Saturday doesn't begin if it would end after midnight, or if its overtime can't be paid.
+- Saturday doesn't begin until the moves can all be finished, by midnight and with the overtime paid.
+  Till then the player has to hire more or cancel some.
 - At most six vans can be hired, and each carries one household's furniture at a time.
 - A circle's lightest load either goes through storage, or waits on its van, which takes two vans.
 - With storage and two vans or more, the crews send every circle through storage or none, whichever

@@ -225,6 +225,13 @@ test "when a household backs out, the chain behind it is reconsidered on Friday"
   expect not answer(quills_back_out + ["offers o16"], seed: 4).contains("Quill")
 }
 
+test "reconsidering may close a circle that one van can't do, and Saturday waits for it" {
+  week = quills_back_out.map(line => if line == "vans 2" { "vans 1" } else { line })
+  expect answer(week + ["next"], seed: 4)
+    == "Saturday can't begin. A circle needs storage, or a second van to park."
+  expect answer(week + ["storage on", "next"], seed: 4).starts_with("SATURDAY")
+}
+
 test "a household that has backed out isn't said to want to leave" {
   expect answer(quills_back_out + ["requests"], seed: 4)
     .ends_with("Quill      O18   3 rooms in Orchard  1: 1 room spare  staying")
