@@ -1,10 +1,7 @@
 # Notes
 
 ## Open questions
-- Should `storage on` be refused if its rent leaves too little for the overtime? Unused storage still
-  costs its rent, so with 150 crowns and 140 of overtime, renting it holds Saturday up. Here rule 7 is
-  taken to be about the timetable, so the order goes through and the forecast warns of it. On Monday
-  `storage off` undoes it, but on Friday the player has to shorten the day.
+None.
 
 ## Rules that must always hold
 1. Nobody unloads into a home that's still occupied.
@@ -14,11 +11,16 @@
    and the moves that don't depend on it are left alone.
 5. No home is promised to two households, and nobody is moved to a home that suits them worse.
 6. The office never spends money that it doesn't have, and an order that's refused changes nothing.
-7. Renting storage never makes a day end later, or stops one that could have been held (but see the
-   open question about its rent).
+7. Renting storage never makes a day end later, or pushes it past midnight. This is about the
+   timetable alone: the rent stands, even if it takes cash that the overtime needed.
 8. The office never pays twice for the same van or storage in one year.
 9. Friday's report names each household whose promise was reconsidered exactly once, with its real
    outcome.
+10. Any way on the current list can be taken whole. That leaves none of its moves stuck, and changes
+    no earlier promise.
+11. No way that's left off a list is worth more than one on it.
+12. Listing ways changes nothing, even Friday's luck, and taking a way is the same as approving its
+    moves by hand.
 
 ## Other rules
 The game's `help` gives the prices, the grumbles and the scoring.
@@ -33,9 +35,26 @@ The game's `help` gives the prices, the grumbles and the scoring.
   them. That takes no approval, and any earlier promise stands. No list of offers includes the home,
   and `offers HOME` says who's staying there. If that leaves a household no offers, `offers NAME` says
   which homes it would have taken, and why it can't.
-- On Sunday, and once Friday's approvals are used up, every form of `offers` gives only the refusal
-  that `approve` would.
+- On Sunday, and once Friday's approvals are used up, `take` and every form of `offers` and `ways`
+  give only the refusal that `approve` would. A mistyped line is still answered as a mistake.
 - Approving a second home for a household replaces the first.
+- A way is one to four new moves that `approve` would accept, and on Friday no more than there are
+  approvals left. Its first household has no move, and loses a grumble or more. Each tenant that has
+  no move goes next, perhaps as a favor. It ends at an empty home, the first household's own, or one
+  whose tenant has a move. It doesn't count if `plan` would then show it under STUCK, and it's "a
+  circle" if `plan` would show it in one.
+- A way's worth is the grumbles that its own moves lose, plus 10 for each starred mover that it brings
+  down to 1 grumble or none, all times its exact chance. That's the chance that none of its movers
+  backs out, nor anyone that they wait for, and that no apartment they depend on is late. It's 100%
+  on Friday evening, and is shown to a whole percent, halves up.
+- `ways` lists the five of greatest worth, and `ways NAME` those that begin with that household. Ties
+  go to fewer moves, then to the lower number of the first household's home, and then of each new home
+  in turn. The same moves are listed once, in their best place.
+- `ways NAME` is refused for a household that has a move, or has backed out.
+- `take` approves a way from the latest list, and uses an approval for each move on Friday. Any whole
+  number that isn't on the list, even a negative or a huge one, gets "The list has no such way."
+- A list lapses when any promise changes, an apartment is built, the day changes, or `ways` finds
+  none. Looking, hiring, mistakes, refusals and approving a promise that's already made leave it.
 - On Friday a mover backs out 1 time in 20 if it would lose 2 grumbles or more, 1 in 8 if it would
   lose 1, and 1 in 3 if none. It can't be approved again that year.
 - A new apartment is late 1 time in 6. It's ready the next year, and isn't refunded.
@@ -54,6 +73,7 @@ The game's `help` gives the prices, the grumbles and the scoring.
 - With storage and two vans or more, the crews send every circle through storage or none, whichever
   ends the day sooner. On a tie, or with one van, they use storage. The forecast, the log, the overtime
   and the midnight limit all go by that way, and unused storage still costs its rent.
+- `storage on` goes through even if its rent leaves too little for the overtime. The forecast warns.
 - Each year eight households grow, shrink or change jobs, or all of them if there are fewer. A spare
   room makes growing likelier, and a missing one makes shrinking likelier.
 - Between years, each empty home beyond two has an even chance of being taken by newcomers. That
