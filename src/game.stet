@@ -6,11 +6,11 @@ import ./fleet
 import ./homes { District, Home, Rooms }
 import ./plans { Plan, is_true_report, keeps_independent_moves, plan_of, wastes_no_home }
 import ./prices
-import ./score { Record }
+import ./score { Record, years_in_office }
 import ./seasons { News }
 import ./setbacks { Setback }
 import ./street { Street }
-import ./town { HouseholdId, Objection, Town }
+import ./town { Household, HouseholdId, Objection, Town }
 
 pub const builds_per_year = 2
 pub const friday_calls = 2
@@ -103,6 +103,11 @@ pub fn Game.keeper(self, home: Home) -> HouseholdId? {
 }
 
 pub fn Game.is_kept(self, home: Home) -> Bool { @keeper(home) is not none }
+
+// Nobody leaves after the last year, since the game is over by then.
+pub fn Game.might_leave(self, household: Household) -> Bool {
+  @year < years_in_office and seasons.is_on_last_chance(household)
+}
 
 // Why no new promise at all can be made just now, if that's so.
 pub fn Game.why_nothing_can_be_approved(self) -> Refusal? {

@@ -4,7 +4,6 @@ import ./game { Game, builds_per_year }
 import ./homes { Home, max_rooms }
 import ./prices
 import ./score { Verdict, departure_penalty, years_in_office }
-import ./seasons { is_on_last_chance }
 import ./setbacks { mood }
 import ./town { Household, HouseholdId, Town }
 import ./wording {
@@ -58,11 +57,6 @@ pub fn homes(town: Town) -> Lines {
   columns(rows)
 }
 
-// Nobody leaves after the last year, since the game is over by then.
-fn might_leave(game: Game, household: Household) -> Bool {
-  game.year < years_in_office and is_on_last_chance(household)
-}
-
 pub fn requests(game: Game) -> Lines {
   waiting = game.town.households.filter(household => household.grumbles() > 0)
   if waiting.is_empty() { return ["Nobody has asked to move."] }
@@ -70,7 +64,7 @@ pub fn requests(game: Game) -> Lines {
   var rows: List<List<Text>> = [["Household", "Home", "Wants", "Grumbles", "Offer"]]
   for household in waiting.sorted_by(each => (-each.grumbles(), each.home.number)) {
     rows.push([
-      household.family.name + if might_leave(game, household) { " *" } else { "" },
+      household.family.name + if game.might_leave(household) { " *" } else { "" },
       household.home.address(),
       describe_needs(household.family),
       "{household.grumbles()}: {complaints(household.family, household.home)}",
@@ -79,7 +73,7 @@ pub fn requests(game: Game) -> Lines {
   }
 
   var lines = columns(rows)
-  if waiting.any(household => might_leave(game, household)) {
+  if waiting.any(household => game.might_leave(household)) {
     var warning = "  * will leave town"
     if game.phase is not :sunday {
       warning += ", unless Saturday brings them down to 1 grumble or none"

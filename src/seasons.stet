@@ -24,7 +24,7 @@ pub type LifeEvent = grew | shrank | new_job(District)
 
 pub type News = left_town(Household) | arrived(Household) | life(Family, LifeEvent)
 
-fn is_badly_housed(household: Household) -> Bool { household.grumbles() >= 2 }
+pub fn is_badly_housed(household: Household) -> Bool { household.grumbles() >= 2 }
 
 // Whether the household will leave town unless this year's moving day helps it.
 pub fn is_on_last_chance(household: Household) -> Bool {

@@ -10,7 +10,7 @@ pub table Mood | backs_out_one_in: Int {
   wary         | 3
 }
 
-const builders_late_one_in = 6
+pub const builders_late_one_in = 6
 
 // Each of these follows "The Okafors are staying, because".
 const excuses: List<Text> = [
