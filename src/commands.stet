@@ -8,6 +8,7 @@ pub table Verb | operands: Str    | summary: Str {
   requests     | ""               | "list who wants to move, and why"
   homes        | ""               | "list every home and who lives in it"
   offers       | "[NAME or HOME]" | "list helpful moves, or all for one household or home"
+  ways         | "[NAME]"         | "list the best chains and circles, or one household's"
   approve      | "NAME HOME"      | "promise a home to a household"
   cancel       | "NAME"           | "take a promise back"
   build        | "DISTRICT ROOMS" | "build an apartment, in time for Saturday"
@@ -27,6 +28,7 @@ pub type Command =
   | suggested_offers
   | offers_to_household(HouseholdId)
   | offers_of_home(Home)
+  | ways(first: HouseholdId?)
   | approve(HouseholdId, Home)
   | cancel(HouseholdId)
   | build(District, Rooms)
@@ -57,6 +59,8 @@ pub fn parse(line: Str, town: Town) -> Command {
     (:offers, []) => :suggested_offers
     (:offers, [address]) if has_digit(address) => :offers_of_home(find_home(town, address))
     (:offers, [name]) => :offers_to_household(find_household(town, name))
+    (:ways, []) => :ways(none)
+    (:ways, [name]) => :ways(find_household(town, name))
     (:approve, [name, address]) => :approve(find_household(town, name), find_home(town, address))
     (:cancel, [name]) => :cancel(find_household(town, name))
     (:build, [district, rooms]) => :build(find_district(district), parse_rooms(rooms))

@@ -11,6 +11,7 @@ import ./seasons { News }
 import ./setbacks { Setback }
 import ./street { Street }
 import ./town { Household, HouseholdId, Objection, Town }
+import ./ways { Way }
 
 pub const builds_per_year = 2
 pub const friday_calls = 2
@@ -80,6 +81,7 @@ pub type Refusal =
   | builders_busy
   | too_late_to_build
   | backed_out(HouseholdId)
+  | already_promised(HouseholdId, Home)
   | home_kept(by: HouseholdId)
   | no_calls_left
   | cannot_begin(Obstacle)
@@ -156,6 +158,17 @@ pub fn Game.cancel(edit self, id: HouseholdId) {
 
   if @town.households[id].offer is none { fail Refusal.not_moving(id) }
   @town.cancel(id)
+}
+
+// With `first`, lists only the ways that begin with that household.
+pub fn Game.list_ways(self, first: HouseholdId?) -> List<Way> {
+  if @why_nothing_can_be_approved() is some(refusal) { fail refusal }
+  if first is some(id) {
+    if @has_backed_out(id) { fail Refusal.backed_out(id) }
+    if @town.households[id].offer is some(home) { fail Refusal.already_promised(id, home) }
+  }
+
+  ways.best(self, first)
 }
 
 pub fn Game.build(edit self, district: District, rooms: Rooms) -> Home {

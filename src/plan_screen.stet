@@ -1,16 +1,22 @@
-// Shows the approved moves, chain by chain, and how the day would go.
+// Shows the approved moves, chain by chain, how the day would go, and the ways to add to them.
 import ./chains { Chain, find_chains }
 import ./day { Obstacle }
 import ./game { Game }
 import ./prices
 import ./setbacks { mood }
-import ./town { Town }
-import ./wording { Lines, clock, columns, crowns, describe_equipment, describe_tenant, paragraph }
+import ./town { HouseholdId, Town }
+import ./ways { Move, Way }
+import ./wording {
+  Lines, clock, columns, crowns, describe_equipment, describe_tenant, paragraph, plural_name,
+}
 
 pub fn plan(game: Game) -> Lines {
   town = game.town
-  find_chains(town).flat_map(chain => paragraph(heading(town, chain)) + moves(town, chain))
-    + outlook(game)
+  lines = find_chains(town).flat_map(chain => {
+    paragraph(heading(town, chain)) + move_table(town, approved_moves(town, chain))
+  })
+
+  lines + outlook(game)
 }
 
 pub fn outlook(game: Game) -> Lines {
@@ -52,15 +58,44 @@ fn heading(town: Town, chain: Chain) -> Text {
   }
 }
 
-fn moves(town: Town, chain: Chain) -> Lines {
-  columns(chain.movers.map(id => {
-    household = town.households[id]
-    destination = household.destination()
+fn approved_moves(town: Town, chain: Chain) -> List<Move> {
+  chain.movers.map(id => Move { household: id, home: town.households[id].destination() })
+}
+
+fn move_table(town: Town, moves: [Move]) -> Lines {
+  columns(moves.map(move => {
+    household = town.households[move.household]
     [
       household.family.name.pad_end(7),
-      "{household.home.address().pad_end(3)} -> {destination.address().pad_end(3)}",
-      "grumbles {household.grumbles()} -> {household.family.grumbles(destination)}",
-      mood(household, destination).name,
+      "{household.home.address().pad_end(3)} -> {move.home.address().pad_end(3)}",
+      "grumbles {household.grumbles()} -> {household.family.grumbles(move.home)}",
+      mood(household, move.home).name,
     ]
   }))
+}
+
+// `first` is the household that the player asked about, if any.
+pub fn way_list(game: Game, first: HouseholdId?, listed: [Way]) -> Lines {
+  if listed.is_empty() {
+    whom = first.map(id => "the {plural_name(game.town, id)}") else "anyone"
+    return ["No way of up to {ways.move_limit(game).with_noun("move")} helps {whom}."]
+  }
+
+  var lines = Lines()
+  for at, way in listed {
+    lines.push(way_heading(at + 1, way))
+    lines += move_table(game.town, way.moves)
+  }
+
+  lines + ["Type take and a number to approve one."]
+}
+
+fn way_heading(number: Int, way: Way) -> Text {
+  kind = if way.is_circle { "circle" } else { "chain" }
+  var text = "Way {number}, a {kind}: {way.grumbles_fewer.with_noun("grumble")} fewer"
+  if way.households_kept > 0 {
+    text += ", {way.households_kept.with_noun("household")} kept"
+  }
+
+  "{text}, {way.chance.percent()}% sure."
 }

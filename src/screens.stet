@@ -134,7 +134,7 @@ pub fn suggested_offers(game: Game) -> Lines {
   into_free_homes = helpful.filter(offer => town.comes_free(offer.home))
   var lines = if into_free_homes.is_empty() {
     paragraph(
-      "No free home would help anyone who's still waiting. Try offers NAME to look for a circle, or"
+      "No free home would help anyone who's still waiting. Try ways to look for a circle, or"
         + " offers HOME to see who'd move as a favor."
     )
   } else {

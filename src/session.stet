@@ -35,6 +35,7 @@ fn obey(edit game: Game, command: Command) -> Lines {
     :suggested_offers => screens.suggested_offers(game)
     :offers_to_household(id) => screens.offers_to_household(game, id)
     :offers_of_home(home) => screens.offers_of_home(game, home)
+    :ways(first) => plan_screen.way_list(game, first, game.list_ways(first))
     :approve(id, home) => {
       game.approve(id, home)
       var text = confirm_approval(game.town, id, home)
@@ -111,6 +112,9 @@ fn explain_refusal(game: Game, refusal: Refusal) -> Text {
     :builders_busy => "The builders can only finish {builds_per_year} apartments a year."
     :too_late_to_build => "Nobody can build an apartment overnight."
     :backed_out(id) => "The {plural_name(game.town, id)} have made up their minds for this year."
+    :already_promised(id, home) => {
+      "The {plural_name(game.town, id)} are already promised {home.address()}."
+    }
     :home_kept(tenant) => describe_staying(game.town, tenant)
     :no_calls_left => "It's too late at night to call anyone else."
     :cannot_begin(obstacle) => "Saturday can't begin. {plan_screen.explain_obstacle(obstacle)}"

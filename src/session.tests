@@ -344,8 +344,18 @@ test "the office is closed on Sunday, and opens again with a grant and the reque
   expect next_year.contains("* will leave town")
 }
 
-test "when nothing can be approved, offers say so" {
-  offers = each("offers", "offers chen", "offers tembo", "offers o15", "offers o18")
+test "when nothing can be approved, offers and ways say so" {
+  offers = each(
+    "offers",
+    "offers chen",
+    "offers tembo",
+    "offers o15",
+    "offers o18",
+    "ways",
+    "ways chen",
+    "ways quill",
+    "ways zeller",
+  )
   expect answer(quills_back_out + ["next", offers], seed: 4)
     == "The office is closed on Sunday. Type next to go on."
   expect answer(quills_back_out + ["approve varga h6", "approve yoon m12", offers], seed: 4)
@@ -379,4 +389,78 @@ test "the verdict adds up each Saturday's grumbles, and the households that were
       Households that left town, at 10 each: 9
       Score: 186
     """)
+}
+
+test "ways are listed best first, each with its figures and its moves" {
+  expect answer(["ways"]) == """
+    Way 1, a chain: 6 grumbles fewer, 69% sure.
+      Wren     H5  -> O17  grumbles 2 -> 0  keen
+      Quill    O17 -> O14  grumbles 1 -> 0  willing
+      Nguyen   O14 -> O13  grumbles 1 -> 0  willing
+      Chen     O13 -> O15  grumbles 2 -> 0  keen
+    Way 2, a chain: 6 grumbles fewer, 69% sure.
+      Moreno   M7  -> H3   grumbles 2 -> 1  willing
+      Abbott   H3  -> O14  grumbles 2 -> 0  keen
+      Nguyen   O14 -> O13  grumbles 1 -> 0  willing
+      Chen     O13 -> O15  grumbles 2 -> 0  keen
+    Way 3, a chain: 6 grumbles fewer, 69% sure.
+      Moreno   M7  -> M9   grumbles 2 -> 0  keen
+      Ueda     M9  -> H5   grumbles 2 -> 1  willing
+      Wren     H5  -> O17  grumbles 2 -> 0  keen
+      Quill    O17 -> O15  grumbles 1 -> 0  willing
+    Way 4, a chain: 6 grumbles fewer, 69% sure.
+      Ueda     M9  -> M10  grumbles 2 -> 0  keen
+      Bello    M10 -> H6   grumbles 2 -> 1  willing
+      Amari    H6  -> H5   grumbles 1 -> 0  willing
+      Wren     H5  -> O16  grumbles 2 -> 0  keen
+    Way 5, a chain: 6 grumbles fewer, 69% sure.
+      Bello    M10 -> M12  grumbles 2 -> 0  keen
+      Patel    M12 -> H6   grumbles 1 -> 0  willing
+      Amari    H6  -> H5   grumbles 1 -> 0  willing
+      Wren     H5  -> O16  grumbles 2 -> 0  keen
+    Type take and a number to approve one.
+    """
+}
+
+test "a way counts the starred households that it brings down to 1 grumble or none" {
+  first_year = chain_of_two + swap + ["vans 2", "next", "next", "next"]
+  listed = answer(first_year + ["ways ueda"])
+  expect listed.starts_with("Way 1, a chain: 8 grumbles fewer, 2 households kept, 69% sure.")
+
+  // All but the Quills are starred, and the Uedas would still leave.
+  expect listed.contains("""
+    Way 4, a chain: 5 grumbles fewer, 2 households kept, 64% sure.
+      Ueda     M9  -> O17  grumbles 4 -> 3  willing
+      Quill    O17 -> M7   grumbles 2 -> 1  willing
+      Moreno   M7  -> H3   grumbles 2 -> 1  willing
+      Abbott   H3  -> O15  grumbles 2 -> 0  keen
+    """)
+}
+
+test "ways says so when there are none, with the limit on their moves" {
+  expect answer(["ways varga"]) == "No way of up to 4 moves helps the Vargas."
+  expect answer(["next", "ways vargas"]) == "No way of up to 2 moves helps the Vargas."
+  expect answer(["next", "approve wren o16", "ways ito"])
+    == "No way of up to 1 move helps the Itos."
+}
+
+test "ways is refused for a household that has a move, has backed out or doesn't exist" {
+  expect answer(["approve wren o16", "ways wren"]) == "The Wrens are already promised O16."
+  expect answer(quills_back_out + ["ways quill"], seed: 4)
+    == "The Quills have made up their minds for this year."
+  expect answer([each("ways nobody", "ways o16")])
+    == "No household has that name. Type homes for the list."
+  expect answer(["ways wren chen"]) == "Type it like this: ways [NAME]"
+}
+
+test "when no free home would help, offers points to ways" {
+  week: List<Str> = [
+    "approve wren o16", "approve chen o15", "approve nguyen o13", "approve amari h5",
+    "approve bello h6", "approve ueda m10", "approve abbott o14", "approve moreno m9",
+  ]
+  expect answer(week + ["offers"]) == """
+    No free home would help anyone who's still waiting. Try ways to look for a
+    circle, or offers HOME to see who'd move as a favor.
+    """
+  expect answer(week + ["ways"]) == "No way of up to 4 moves helps anyone."
 }
