@@ -9,6 +9,7 @@ pub table Verb | operands: Str    | summary: Str {
   homes        | ""               | "list every home and who lives in it"
   offers       | "[NAME or HOME]" | "list helpful moves, or all for one household or home"
   ways         | "[NAME]"         | "list the best chains and circles, or one household's"
+  take         | "NUMBER"         | "approve every move of a way on the latest list"
   approve      | "NAME HOME"      | "promise a home to a household"
   cancel       | "NAME"           | "take a promise back"
   build        | "DISTRICT ROOMS" | "build an apartment, in time for Saturday"
@@ -29,6 +30,7 @@ pub type Command =
   | offers_to_household(HouseholdId)
   | offers_of_home(Home)
   | ways(first: HouseholdId?)
+  | take_way(number: Int)
   | approve(HouseholdId, Home)
   | cancel(HouseholdId)
   | build(District, Rooms)
@@ -61,6 +63,7 @@ pub fn parse(line: Str, town: Town) -> Command {
     (:offers, [name]) => :offers_to_household(find_household(town, name))
     (:ways, []) => :ways(none)
     (:ways, [name]) => :ways(find_household(town, name))
+    (:take, [number]) => :take_way(parse_way_number(number))
     (:approve, [name, address]) => :approve(find_household(town, name), find_home(town, address))
     (:cancel, [name]) => :cancel(find_household(town, name))
     (:build, [district, rooms]) => :build(find_district(district), parse_rooms(rooms))
@@ -102,4 +105,14 @@ fn parse_rooms(word: Str) -> Rooms {
 fn parse_van_count(word: Str) -> VanCount {
   number = word.to_int() else fail Mistake.bad_van_count
   VanCount.of(number) else fail Mistake.bad_van_count
+}
+
+// A whole number that's too long for an Int is read as 0, since neither is on any list.
+fn parse_way_number(word: Str) -> Int {
+  digits = word.strip_prefix("-") else word.trim_prefix("+")
+  if digits.is_empty() or not digits.bytes.all(byte => byte.is_digit()) {
+    fail Mistake.usage(:take)
+  }
+
+  word.to_int() else 0
 }

@@ -35,6 +35,7 @@ pub type Game {
   pub readonly cash: Int = prices.yearly_grant,
   pub readonly arranged: Arrangements = Arrangements {},
   pub readonly record: Record = Record {},
+  pub readonly listed: List<Way> = [],  // The latest list of ways, which is emptied when it lapses.
   rng: Rng,
 }
   // The office never spends money that it doesn't have.
@@ -84,6 +85,8 @@ pub type Refusal =
   | already_promised(HouseholdId, Home)
   | home_kept(by: HouseholdId)
   | no_calls_left
+  | no_list
+  | no_such_way
   | cannot_begin(Obstacle)
   | cannot_afford_overtime(price: Int)
 
@@ -149,6 +152,7 @@ pub fn Game.approve(edit self, id: HouseholdId, home: Home) {
   // allow(slow-guard): The check only visits a few dozen homes.
   @town.approve(id, home) catch objection { fail Refusal.bad_offer(id, home, objection) }
   if @phase is :friday { @arranged.calls_left -= 1 }
+  @listed.clear()
 }
 
 pub fn Game.cancel(edit self, id: HouseholdId) {
@@ -158,17 +162,28 @@ pub fn Game.cancel(edit self, id: HouseholdId) {
 
   if @town.households[id].offer is none { fail Refusal.not_moving(id) }
   @town.cancel(id)
+  @listed.clear()
 }
 
 // With `first`, lists only the ways that begin with that household.
-pub fn Game.list_ways(self, first: HouseholdId?) -> List<Way> {
+pub fn Game.list_ways(edit self, first: HouseholdId?) {
   if @why_nothing_can_be_approved() is some(refusal) { fail refusal }
   if first is some(id) {
     if @has_backed_out(id) { fail Refusal.backed_out(id) }
     if @town.households[id].offer is some(home) { fail Refusal.already_promised(id, home) }
   }
 
-  ways.best(self, first)
+  @listed = ways.best(self, first)
+}
+
+// The ways are numbered from 1.
+pub fn Game.take_way(edit self, number: Int) {
+  if @why_nothing_can_be_approved() is some(refusal) { fail refusal }
+  if @listed.is_empty() { fail Refusal.no_list }
+  if not (1 <= number <= @listed.size) { fail Refusal.no_such_way }
+
+  moves = copy @listed[number - 1].moves
+  for move in moves { @approve(move.household, move.home) }
 }
 
 pub fn Game.build(edit self, district: District, rooms: Rooms) -> Home {
@@ -194,6 +209,7 @@ pub fn Game.build(edit self, district: District, rooms: Rooms) -> Home {
   @pay(prices.building_price(rooms))
   home = @town.build(district, rooms)
   @arranged.new_homes.push(home)
+  @listed.clear()
   home
 }
 
@@ -260,6 +276,7 @@ pub fn Game.begin_friday(edit self) -> Friday {
   }
 
   @phase = :friday
+  @listed.clear()
   Friday { setbacks: news, fallout: fallout.reconsider(edit @town) }
 }
 
@@ -270,6 +287,7 @@ pub fn Game.reconsider(edit self) -> List<Reconsidered> {
   claim wastes_no_home(plan_of(old @town), plan_of(@town))
   claim @arranged == old @arranged
 
+  @listed.clear()
   fallout.reconsider(edit @town)
 }
 
@@ -319,6 +337,7 @@ pub fn Game.hold_moving_day(edit self) -> MovingDay {
   @town.complete_moves()
   @arranged = Arrangements {}
   @phase = :sunday
+  @listed.clear()
   @record.grumbles.push(@town.grumbles())
   MovingDay { street, overtime }
 }

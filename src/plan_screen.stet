@@ -75,14 +75,14 @@ fn move_table(town: Town, moves: [Move]) -> Lines {
 }
 
 // `first` is the household that the player asked about, if any.
-pub fn way_list(game: Game, first: HouseholdId?, listed: [Way]) -> Lines {
-  if listed.is_empty() {
+pub fn way_list(game: Game, first: HouseholdId?) -> Lines {
+  if game.listed.is_empty() {
     whom = first.map(id => "the {plural_name(game.town, id)}") else "anyone"
     return ["No way of up to {ways.move_limit(game).with_noun("move")} helps {whom}."]
   }
 
   var lines = Lines()
-  for at, way in listed {
+  for at, way in game.listed {
     lines.push(way_heading(at + 1, way))
     lines += move_table(game.town, way.moves)
   }

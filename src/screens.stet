@@ -6,6 +6,7 @@ import ./prices
 import ./score { Verdict, departure_penalty, years_in_office }
 import ./setbacks { mood }
 import ./town { Household, HouseholdId, Town }
+import ./ways
 import ./wording {
   Lines, clock, columns, complaints, describe_needs, describe_size, describe_staying,
   describe_tenant, paragraph, paragraphs, plural_name,
@@ -29,6 +30,10 @@ pub fn help() -> Lines {
       + " room, once for each spare room, and once for each district between home and work. It"
       + " will take any home that's no worse, but the less it gains, the likelier it is to back"
       + " out on Friday. Two Saturdays in a row with 2 grumbles or more, and it leaves town.",
+    "A way is a whole chain or circle of up to {ways.max_moves} new moves. Its worth is the grumbles"
+      + " that it ends, plus {departure_penalty} for each starred household that it keeps in town,"
+      + " all times its chance of getting through Friday. Type ways for the best {ways.list_size},"
+      + " and take to approve one. The list lasts until a promise changes, you build, or the day ends.",
     "You get {prices.yearly_grant} crowns a year, and keep what you don't spend. A van costs"
       + " {prices.van_price} and storage {prices.storage_price}. You can build {builds_per_year}"
       + " apartments a year, from {prices.building_price(1)} for 1 room to"

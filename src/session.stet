@@ -35,15 +35,17 @@ fn obey(edit game: Game, command: Command) -> Lines {
     :suggested_offers => screens.suggested_offers(game)
     :offers_to_household(id) => screens.offers_to_household(game, id)
     :offers_of_home(home) => screens.offers_of_home(game, home)
-    :ways(first) => plan_screen.way_list(game, first, game.list_ways(first))
+    :ways(first) => {
+      game.list_ways(first)
+      plan_screen.way_list(game, first)
+    }
+    :take_way(number) => {
+      game.take_way(number)
+      paragraph("Way {number} is approved.{approvals_left(game)}") + plan_screen.plan(game)
+    }
     :approve(id, home) => {
       game.approve(id, home)
-      var text = confirm_approval(game.town, id, home)
-      if game.phase is :friday {
-        text += " You have {game.arranged.calls_left.with_noun("approval")} left."
-      }
-
-      paragraph(text)
+      paragraph(confirm_approval(game.town, id, home) + approvals_left(game))
     }
     :cancel(id) => {
       game.cancel(id)
@@ -84,6 +86,12 @@ fn confirm_approval(town: Town, id: HouseholdId, home: Home) -> Text {
   text + "."
 }
 
+// A sentence to add on Friday, with the space before it.
+fn approvals_left(game: Game) -> Text {
+  if game.phase is not :friday { return "" }
+  " You have {game.arranged.calls_left.with_noun("approval")} left."
+}
+
 fn confirm_cancellation(town: Town, id: HouseholdId) -> Text {
   home = town.households[id].home
   text = "The {plural_name(town, id)} will stay in {home.address()}."
@@ -117,6 +125,8 @@ fn explain_refusal(game: Game, refusal: Refusal) -> Text {
     }
     :home_kept(tenant) => describe_staying(game.town, tenant)
     :no_calls_left => "It's too late at night to call anyone else."
+    :no_list => "There's no list to take from. Type ways for one."
+    :no_such_way => "The list has no such way."
     :cannot_begin(obstacle) => "Saturday can't begin. {plan_screen.explain_obstacle(obstacle)}"
     :cannot_afford_overtime(price) => {
       "Saturday can't begin. Overtime would take {crowns(price)}, and you have {game.cash.with_commas()}."

@@ -344,7 +344,7 @@ test "the office is closed on Sunday, and opens again with a grant and the reque
   expect next_year.contains("* will leave town")
 }
 
-test "when nothing can be approved, offers and ways say so" {
+test "when nothing can be approved, offers, ways and take say so" {
   offers = each(
     "offers",
     "offers chen",
@@ -355,6 +355,7 @@ test "when nothing can be approved, offers and ways say so" {
     "ways chen",
     "ways quill",
     "ways zeller",
+    "take 1",
   )
   expect answer(quills_back_out + ["next", offers], seed: 4)
     == "The office is closed on Sunday. Type next to go on."
@@ -463,4 +464,92 @@ test "when no free home would help, offers points to ways" {
     circle, or offers HOME to see who'd move as a favor.
     """
   expect answer(week + ["ways"]) == "No way of up to 4 moves helps anyone."
+}
+
+test "taking a way approves all of its moves, and shows the plan" {
+  expect answer(["ways", "take 4"]) == """
+    Way 4 is approved.
+    A chain of 4, from the vacancy at O16:
+      Wren     H5  -> O16  grumbles 2 -> 0  keen
+      Amari    H6  -> H5   grumbles 1 -> 0  willing
+      Bello    M10 -> H6   grumbles 2 -> 1  willing
+      Ueda     M9  -> M10  grumbles 2 -> 0  keen
+    You have no vans, with 500 crowns left. Nobody can move without a van.
+    """
+}
+
+test "on Friday each move of a way takes an approval" {
+  expect answer(quills_back_out + ["ways", "take 1"], seed: 4)
+    .starts_with("Way 1 is approved. You have 0 approvals left.\nA circle of 2")
+  expect answer(["next", "ways abbott", "take 1"])
+    .starts_with("Way 1 is approved. You have 1 approval left.\nA chain of 1")
+}
+
+const no_list = "There's no list to take from. Type ways for one."
+
+test "take needs a list, and a whole number that's on it" {
+  number = each("0", "3", "-1", "99999999999999999999", "-9223372036854775808")
+  expect answer(["take {number}"]) == no_list
+  expect answer(["next", "ways amari", "take {number}"]) == "The list has no such way."
+  expect answer([
+    each("ways", "plan"),
+    each("take", "take first", "take 1.5", "take -", "take 1 2"),
+  ]) == "Type it like this: take NUMBER"
+}
+
+test "a list lapses when a promise changes, a home is built, the day changes or ways finds none" {
+  changes: List<List<Str>> = [
+    ["approve abbott o15"],
+    ["approve wren o15"],
+    ["cancel wren"],
+    ["take 1"],
+    ["build m 1"],
+    ["next"],
+    ["approve abbott o15", "cancel abbott"],
+    ["ways varga"],
+  ]
+  for change in changes {
+    expect answer(["approve wren o16", "ways"] + change + ["take 1"]) == no_list
+  }
+
+  // Friday's list lapses if a stuck move is reconsidered, and doesn't last into the next year.
+  expect answer(["next", "approve moreno m8", "ways", "next", "take 1"]) == no_list
+  expect answer(["next", "ways", "next", "next", "take 1"]) == no_list
+}
+
+test "looking, hiring, mistakes and refusals leave the list" {
+  week: List<Str> = ["approve wren o16", "ways quill"]
+  between = each(
+    "plan",
+    "offers",
+    "offers chen",
+    "requests",
+    "homes",
+    "help",
+    "vans 0",
+    "storage off",
+    "dance",
+    "ways nobody",
+    "ways wren",
+    "take 6",
+    "take first",
+    "approve varga o18",
+    "cancel chen",
+    "vans 6",
+    "approve wren o16",
+  )
+  expect answer(week + [between, "take 1"]) == answer(week + ["take 1"])
+  expect answer(week + ["vans 2", "storage on", "take 1"]).starts_with("Way 1 is approved.")
+
+  // Saturday can't begin without a van.
+  expect answer(["approve wren o16", "next", "ways", "next", "build m 1", "take 1"])
+    .starts_with("Way 1 is approved.")
+  expect answer(quills_back_out + ["ways", "ways quill", "take 1"], seed: 4)
+    .starts_with("Way 1 is approved.")
+}
+
+test "help explains ways and take" {
+  help = answer(["help"])
+  expect help.contains("  ways [NAME]  ") and help.contains("  take NUMBER  ")
+  expect help.contains("A way is a whole chain or circle of up to 4 new moves.")
 }

@@ -7,8 +7,8 @@ import ./seasons { is_badly_housed }
 import ./setbacks { builders_late_one_in, mood }
 import ./town { Household, HouseholdId, Town }
 
-const max_moves = 4
-const list_size = 5
+pub const max_moves = 4
+pub const list_size = 5
 
 pub data Move { household: HouseholdId, home: Home }
 
