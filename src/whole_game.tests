@@ -1,9 +1,11 @@
 // Plays whole games through the player's own commands, and judges them by what's printed.
 import random { Rng }
+import ./chains { find_chains }
 import ./game { Game }
 import ./homes { Home }
 import ./session
 import ./town { Town }
+import ./ways_by_hand { Found, every_way, top_five }
 
 fn say(edit game: Game, line: Str) -> List<Text> {
   lines = session.respond(edit game, line).lines
@@ -25,6 +27,8 @@ fn random_order(town: Town, edit rng: Rng) -> Text {
     4 => "approve {name} {any_home.address()}"
     5 => ["plan", "homes", "requests", "offers", "help"][rng.below(5)]
     6 => "offers {if rng.chance(0.5) { name } else { any_home.address() }}"
+    7 => if rng.chance(0.5) { "ways" } else { "ways {name}" }
+    8 => "take {rng.below(7)}"
     else => "approve {name} {(acceptable else any_home).address()}"
   }
 }
@@ -274,6 +278,100 @@ test "two bad Saturdays in a row drive a household out, and the warning is true 
       had_bad_saturday = Set.of(badly_housed).difference(Set.of(at_risk))
     }
   })
+}
+
+// The list that the line would print, with just the household and the new home of each move.
+fn listed_ways(game: Game, line: Str) -> List<Text> {
+  var rows = List<Text>()
+  for row in would_print(game, line) {
+    if row.starts_with("Way ") { rows.push(row) }
+    if row.words().list()[..] is [name, _, "->", home, ..] { rows.push("{name} {home}") }
+  }
+
+  rows
+}
+
+fn as_listed(found: [Found]) -> List<Text> {
+  var rows = List<Text>()
+  for at, way in top_five(found) { rows += ["Way {at + 1}, {way.figures}"] + way.moves }
+  rows
+}
+
+test "ways lists the best five of all that could be approved by hand" (seed: Int) {
+  _ = play_at_random(seed, game => {
+    found = every_way(game)
+    expect listed_ways(game, "ways") == as_listed(found)
+    for id, household in game.town.households {
+      expect listed_ways(game, "ways {household.family.name}")
+        == as_listed(found.filter(way => way.first == id))
+    }
+  })
+}
+
+// What can be seen of the game now, and after the next two times that the player goes on.
+fn future(take game: Game) -> List<Text> {
+  ["requests", "plan", "offers", "next", "next"].flat_map(line => {
+    if game.record.is_complete() { [] } else { say(edit game, line) }
+  })
+}
+
+test "listing changes nothing, and taking any listed way is the same as approving it by hand" (
+  seed: Int,
+) {
+  _ = play_at_random(seed, game => {
+    var listing = copy game
+    if not say(edit listing, "ways")[0].starts_with("Way 1") { return }
+    expect future(listing) == future(game)
+
+    for at, way in listing.listed {
+      var taken = copy listing, by_hand = copy game
+      expect say(edit taken, "take {at + 1}")[0].starts_with("Way {at + 1} is approved.")
+      for move in way.moves {
+        _ = say(
+          edit by_hand,
+          "approve {game.town.households[move.household].family.name} {move.home.number}",
+        )
+      }
+
+      expect taken.town.households == by_hand.town.households and taken.arranged == by_hand.arranged
+      expect future(taken) == future(by_hand)
+      for id, was in game.town.households {
+        if was.offer is not none { expect taken.town.households[id].offer == was.offer }
+      }
+
+      for chain in find_chains(taken.town) {
+        if chain.kind is :stuck {
+          expect way.moves.all(move => not chain.movers.has(move.household))
+        }
+      }
+    }
+  })
+}
+
+test "a list lasts exactly until the promises, the homes or the day change, or there are no ways" (
+  seed: Int,
+) {
+  var game = Game.new(seed), rng = random.stream(seed, 3), has_list = false
+  for _ in 0..200 {
+    before = copy game
+    line = match rng.below(10) {
+      0 => "next"
+      1 | 2 => "ways"
+      else => random_order(game.town, edit rng)
+    }
+
+    said = say(edit game, line)[0]
+    if game.record.is_complete() { return }
+    if said.starts_with("Way 1, ") { has_list = true }
+    if said.starts_with("No way")
+        or game.phase != before.phase
+        or game.town.homes != before.town.homes
+        or game.town.households != before.town.households {
+      has_list = false
+    }
+
+    expect would_say(game, "take 1").starts_with("Way 1 is approved.") == has_list
+  }
 }
 
 test "any line at all gets an answer" (line: Text) {
