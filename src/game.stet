@@ -11,6 +11,7 @@ import ./seasons { News }
 import ./setbacks { Setback }
 import ./street { Street }
 import ./town { Household, HouseholdId, Objection, Town }
+import ./way_rules { Desk, are_approved, desk_of }
 import ./ways { Way }
 
 pub const builds_per_year = 2
@@ -72,6 +73,15 @@ pub type Game {
   claim if @phase is :monday {
     @arranged.backed_out.is_empty() and @arranged.calls_left == friday_calls
   }
+  // The list only has ways that can be taken as things now stand.
+  claim every way in @listed {
+    desk_of(plan_of(@town), @phase, @arranged).is_way(way.moves, way.wait.ahead)
+  }
+  claim if @phase is :sunday { @listed.is_empty() }
+  // It lapses when any promise changes, an apartment is built, or the day changes.
+  claim every method {
+    if plan_of(@town) != plan_of(old @town) or @phase != old @phase { @listed.is_empty() }
+  }
 
 // Why an order can't be carried out.
 pub type Refusal =
@@ -98,6 +108,8 @@ pub fn Game.new(seed: Int) -> Game {
   town = seasons.found_town(edit rng)
   Game { town, rng }
 }
+
+pub spec fn Game.desk(self) -> Desk { desk_of(plan_of(@town), @phase, @arranged) }
 
 pub fn Game.has_backed_out(self, id: HouseholdId) -> Bool { @arranged.backed_out.has(id) }
 
@@ -167,6 +179,10 @@ pub fn Game.cancel(edit self, id: HouseholdId) {
 
 // With `first`, lists only the ways that begin with that household.
 pub fn Game.list_ways(edit self, first: HouseholdId?) {
+  // Listing changes nothing but the list, not even Friday's luck.
+  claim identical(self, Game { ..old self, listed: @listed })
+  claim if fails { identical(self, old self) }
+
   if @why_nothing_can_be_approved() is some(refusal) { fail refusal }
   if first is some(id) {
     if @has_backed_out(id) { fail Refusal.backed_out(id) }
@@ -178,12 +194,46 @@ pub fn Game.list_ways(edit self, first: HouseholdId?) {
 
 // The ways are numbered from 1.
 pub fn Game.take_way(edit self, number: Int) {
+  // Any way on the list can be taken whole.
+  claim succeeds == (1 <= number <= old @listed.size)
+  claim if fails { identical(self, old self) }
+
+  // It makes just the promises that approving its moves would, at the same cost in approvals.
+  claim if (old @listed).get(number - 1) is some(way) {
+    calls_left = old @arranged.calls_left - if @phase is :friday { way.moves.size } else { 0 }
+    are_approved(way.moves, plan_of(old @town), plan_of(@town))
+      and @arranged.calls_left == calls_left
+  }
+
+  claim @arranged == Arrangements { ..old @arranged, calls_left: @arranged.calls_left }
+  claim identical(self, Game { ..old self, town: @town, arranged: @arranged, listed: @listed })
+
+  // No earlier promise changes.
+  claim every id, was in old @town.households {
+    if was.offer is not none { @town.households[id].offer == was.offer }
+  }
+
+  // None of its moves is stuck, however far ahead one looks.
+  claim if (old @listed).get(number - 1) is some(way) {
+    plan_of(@town).is_independent(way.moves.map(move => move.household) + way.wait.ahead)
+  }
+
   if @why_nothing_can_be_approved() is some(refusal) { fail refusal }
   if @listed.is_empty() { fail Refusal.no_list }
   if not (1 <= number <= @listed.size) { fail Refusal.no_such_way }
 
   moves = copy @listed[number - 1].moves
-  for move in moves { @approve(move.household, move.home) }
+  for at, move in moves {
+    invariant are_approved(moves[..at], plan_of(old @town), plan_of(@town))
+    invariant @arranged == Arrangements { ..old @arranged, calls_left: @arranged.calls_left }
+    invariant @arranged.calls_left
+      == old @arranged.calls_left - if @phase is :friday { at } else { 0 }
+
+    @approve(move.household, move.home)
+  }
+
+  spec ahead = (old @listed)[number - 1].wait.ahead
+  proof way_rules.taken_way_is_independent((old self).desk(), moves, ahead, plan_of(@town))
 }
 
 pub fn Game.build(edit self, district: District, rooms: Rooms) -> Home {

@@ -91,7 +91,7 @@ pub fn way_list(game: Game, first: HouseholdId?) -> Lines {
 }
 
 fn way_heading(number: Int, way: Way) -> Text {
-  kind = if way.is_circle { "circle" } else { "chain" }
+  kind = if way.is_circle() { "circle" } else { "chain" }
   var text = "Way {number}, a {kind}: {way.grumbles_fewer.with_noun("grumble")} fewer"
   if way.households_kept > 0 {
     text += ", {way.households_kept.with_noun("household")} kept"

@@ -15,7 +15,7 @@ pub data Move { household: HouseholdId, home: Home }
 // Each move is into the home of the household that moves next.
 pub data Way {
   moves: List<Move>,
-  is_circle: Bool,
+  wait: Wait,
   grumbles_fewer: Int,
   households_kept: Int,
   chance: Chance,
@@ -23,7 +23,9 @@ pub data Way {
 
 // What a way's last move waits for: the approved moves of the households `ahead`, nearest first,
 // and then a vacancy. With no vacancy, they close a circle.
-data Wait { ahead: List<HouseholdId>, vacancy: Home? }
+pub data Wait { ahead: List<HouseholdId>, vacancy: Home? }
+
+pub fn Way.is_circle(self) -> Bool { @wait.vacancy is none }
 
 // The most moves that a way can have just now.
 pub fn move_limit(game: Game) -> Int {
@@ -32,8 +34,12 @@ pub fn move_limit(game: Game) -> Int {
 
 // The ways of greatest worth, best first. With `first`, only those that begin with that household.
 pub fn best(game: Game, first: HouseholdId?) -> List<Way> {
+  claim every way in result { game.desk().is_way(way.moves, way.wait.ahead) }
+
   var found = List<Way>()
   for id, household in game.town.households {
+    invariant every way in found { game.desk().is_way(way.moves, way.wait.ahead) }
+
     if (first is none or first == id) and household.offer is none and not game.has_backed_out(id) {
       search(game, [], id, edit found)
     }
@@ -43,6 +49,8 @@ pub fn best(game: Game, first: HouseholdId?) -> List<Way> {
   found.sort_with((a, b) => a.ranks_above(b, game.town))
   var listed = List<Way>()
   for way in found {
+    invariant every each in listed { game.desk().is_way(each.moves, each.wait.ahead) }
+
     if listed.size == list_size { break }
     if not listed.any(other => other.has_same_moves(way)) { listed.push(way) }
   }
@@ -52,27 +60,41 @@ pub fn best(game: Game, first: HouseholdId?) -> List<Way> {
 
 // Adds every way that begins with `earlier`, and goes on with a move of this household's.
 fn search(game: Game, earlier: [Move], id: HouseholdId, edit found: List<Way>) {
+  proved require game.desk().goes_next(earlier, id)
+  proved require every way in found { game.desk().is_way(way.moves, way.wait.ahead) }
+  claim every way in found { game.desk().is_way(way.moves, way.wait.ahead) }
+
   if earlier.size >= move_limit(game) { return }
   town = game.town
   for home in town.homes {
+    invariant every way in found { game.desk().is_way(way.moves, way.wait.ahead) }
+
     if earlier.is_empty() and town.households[id].gain(home) <= 0 { continue }
     if town.objection(id, home) is not none or game.is_kept(home) { continue }
     if earlier.any(move => move.home == home) { continue }
 
     moves = earlier + [Move { household: id, home }]
     first = moves[0].household
+    prove game.desk().accepts(Move { household: id, home })
+    prove game.desk().begins_way(moves)
     if town.tenant(home) is some(next) and next != first and town.households[next].offer is none {
       search(game, moves, next, edit found)
-    } else if wait_for(town, home, first) is some(wait) {
+    } else if wait_for(game, home, first) is some(wait) {
       found.push(weigh(game, moves, wait))
     }
   }
 }
 
 // Follows the approved moves from a way's last home. Returns none if they're stuck.
-fn wait_for(town: Town, last_home: Home, first: HouseholdId) -> Wait? {
+fn wait_for(game: Game, last_home: Home, first: HouseholdId) -> Wait? {
+  claim if result is some(wait) { game.desk().leads_out(last_home, wait.ahead, first) }
+
+  town = game.town
   var ahead = List<HouseholdId>(), home = last_home
   while town.tenant(home) is some(id) {
+    invariant game.desk().are_ahead(last_home, ahead)
+    invariant home == game.desk().home_after(last_home, ahead, ahead.size)
+
     if id == first { return Wait { ahead, vacancy: none } }
     home = try town.households[id].offer
     ahead.push(id)
@@ -85,7 +107,7 @@ fn weigh(game: Game, moves: [Move], wait: Wait) -> Way {
   households = game.town.households
   Way {
     moves,
-    is_circle: wait.vacancy is none,
+    wait,
     grumbles_fewer: moves.sum(move => households[move.household].gain(move.home)),
     households_kept: moves.count(move => {
       mover = households[move.household]

@@ -19,7 +19,7 @@ fn outline(game: Game, way: Way) -> Text {
     "{game.town.households[move.household].family.name} {move.home.address()}"
   })
 
-  kind = if way.is_circle { "circle" } else { "chain" }
+  kind = if way.is_circle() { "circle" } else { "chain" }
   "{moves.join(", ")}: {kind}, {way.grumbles_fewer} at {way.chance.percent()}%"
 }
 
