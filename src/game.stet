@@ -181,7 +181,7 @@ pub fn Game.cancel(edit self, id: HouseholdId) {
 pub fn Game.list_ways(edit self, first: HouseholdId?) {
   // Listing changes nothing but the list, not even Friday's luck.
   claim identical(self, Game { ..old self, listed: @listed })
-  claim if fails { identical(self, old self) }
+  claim if fails { identical(self, old self) } else { @listed == ways.best(old self, first) }
 
   if @why_nothing_can_be_approved() is some(refusal) { fail refusal }
   if first is some(id) {

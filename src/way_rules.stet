@@ -4,7 +4,7 @@ import ./game { Arrangements, Phase }
 import ./homes { Home }
 import ./plans { Plan }
 import ./town { Household, HouseholdId }
-import ./ways { Move }
+import ./ways { Move, Way }
 
 // All that decides which moves can be approved.
 pub spec data Desk { plan: Plan, backed_out: List<HouseholdId>, move_limit: Int }
@@ -82,6 +82,24 @@ pub spec fn Desk.is_way(self, moves: [Move], ahead: [HouseholdId]) -> Bool {
   moves.size > 0
     and @begins_way(moves)
     and @leads_out(moves[moves.size - 1].home, ahead, moves[0].household)
+}
+
+pub spec fn prize_of(way: Way) -> Int { way.grumbles_fewer + 10 * way.households_kept }
+
+pub spec fn is_worth_more(way: Way, other: Way) -> Bool {
+  way.chance.gives_more(prize_of(way), other.chance, prize_of(other))
+}
+
+pub spec fn are_same_moves(moves: [Move], others: [Move]) -> Bool {
+  moves.size == others.size and every move in moves { others.has(move) }
+}
+
+// A way is only left off a full list, and then it's worth no more than any that's on it.
+pub spec fn leaves_off_no_better(found: [Way], listed: [Way]) -> Bool {
+  every way in found {
+    any other in listed { are_same_moves(way.moves, other.moves) }
+      or (listed.size == 5 and every other in listed { not is_worth_more(way, other) })
+  }
 }
 
 // Each mover has been promised its home, and nothing else has changed.

@@ -1,4 +1,6 @@
 // Finds whole chains and circles of new moves, and ranks them.
+part proofs/ways
+
 import ./chance { Chance }
 import ./game { Game }
 import ./homes { Home }
@@ -6,6 +8,7 @@ import ./score { departure_penalty }
 import ./seasons { is_badly_housed }
 import ./setbacks { builders_late_one_in, mood }
 import ./town { Household, HouseholdId, Town }
+import ./way_rules { are_same_moves, is_worth_more, leaves_off_no_better, prize_of }
 
 pub const max_moves = 4
 pub const list_size = 5
@@ -35,27 +38,39 @@ pub fn move_limit(game: Game) -> Int {
 // The ways of greatest worth, best first. With `first`, only those that begin with that household.
 pub fn best(game: Game, first: HouseholdId?) -> List<Way> {
   claim every way in result { game.desk().is_way(way.moves, way.wait.ahead) }
+  claim leaves_off_no_better(find_all(game, first), result)
+
+  pick(find_all(game, first), game.town)
+}
+
+// A circle is found once for each household that it helps.
+fn find_all(game: Game, first: HouseholdId?) -> List<Way> {
+  claim every way in result { game.desk().is_way(way.moves, way.wait.ahead) }
+
+  // No way is missed.
+  claim every moves: List<Move>, ahead: List<HouseholdId> {
+    if game.desk().is_way(moves, ahead) and (first is none or first == moves[0].household) {
+      has_way(result, moves)
+    }
+  }
 
   var found = List<Way>()
   for id, household in game.town.households {
     invariant every way in found { game.desk().is_way(way.moves, way.wait.ahead) }
+    invariant every moves: List<Move>, ahead: List<HouseholdId> {
+      if game.desk().is_way(moves, ahead)
+          and (first is none or first == moves[0].household)
+          and moves[0].household < id {
+        has_way(found, moves)
+      }
+    }
 
     if (first is none or first == id) and household.offer is none and not game.has_backed_out(id) {
       search(game, [], id, edit found)
     }
   }
 
-  // A circle is found once for each household that it helps.
-  found.sort_with((a, b) => a.ranks_above(b, game.town))
-  var listed = List<Way>()
-  for way in found {
-    invariant every each in listed { game.desk().is_way(each.moves, each.wait.ahead) }
-
-    if listed.size == list_size { break }
-    if not listed.any(other => other.has_same_moves(way)) { listed.push(way) }
-  }
-
-  listed
+  found
 }
 
 // Adds every way that begins with `earlier`, and goes on with a move of this household's.
@@ -63,11 +78,29 @@ fn search(game: Game, earlier: [Move], id: HouseholdId, edit found: List<Way>) {
   proved require game.desk().goes_next(earlier, id)
   proved require every way in found { game.desk().is_way(way.moves, way.wait.ahead) }
   claim every way in found { game.desk().is_way(way.moves, way.wait.ahead) }
+  claim every moves: List<Move> {
+    if has_way(old found, moves) { has_way(found, moves) }
+  }
+
+  claim every moves: List<Move>, ahead: List<HouseholdId> {
+    if game.desk().is_way(moves, ahead) and goes_on(moves, earlier, id) { has_way(found, moves) }
+  }
 
   if earlier.size >= move_limit(game) { return }
   town = game.town
-  for home in town.homes {
+  for at, home in town.homes {
     invariant every way in found { game.desk().is_way(way.moves, way.wait.ahead) }
+    invariant every whole: List<Move> {
+      if has_way(old found, whole) { has_way(found, whole) }
+    }
+
+    invariant every whole: List<Move>, ahead: List<HouseholdId> {
+      if game.desk().is_way(whole, ahead)
+          and goes_on(whole, earlier, id)
+          and whole[earlier.size].home.number <= at {
+        has_way(found, whole)
+      }
+    }
 
     if earlier.is_empty() and town.households[id].gain(home) <= 0 { continue }
     if town.objection(id, home) is not none or game.is_kept(home) { continue }
@@ -75,12 +108,33 @@ fn search(game: Game, earlier: [Move], id: HouseholdId, edit found: List<Way>) {
 
     moves = earlier + [Move { household: id, home }]
     first = moves[0].household
+    spec before = found
     prove game.desk().accepts(Move { household: id, home })
     prove game.desk().begins_way(moves)
     if town.tenant(home) is some(next) and next != first and town.households[next].offer is none {
       search(game, moves, next, edit found)
     } else if wait_for(game, home, first) is some(wait) {
       found.push(weigh(game, moves, wait))
+      prove found[found.size - 1].moves == moves
+      prove has_way(found, moves)
+    }
+
+    prove every whole: List<Move> {
+      if has_way(before, whole) { has_way(found, whole) }
+    }
+
+    prove every whole: List<Move>, ahead: List<HouseholdId> {
+      if game.desk().is_way(whole, ahead)
+          and goes_on(whole, earlier, id)
+          and whole[earlier.size].home == home {
+        has_way(found, whole)
+      }
+    } by {
+      if game.desk().is_way(whole, ahead)
+          and goes_on(whole, earlier, id)
+          and whole[earlier.size].home == home {
+        way_goes_on_or_ends(game, whole, ahead, earlier, Move { household: id, home })
+      }
     }
   }
 }
@@ -88,12 +142,20 @@ fn search(game: Game, earlier: [Move], id: HouseholdId, edit found: List<Way>) {
 // Follows the approved moves from a way's last home. Returns none if they're stuck.
 fn wait_for(game: Game, last_home: Home, first: HouseholdId) -> Wait? {
   claim if result is some(wait) { game.desk().leads_out(last_home, wait.ahead, first) }
+  claim every others: List<HouseholdId> {
+    if game.desk().leads_out(last_home, others, first) { result is not none }
+  }
 
   town = game.town
   var ahead = List<HouseholdId>(), home = last_home
   while town.tenant(home) is some(id) {
     invariant game.desk().are_ahead(last_home, ahead)
     invariant home == game.desk().home_after(last_home, ahead, ahead.size)
+    invariant every others: List<HouseholdId> {
+      if game.desk().leads_out(last_home, others, first) {
+        ahead.size <= others.size and home == game.desk().home_after(last_home, others, ahead.size)
+      }
+    }
 
     if id == first { return Wait { ahead, vacancy: none } }
     home = try town.households[id].offer
@@ -131,10 +193,58 @@ fn risks(game: Game, moves: [Move], wait: Wait) -> List<Int> {
   odds
 }
 
+// Makes a list of the best of them, each with different moves.
+fn pick(take left: List<Way>, town: Town) -> List<Way> {
+  claim result.size <= 5 and every way in result { (old left).has(way) }
+  claim leaves_off_no_better(old left, result)
+
+  var listed = List<Way>()
+  while listed.size < list_size and not left.is_empty() {
+    invariant listed.size <= 5
+    invariant every way in listed { (old left).has(way) }
+    invariant every way in left { (old left).has(way) }
+    invariant every way in old left {
+      left.has(way) or any other in listed { are_same_moves(way.moves, other.moves) }
+    }
+
+    invariant every way in left {
+      every other in listed { not is_worth_more(way, other) }
+    }
+
+    top = copy left[first_in_rank(left, town)]
+    left.retain(way => not way.has_same_moves(top))
+    listed.push(top)
+  }
+
+  listed
+}
+
+fn first_in_rank(found: [Way], town: Town) -> Size {
+  proved require not found.is_empty()
+  claim result < found.size and every way in found { not is_worth_more(way, found[result]) }
+
+  var top: Size = 0
+  for at, way in found {
+    invariant top < found.size and every seen in found[..at] { not is_worth_more(seen, found[top]) }
+
+    if way.ranks_above(found[top], town) {
+      prove every seen in found[..at] { not is_worth_more(seen, way) } by {
+        worth_is_ordered(seen, found[top], way)
+      }
+
+      top = at
+    }
+  }
+
+  top
+}
+
 // What the way is worth if it comes off.
 fn Way.prize(self) -> Int { @grumbles_fewer + departure_penalty * @households_kept }
 
 fn Way.ranks_above(self, other: Way, town: Town) -> Bool {
+  claim if result { not is_worth_more(other, self) } else { not is_worth_more(self, other) }
+
   order = @chance.compare_worth(@prize(), other.chance, other.prize())
   if order != 0 { return order > 0 }
   (@moves.size, @home_numbers(town)) < (other.moves.size, other.home_numbers(town))
@@ -146,5 +256,7 @@ fn Way.home_numbers(self, town: Town) -> List<Size> {
 }
 
 fn Way.has_same_moves(self, other: Way) -> Bool {
+  claim result == are_same_moves(@moves, other.moves)
+
   @moves.size == other.moves.size and @moves.all(move => other.moves.has(move))
 }
