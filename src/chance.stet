@@ -12,8 +12,6 @@ pub fn of_avoiding(risks: [Int]) -> Chance {
 
   var wins = Integer.from_int(1), out_of = Integer.from_int(1)
   for one_in in risks {
-    invariant out_of.value() > 0
-
     wins = wins.mul_int(one_in - 1)
     out_of = out_of.mul_int(one_in)
   }
@@ -65,8 +63,4 @@ pub proof fn worth_is_ordered(
 proof fn fractions_are_ordered(a: Int, b: Int, c: Int, d: Int, e: Int, f: Int) {
   require b > 0, d > 0, f > 0, a * d <= c * b, c * f <= e * d
   claim a * f <= e * b
-
-  prove a * d * f <= c * b * f
-  prove c * f * b <= e * d * b
-  prove (a * f) * d <= (e * b) * d
 }

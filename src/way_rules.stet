@@ -130,12 +130,10 @@ pub proof fn taken_way_is_independent(
   spec group = moves.map(move => move.household) + ahead
   claim after.is_independent(group)
 
-  prove every at, move in moves { group[at] == move.household }
   prove every at, id in ahead {
     group[moves.size + at] == id and after.households[id] == desk.plan.households[id]
   }
 
-  prove every id, now in after.households { now.home == desk.plan.households[id].home }
   prove every at, id in group {
     after.households.get(id) is some(mover)
       and mover.offer is some(offer)
@@ -143,9 +141,5 @@ pub proof fn taken_way_is_independent(
       and every other, tenant in after.households {
         tenant.home != offer or other == group[if at + 1 < group.size { at + 1 } else { 0 }]
       }
-  } by {
-    cases at + 1 < moves.size
-    cases at < moves.size
-    cases at + 1 < group.size
   }
 }

@@ -37,7 +37,7 @@ pub fn move_limit(game: Game) -> Int {
 
 // The ways of greatest worth, best first. With `first`, only those that begin with that household.
 pub fn best(game: Game, first: HouseholdId?) -> List<Way> {
-  claim every way in result { game.desk().is_way(way.moves, way.wait.ahead) }
+  claim are_ways(game, result)
   claim leaves_off_no_better(find_all(game, first), result)
 
   pick(find_all(game, first), game.town)
@@ -45,7 +45,7 @@ pub fn best(game: Game, first: HouseholdId?) -> List<Way> {
 
 // A circle is found once for each household that it helps.
 fn find_all(game: Game, first: HouseholdId?) -> List<Way> {
-  claim every way in result { game.desk().is_way(way.moves, way.wait.ahead) }
+  claim are_ways(game, result)
 
   // No way is missed.
   claim every moves: List<Move>, ahead: List<HouseholdId> {
@@ -56,7 +56,6 @@ fn find_all(game: Game, first: HouseholdId?) -> List<Way> {
 
   var found = List<Way>()
   for id, household in game.town.households {
-    invariant every way in found { game.desk().is_way(way.moves, way.wait.ahead) }
     invariant every moves: List<Move>, ahead: List<HouseholdId> {
       if game.desk().is_way(moves, ahead)
           and (first is none or first == moves[0].household)
@@ -76,30 +75,16 @@ fn find_all(game: Game, first: HouseholdId?) -> List<Way> {
 // Adds every way that begins with `earlier`, and goes on with a move of this household's.
 fn search(game: Game, earlier: [Move], id: HouseholdId, edit found: List<Way>) {
   proved require game.desk().goes_next(earlier, id)
-  proved require every way in found { game.desk().is_way(way.moves, way.wait.ahead) }
-  claim every way in found { game.desk().is_way(way.moves, way.wait.ahead) }
-  claim every moves: List<Move> {
-    if has_way(old found, moves) { has_way(found, moves) }
-  }
-
-  claim every moves: List<Move>, ahead: List<HouseholdId> {
-    if game.desk().is_way(moves, ahead) and goes_on(moves, earlier, id) { has_way(found, moves) }
-  }
+  proved require are_ways(game, found)
+  claim are_ways(game, found) and loses_none(old found, found)
+  claim every home in game.town.homes { covers(game, found, earlier, Move { household: id, home }) }
 
   if earlier.size >= move_limit(game) { return }
   town = game.town
   for at, home in town.homes {
-    invariant every way in found { game.desk().is_way(way.moves, way.wait.ahead) }
-    invariant every whole: List<Move> {
-      if has_way(old found, whole) { has_way(found, whole) }
-    }
-
-    invariant every whole: List<Move>, ahead: List<HouseholdId> {
-      if game.desk().is_way(whole, ahead)
-          and goes_on(whole, earlier, id)
-          and whole[earlier.size].home.number <= at {
-        has_way(found, whole)
-      }
+    invariant are_ways(game, found) and loses_none(old found, found)
+    invariant every done in town.homes[..at] {
+      covers(game, found, earlier, Move { household: id, home: done })
     }
 
     if earlier.is_empty() and town.households[id].gain(home) <= 0 { continue }
@@ -119,23 +104,8 @@ fn search(game: Game, earlier: [Move], id: HouseholdId, edit found: List<Way>) {
       prove has_way(found, moves)
     }
 
-    prove every whole: List<Move> {
-      if has_way(before, whole) { has_way(found, whole) }
-    }
-
-    prove every whole: List<Move>, ahead: List<HouseholdId> {
-      if game.desk().is_way(whole, ahead)
-          and goes_on(whole, earlier, id)
-          and whole[earlier.size].home == home {
-        has_way(found, whole)
-      }
-    } by {
-      if game.desk().is_way(whole, ahead)
-          and goes_on(whole, earlier, id)
-          and whole[earlier.size].home == home {
-        way_goes_on_or_ends(game, whole, ahead, earlier, Move { household: id, home })
-      }
-    }
+    prove loses_none(before, found)
+    proof move_is_covered(game, found, earlier, Move { household: id, home })
   }
 }
 
@@ -200,9 +170,6 @@ fn pick(take left: List<Way>, town: Town) -> List<Way> {
 
   var listed = List<Way>()
   while listed.size < list_size and not left.is_empty() {
-    invariant listed.size <= 5
-    invariant every way in listed { (old left).has(way) }
-    invariant every way in left { (old left).has(way) }
     invariant every way in old left {
       left.has(way) or any other in listed { are_same_moves(way.moves, other.moves) }
     }
@@ -225,8 +192,6 @@ fn first_in_rank(found: [Way], town: Town) -> Size {
 
   var top: Size = 0
   for at, way in found {
-    invariant top < found.size and every seen in found[..at] { not is_worth_more(seen, found[top]) }
-
     if way.ranks_above(found[top], town) {
       prove every seen in found[..at] { not is_worth_more(seen, way) } by {
         worth_is_ordered(seen, found[top], way)

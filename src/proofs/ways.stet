@@ -5,6 +5,53 @@ spec fn has_way(found: [Way], moves: [Move]) -> Bool {
   any way in found { way.moves == moves }
 }
 
+spec fn are_ways(game: Game, found: [Way]) -> Bool {
+  every way in found { game.desk().is_way(way.moves, way.wait.ahead) }
+}
+
+spec fn loses_none(before: [Way], after: [Way]) -> Bool {
+  every moves: List<Move> {
+    if has_way(before, moves) { has_way(after, moves) }
+  }
+}
+
+// Every way that begins with `earlier` and then this move has been found.
+spec fn covers(game: Game, found: [Way], earlier: [Move], move: Move) -> Bool {
+  every whole: List<Move>, ahead: List<HouseholdId> {
+    if game.desk().is_way(whole, ahead)
+        and goes_on(whole, earlier, move.household)
+        and whole[earlier.size].home == move.home {
+      has_way(found, whole)
+    }
+  }
+}
+
+proof fn move_is_covered(game: Game, found: [Way], earlier: [Move], move: Move) {
+  spec moves = earlier + [move]
+
+  require if game.town.tenant(move.home) is some(next)
+      and next != moves[0].household
+      and game.town.households[next].offer is none {
+    every home in game.town.homes { covers(game, found, moves, Move { household: next, home }) }
+  } else {
+    every ahead: List<HouseholdId> {
+      if game.desk().leads_out(move.home, ahead, moves[0].household) { has_way(found, moves) }
+    }
+  }
+
+  claim covers(game, found, earlier, move)
+
+  prove every whole: List<Move>, ahead: List<HouseholdId> {
+    if game.desk().is_way(whole, ahead)
+        and goes_on(whole, earlier, move.household)
+        and whole[earlier.size].home == move.home {
+      has_way(found, whole)
+    }
+  } by {
+    way_goes_on_or_ends(game, whole, ahead, earlier, move)
+  }
+}
+
 // The moves begin with `earlier`, and go on with one of this household's.
 spec fn goes_on(moves: [Move], earlier: [Move], id: HouseholdId) -> Bool {
   earlier.size < moves.size
@@ -35,13 +82,10 @@ proof fn way_goes_on_or_ends(
   }
 
   if whole.size == moves.size {
-    prove whole == moves
     if ahead.size > 0 {
       prove game.desk().lives_in(ahead[0], move.home)
         and game.town.households[ahead[0]].offer is not none
     }
-  } else {
-    prove game.desk().lives_in(whole[moves.size].household, move.home)
   }
 }
 
