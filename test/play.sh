@@ -21,3 +21,13 @@ expect_text "THE COUNCIL'S VERDICT"
 expect_text "That isn't a command."
 expect_text 'No household has that name.'
 expect_text 'You leave the keys on the desk.'
+
+# The town at its largest, with 30 homes, in a year when there are a great many ways.
+{
+  for year in 1 2 3 4 5; do printf '%s\n' 'build m 3' 'build m 2' next next next; done
+  printf '%s\n' 'build m 2' 'build m 3'
+  yes ways | head -n 20
+  echo 'take 5'
+} | "$PROGRAM" --seed 89 > out
+expect_text 'Work starts on M30'
+expect_text 'Way 5 is approved.'
