@@ -32,6 +32,14 @@ Here's part of that day's log:
     09:30  Van 2 unloads the Amaris into H5. The parrot has picked up a new word
            from the crew.
 
+`ways` finds whole chains and circles for you, and lists the five that are worth most. `ways NAME`
+lists those that begin with one household, and `take` approves all of a way's moves at once. In town
+1, `ways amari` includes this one, which `take 3` would approve:
+
+    Way 3, a chain: 3 grumbles fewer, 83% sure.
+      Amari    H6  -> H5   grumbles 1 -> 0  willing
+      Wren     H5  -> O16  grumbles 2 -> 0  keen
+
 ## How sure it is
 
 **Proved**
@@ -76,6 +84,14 @@ Here's part of that day's log:
   hiring change no promise, and nothing but hiring changes what's hired for Saturday (src/game.stet).
 - Each new year starts with nothing hired or paid for, nobody barred for backing out, and all of its
   apartments and Friday approvals still to use (src/game.stet).
+- Any way on the current list can be taken whole. That promises each of its movers its home, changes
+  no other promise, and leaves none of its moves stuck, however far ahead they wait. On Friday it takes
+  one approval for each move, and nothing else changes but the list (src/game.stet).
+- Listing ways changes nothing but the list, not even Friday's luck. The list lapses when any promise
+  changes, an apartment is built or the day changes (src/game.stet).
+- Everything on a list is a way, and the search misses none. A way is only left off a list that has
+  five, and is then worth no more than any of them, by an exact comparison. That takes each way's
+  grumbles, households kept and chance as the code works them out (src/ways.stet, src/way_rules.stet).
 
 The proofs are about the game's state and the reports that it hands to the screens, and stop short of
 what's typed and printed. They take the grumbles, the prices and the timetable as the code works them
@@ -90,6 +106,11 @@ out, and they trust Stet's libraries.
 - That the printed log tells what happened. The tests play whole games at random, and follow the log
   as a reader would.
 - That `offers` lists only moves that can be approved, and none when the office can't approve any.
+- Each way's figures and whether it's a circle, the order of a list and its ties, that the same moves
+  are listed once, and that `ways NAME` lists no other household's. In random games, the tests compare
+  every list with a slow model that approves each possible way by hand. That the search ends is only
+  tested too.
+- That looking, hiring and mistakes leave the list of ways, and when `ways` is refused.
 - That Friday's reports print the outcomes of reconsidering, and the order of their lines.
 - That `next` reconsiders stuck moves before it begins Saturday.
 - The timetable, and so which days run past midnight. The tests pin a few days to the minute, and
