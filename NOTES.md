@@ -1,7 +1,14 @@
 # Notes
 
 ## Open questions
-None.
+The ticket for `unbuild` says that promises and the list of ways stay as they were. In two cases that
+clashes with a rule below, and the rule is kept.
+- What if the apartment is promised? The promise would move a household into a home that's gone
+  (rule 2). For now `unbuild` is refused: "M19 is promised to the Bellos. Cancel their move first."
+  Should it cancel the move itself?
+- What if a listed way moves someone into it? That way could no longer be taken (rule 10). For now
+  the apartment is called off and the whole list lapses, as it does after `build`. Should the other
+  ways stay?
 
 ## Rules that must always hold
 1. Nobody unloads into a home that's still occupied.
@@ -21,6 +28,9 @@ None.
 11. No way that's left off a list is worth more than one on it.
 12. Listing ways changes nothing, even Friday's luck, and taking a way is the same as approving its
     moves by hand.
+13. The office gets back exactly what it paid for an apartment that it calls off, and only once.
+14. Building an apartment and calling it straight off leaves the cash, the town, the year's limit and
+    Friday's luck as if it had never been ordered.
 
 ## Other rules
 The game's `help` gives the prices, the grumbles and the scoring.
@@ -53,11 +63,16 @@ The game's `help` gives the prices, the grumbles and the scoring.
 - `ways NAME` is refused for a household that has a move, or has backed out.
 - `take` approves a way from the latest list, and uses an approval for each move on Friday. Any whole
   number that isn't on the list, even a negative or a huge one, gets "The list has no such way."
-- A list lapses when any promise changes, an apartment is built, the day changes, or `ways` finds
-  none. Looking, hiring, mistakes, refusals and approving a promise that's already made leave it.
+- A list lapses when any promise changes, an apartment is built, one that a listed way needs is called
+  off, the day changes, or `ways` finds none. Looking, hiring, mistakes, refusals, calling off any
+  other apartment and approving a promise that's already made leave it. `unbuild` doesn't bring back
+  the list that `build` ended.
 - On Friday a mover backs out 1 time in 20 if it would lose 2 grumbles or more, 1 in 8 if it would
   lose 1, and 1 in 3 if none. It can't be approved again that year.
 - A new apartment is late 1 time in 6. It's ready the next year, and isn't refunded.
+- On Monday, `unbuild` calls off the newest of this year's apartments, which frees its number and its
+  place among the year's two. It's refused while that apartment is promised, even if the year's other
+  one isn't.
 - Friday evening allows two approvals, which never fall through by chance, and no building.
 - On Monday, whatever is given back is refunded in full, and is no longer paid for. On Friday nothing
   is refunded, but whatever was hired when the evening began, or has been since, is free to take
