@@ -13,6 +13,7 @@ pub table Verb | operands: Str    | summary: Str {
   approve      | "NAME HOME"      | "promise a home to a household"
   cancel       | "NAME"           | "take a promise back"
   build        | "DISTRICT ROOMS" | "build an apartment, in time for Saturday"
+  unbuild      | ""               | "call off this year's newest apartment, on Monday"
   vans         | "COUNT"          | "hire this many vans in all"
   storage      | "on or off"      | "rent storage, so that a circle needs no parked van"
   plan         | ""               | "show the chains and circles that are approved"
@@ -34,6 +35,7 @@ pub type Command =
   | approve(HouseholdId, Home)
   | cancel(HouseholdId)
   | build(District, Rooms)
+  | unbuild
   | vans(VanCount)
   | storage(Bool)
   | plan
@@ -67,6 +69,7 @@ pub fn parse(line: Str, town: Town) -> Command {
     (:approve, [name, address]) => :approve(find_household(town, name), find_home(town, address))
     (:cancel, [name]) => :cancel(find_household(town, name))
     (:build, [district, rooms]) => :build(find_district(district), parse_rooms(rooms))
+    (:unbuild, []) => :unbuild
     (:vans, [count]) => :vans(parse_van_count(count))
     (:storage, ["on"]) => :storage(true)
     (:storage, ["off"]) => :storage(false)

@@ -41,8 +41,8 @@ pub type Game {
 }
   // The office never spends money that it doesn't have.
   claim @cash >= 0
-  // Only building, hiring, overtime and the grant change the cash.
-  claim every method except [build, hire, pay, hold_moving_day, begin_next_year] {
+  // Only building or calling it off, hiring, overtime and the grant change the cash.
+  claim every method except [build, unbuild, hire, pay, hold_moving_day, begin_next_year] {
     @cash == old @cash
   }
   // What's hired stays hired, and paid for, until Saturday is over.
@@ -79,7 +79,7 @@ pub type Game {
   }
   claim if @phase is :sunday { @listed.is_empty() }
   // It lapses when any promise changes, an apartment is built, or the day changes.
-  claim every method {
+  claim every method except [unbuild] {
     if plan_of(@town) != plan_of(old @town) or @phase != old @phase { @listed.is_empty() }
   }
 
@@ -91,6 +91,9 @@ pub type Refusal =
   | office_closed
   | builders_busy
   | too_late_to_build
+  | nothing_being_built
+  | too_late_to_unbuild
+  | apartment_promised(HouseholdId, Home)
   | backed_out(HouseholdId)
   | already_promised(HouseholdId, Home)
   | home_kept(by: HouseholdId)
@@ -100,6 +103,7 @@ pub type Refusal =
   | cannot_begin(Obstacle)
   | cannot_afford_overtime(price: Int)
 
+pub data CalledOff { home: Home, refund: Int }
 pub data Friday { setbacks: List<Setback>, fallout: List<Reconsidered> }
 pub data MovingDay { street: Street, overtime: Int }
 
@@ -261,6 +265,21 @@ pub fn Game.build(edit self, district: District, rooms: Rooms) -> Home {
   @arranged.new_homes.push(home)
   @listed.clear()
   home
+}
+
+// Calls off the newest of this year's apartments.
+pub fn Game.unbuild(edit self) -> CalledOff {
+  if @phase is :sunday { fail Refusal.office_closed }
+  if @phase is :friday { fail Refusal.too_late_to_unbuild }
+  home = @arranged.new_homes.last() else fail Refusal.nothing_being_built
+  if @town.next_tenant(home) is some(id) { fail Refusal.apartment_promised(id, home) }
+
+  refund = prices.building_price(home.rooms)
+  @cash += refund
+  @town.unbuild(home)
+  _ = @arranged.new_homes.pop()
+  if @listed.any(way => way.moves.any(move => move.home == home)) { @listed.clear() }
+  CalledOff { home, refund }
 }
 
 // Replaces what's hired.

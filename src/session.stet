@@ -57,6 +57,13 @@ fn obey(edit game: Game, command: Command) -> Lines {
         "Work starts on {home.address()}, with {describe_size(home)}. You have {crowns(game.cash)} left.",
       ]
     }
+    :unbuild => {
+      stopped = game.unbuild()
+      paragraph(
+        "Work stops on {stopped.home.address()}. You get {crowns(stopped.refund)} back, and have"
+          + " {game.cash.with_commas()}."
+      )
+    }
     :vans(vans) => {
       game.hire(Equipment { ..game.arranged.equipment, vans })
       plan_screen.outlook(game)
@@ -119,6 +126,11 @@ fn explain_refusal(game: Game, refusal: Refusal) -> Text {
     :office_closed => "The office is closed on Sunday. Type next to go on."
     :builders_busy => "The builders can only finish {builds_per_year} apartments a year."
     :too_late_to_build => "Nobody can build an apartment overnight."
+    :nothing_being_built => "No apartment is being built."
+    :too_late_to_unbuild => "It's too late to call off the builders."
+    :apartment_promised(id, home) => {
+      "{home.address()} is promised to the {plural_name(game.town, id)}. Cancel their move first."
+    }
     :backed_out(id) => "The {plural_name(game.town, id)} have made up their minds for this year."
     :already_promised(id, home) => {
       "The {plural_name(game.town, id)} are already promised {home.address()}."

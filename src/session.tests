@@ -553,3 +553,38 @@ test "help explains ways and take" {
   expect help.contains("  ways [NAME]  ") and help.contains("  take NUMBER  ")
   expect help.contains("A way is a whole chain or circle of up to 4 new moves.")
 }
+
+test "unbuild gives back the price of an apartment of any size" {
+  (rooms, price) = each((1, 150), (2, 200), (3, 250), (4, 300))
+  expect answer(["build h {rooms}", "unbuild"])
+    == "Work stops on H19. You get {price} crowns back, and have 500."
+}
+
+test "an apartment can't be called off while it's promised" {
+  week: List<Str> = ["build h 1", "build m 4", "approve bello m20", "unbuild"]
+  expect answer(week) == "M20 is promised to the Bellos. Cancel their move first."
+  expect answer(week + ["plan"]) == answer(week[..3] + ["plan"])
+  expect answer(week + [each("cancel bello", "approve bello h6"), "unbuild"])
+    == "Work stops on M20. You get 300 crowns back, and have 350."
+}
+
+test "calling off an apartment ends the list only if a listed way needs it" {
+  week: List<Str> = ["build o 3", "build h 1", "ways bello"]
+  expect answer(week).contains("-> O19") and not answer(week).contains("-> H20")
+
+  number = each(1..=5)
+  expect answer(week + ["unbuild", "take {number}"]).starts_with("Way {number} is approved.")
+  expect answer(week + ["unbuild", "unbuild", "take {number}"]) == no_list
+}
+
+test "unbuild takes no other words, on any day" {
+  week: List<Str> = ["build h 1", "next", "next"]
+  expect answer(week[..each(0..=3)] + ["unbuild h19"]) == "Type it like this: unbuild"
+}
+
+test "help lists unbuild after build" {
+  expect answer(["help"]).contains("""
+      build DISTRICT ROOMS   build an apartment, in time for Saturday
+      unbuild                call off this year's newest apartment, on Monday
+    """)
+}

@@ -93,6 +93,13 @@ pub fn Town.build(edit self, district: District, rooms: Rooms) -> Home {
   home
 }
 
+// Only the newest home can go, so that no other's number changes.
+pub fn Town.unbuild(edit self, home: Home) {
+  proved require @homes.last() == home and @tenant(home) is none and @next_tenant(home) is none
+
+  _ = @homes.pop()
+}
+
 pub fn Town.delay(edit self, home: Home) {
   proved require @tenant(home) is none
 
