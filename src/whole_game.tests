@@ -19,8 +19,8 @@ fn random_order(town: Town, edit rng: Rng) -> Text {
   name = town.households[id].family.name
   any_home = town.homes[rng.below(town.homes.size)]
   acceptable = rng.choice(town.homes.filter(home => town.objection(id, home) is none))
-  match rng.below(30) {
-    0 => "build {any_home.district.name} {any_home.rooms}"
+  match rng.below(32) {
+    0 | 9 => "build {any_home.district.name} {any_home.rooms}"
     1 => "vans {rng.below(7)}"
     2 => if rng.chance(0.5) { "storage on" } else { "storage off" }
     3 => "cancel {name}"
@@ -29,6 +29,7 @@ fn random_order(town: Town, edit rng: Rng) -> Text {
     6 => "offers {if rng.chance(0.5) { name } else { any_home.address() }}"
     7 => if rng.chance(0.5) { "ways" } else { "ways {name}" }
     8 => "take {rng.below(7)}"
+    10 => "unbuild"
     else => "approve {name} {(acceptable else any_home).address()}"
   }
 }
@@ -348,29 +349,95 @@ test "listing changes nothing, and taking any listed way is the same as approvin
   })
 }
 
-test "a list lasts exactly until the promises, the homes or the day change, or there are no ways" (
+test "a list lasts exactly until a promise, the day or a listed home changes, a build, or no ways" (
   seed: Int,
 ) {
-  var game = Game.new(seed), rng = random.stream(seed, 3), has_list = false
+  var game = Game.new(seed), rng = random.stream(seed, 3), has_list = false, list = ""
   for _ in 0..200 {
     before = copy game
     line = match rng.below(10) {
       0 => "next"
       1 | 2 => "ways"
+      3 => "unbuild"
       else => random_order(game.town, edit rng)
     }
 
-    said = say(edit game, line)[0]
+    said = say(edit game, line).join(" ")
     if game.record.is_complete() { return }
-    if said.starts_with("Way 1, ") { has_list = true }
+    if said.starts_with("Way 1, ") {
+      has_list = true
+      list = said
+    }
+
     if said.starts_with("No way")
         or game.phase != before.phase
-        or game.town.homes != before.town.homes
+        or game.town.homes.any(home => not before.town.homes.has(home))
+        or before.town.homes.any(home => {
+          not game.town.homes.has(home) and list.contains("-> {home.address()} ")
+        })
         or game.town.households != before.town.households {
       has_list = false
     }
 
     expect would_say(game, "take 1").starts_with("Way 1 is approved.") == has_list
+  }
+}
+
+test "building an apartment and calling it straight off is as if it had never been ordered" (
+  seed: Int,
+) {
+  var rng = random.stream(seed, 4)
+  _ = play_at_random(seed, game => {
+    var undone = copy game
+    if not say(edit undone, "build m {1 + rng.below(4)}")[0].starts_with("Work starts") { return }
+
+    expect say(edit undone, "unbuild")[0].starts_with("Work stops")
+    expect undone.cash == game.cash and undone.town == game.town
+    expect undone.arranged == game.arranged and future(undone) == future(game)
+  })
+}
+
+data Receipt { address: Text, paid: Int }
+
+test "unbuild refunds what was paid for this year's newest apartment, once, unless it's promised" (
+  seed: Int,
+) {
+  var game = Game.new(seed), rng = random.stream(seed, 5)
+  for _ in 1..=5 {
+    var receipts = List<Receipt>()
+    for _ in 0..rng.below(30) {
+      before = copy game
+      line = match rng.below(4) {
+        0 => "build m {1 + rng.below(4)}"
+        1 => "unbuild"
+        else => random_order(game.town, edit rng)
+      }
+
+      said = say(edit game, line).join(" ")
+      if said.starts_with("Work starts") {
+        address = game.town.homes[before.town.homes.size].address()
+        receipts.push(Receipt { address, paid: before.cash - game.cash })
+      }
+
+      if line != "unbuild" { continue }
+      expect game.town.households == before.town.households
+      expect game.arranged.equipment == before.arranged.equipment
+      newest = receipts.pop() else {
+        expect said == "No apartment is being built." and game.cash == before.cash
+        continue
+      }
+
+      if before.town.households.any(household => household.offer?.address() == newest.address) {
+        expect said.starts_with("{newest.address} is promised") and game.cash == before.cash
+        receipts.push(newest)
+      } else {
+        expect said.starts_with("Work stops on {newest.address}. You get {newest.paid} crowns")
+        expect game.cash == before.cash + newest.paid
+      }
+    }
+
+    _ = reach_saturday(edit game)
+    _ = say(edit game, "next")
   }
 }
 
