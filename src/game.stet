@@ -62,6 +62,14 @@ pub type Game {
   claim every home in @arranged.new_homes {
     every household in @town.households { household.home != home }
   }
+  // They're the town's newest homes, in the order that they were built.
+  claim every at, home in @arranged.new_homes {
+    @town.homes.get(@town.homes.size - @arranged.new_homes.size + at) == home
+  }
+  // Only building makes an apartment one of this year's, so each of them was paid for.
+  claim every method except [build, unbuild, hold_moving_day] {
+    @arranged.new_homes == old @arranged.new_homes
+  }
   // A household that has backed out stays where it is, and nobody is promised its home.
   claim every id in @arranged.backed_out {
     @town.households.get(id) is some(stayer)
@@ -78,7 +86,8 @@ pub type Game {
     desk_of(plan_of(@town), @phase, @arranged).is_way(way.moves, way.wait.ahead)
   }
   claim if @phase is :sunday { @listed.is_empty() }
-  // It lapses when any promise changes, an apartment is built, or the day changes.
+  // It lapses when any promise changes, an apartment is built, or the day changes. `unbuild` has a
+  // claim of its own.
   claim every method except [unbuild] {
     if plan_of(@town) != plan_of(old @town) or @phase != old @phase { @listed.is_empty() }
   }
@@ -269,6 +278,39 @@ pub fn Game.build(edit self, district: District, rooms: Rooms) -> Home {
 
 // Calls off the newest of this year's apartments.
 pub fn Game.unbuild(edit self) -> CalledOff {
+  claim succeeds
+    == (@phase is :monday
+      and (old @arranged).new_homes.last() is some(newest)
+      and every household in old @town.households { household.offer != newest })
+  claim if fails { identical(self, old self) }
+
+  // Its price comes back, and only once, since it's gone from the town and from this year's.
+  claim if succeeds {
+    result.refund == prices.building_price(result.home.rooms)
+      and @cash == old @cash + result.refund
+      and not @town.homes.has(result.home)
+      and not @arranged.new_homes.has(result.home)
+  }
+
+  // No other home, promise or hire changes, and nor does Friday's luck.
+  claim if succeeds {
+    plan_of(old @town) == Plan { ..plan_of(@town), homes: @town.homes + [result.home] }
+      and old @arranged.new_homes == @arranged.new_homes + [result.home]
+  }
+
+  claim @arranged == Arrangements { ..old @arranged, new_homes: @arranged.new_homes }
+  claim identical(@rng, old @rng) and @phase == old @phase
+  claim @year == old @year and @record == old @record
+
+  // The list stays, unless one of its ways needs the apartment.
+  claim if succeeds {
+    is_needed = any way in old @listed {
+      any move in way.moves { move.home == result.home }
+    }
+
+    if is_needed { @listed.is_empty() } else { @listed == old @listed }
+  }
+
   if @phase is :sunday { fail Refusal.office_closed }
   if @phase is :friday { fail Refusal.too_late_to_unbuild }
   home = @arranged.new_homes.last() else fail Refusal.nothing_being_built
@@ -280,6 +322,17 @@ pub fn Game.unbuild(edit self) -> CalledOff {
   _ = @arranged.new_homes.pop()
   if @listed.any(way => way.moves.any(move => move.home == home)) { @listed.clear() }
   CalledOff { home, refund }
+}
+
+// Building an apartment and calling it straight off changes nothing, except that building ends the
+// list. This is only here to be proved.
+pub fn unbuild_undoes_build(before: Game, district: District, rooms: Rooms) -> ProofOnly<Bool> {
+  claim succeeds and result
+
+  var game = copy before
+  _ = game.build(district, rooms) catch _ { return proof_only(identical(game, before)) }
+  _ = game.unbuild()
+  proof_only(identical(game, Game { ..before, listed: [] }))
 }
 
 // Replaces what's hired.
