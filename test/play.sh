@@ -31,3 +31,11 @@ expect_text 'You leave the keys on the desk.'
 } | "$PROGRAM" --seed 89 > out
 expect_text 'Work starts on M30'
 expect_text 'Way 5 is approved.'
+
+# Calling off the largest town's last apartment, over and over, makes no money and loses none.
+{
+  for year in 1 2 3 4 5; do printf '%s\n' 'build m 3' 'build m 2' next next next; done
+  echo 'build m 2'
+  yes "$(printf 'build h 4\nunbuild')" | head -n 20000
+} | "$PROGRAM" --seed 89 | tail -n 2 > out
+expect_text 'Work stops on H30. You get 300 crowns back, and have 550.'
