@@ -40,6 +40,10 @@ lists those that begin with one household, and `take` approves all of a way's mo
       Amari    H6  -> H5   grumbles 1 -> 0  willing
       Wren     H5  -> O16  grumbles 2 -> 0  keen
 
+On Monday, `unbuild` calls off the newest apartment that you ordered this year, and gives its price
+back. If you've promised it to someone, cancel their move first. If a listed way needs it, the list
+lapses.
+
 ## How sure it is
 
 **Proved**
@@ -69,9 +73,9 @@ lists those that begin with one household, and `take` approves all of a way's mo
   (src/game.stet, src/plans.stet).
 - The outcomes of reconsidering name each reconsidered household exactly once, and no other, with the
   home that it had been promised and the one that it ends up with (src/fallout.stet).
-- The office's cash is never negative. Building, hiring and overtime take exactly their price, each
-  year adds the grant, and nothing else changes it. An order that's refused changes nothing
-  (src/game.stet).
+- The office's cash is never negative. Building, hiring and overtime take exactly their price,
+  calling off an apartment gives exactly its price back, each year adds the grant, and nothing else
+  changes it. An order that's refused changes nothing (src/game.stet).
 - On Friday, any van or storage that was hired when the evening began, or has been since, is free to
   take again. Each further van, and storage that isn't paid for yet, costs double (src/game.stet,
   src/prices.stet).
@@ -82,6 +86,12 @@ lists those that begin with one household, and `take` approves all of a way's mo
   (src/game.stet).
 - Building adds just the apartment that was ordered, which counts once toward the limit. Building and
   hiring change no promise, and nothing but hiring changes what's hired for Saturday (src/game.stet).
+- Only the newest of this year's apartments can be called off, and it can be exactly when it's Monday
+  and nobody is promised it. It's then gone from the town and from the year's count, so it's refunded
+  only once. No other home, promise or hire changes, and the list of ways stays unless one of them
+  needs that apartment (src/game.stet).
+- Building an apartment and calling it straight off leaves the whole game as it was, even Friday's
+  luck, except that building ends the list of ways (src/game.stet).
 - Each new year starts with nothing hired or paid for, nobody barred for backing out, and all of its
   apartments and Friday approvals still to use (src/game.stet).
 - Any way on the current list can be taken whole. That promises each of its movers its home, changes
