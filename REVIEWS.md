@@ -1,0 +1,41 @@
+# Reviews
+
+## 2027-01-08, after `unbuild`
+
+### What was tried
+- 6,000 whole games of random orders through the built program, against a separate model of NOTES.md
+  and `help`. It compared the cash, the offers, about 60,000 lists of ways, 7,000 refunds by `unbuild`,
+  who leaves town and the score, and it followed Friday's reports and Saturday's logs. Nothing
+  differed or crashed, and no answer took over 0.03 s. It didn't model the timetable's minutes, or
+  measure Friday's odds.
+- Plans made by `take` in 2,000 towns, each with one to six vans.
+- By hand: `unbuild` repeated, on each day, and with a promise or a list; odd case, spacing and
+  numbers; the largest and smallest seeds; input that can't be read; and the game piped into itself.
+
+### Bugs
+**1. With one approval left on Friday, `offers` suggests a swap, which takes two.** This is a small one.
+- Input, in town 1: `vans 2`, `next`, `approve wren o16`, `offers`.
+- Right answer: no swap is suggested, since it can't be made this year. Either half can be approved,
+  but never both. README.md says that `offers` lists only moves that can be approved, and the ticket
+  "Stop charging the player for things that can't help" calls it wrong to offer moves that can't
+  happen and waste an approval. At the same point, `ways nguyen` rightly finds no way.
+- What it did: it ends with "The Chens in O13 and the Nguyens in O14 would both gain by a swap."
+  `approve nguyen o13` then takes the last approval, `approve chen o14` gets "It's too late at night
+  to call anyone else.", and `next` says "The Nguyens can't have O13. They stay in O14." That approval
+  could have ended 2 grumbles, by `approve abbott o15`.
+
+### For the owner to decide
+1. **Should another van ever make the day later?** In town 8, `ways`, `take 5`, `vans 2` ends at
+   12:55, and `vans 3` at 13:05. In town 189, `ways` and `take 1`, done twice, end at 14:40 with three
+   vans and 15:10 with four. Rule 7 forbids this only for storage. The forecast does show it. In the
+   2,000 towns it added 30 minutes at worst, and never any overtime.
+2. **Should `unbuild` be refused for a promised apartment?** In town 1, `build h 4`, `build o 2`,
+   `approve chen o20`, `unbuild` gets "O20 is promised to the Chens. Cancel their move first." The
+   ticket lists no such refusal. NOTES.md asks this too.
+3. **Should `unbuild` end the whole list?** In town 1, `build o 2`, `ways chen`, `unbuild`, `take 1`
+   gets "There's no list to take from.", though only way 3 needed O19. The ticket says that the list
+   stays, and neither `unbuild`'s answer nor `help` says that it can lapse. NOTES.md asks this too.
+4. **Should `offers` and `approve` warn of a stuck move further ahead?** In town 1, after
+   `approve wren o17`, `offers` lists H5 because "the Wrens are leaving", and `approve amari h5` gives
+   no warning. `plan` then shows both moves under STUCK. The owner has accepted that such a home counts
+   as free in reconsidering, but NOTES.md doesn't say so for these screens.
