@@ -64,32 +64,35 @@ lapses.
 - A Saturday with every move canceled is never refused, and costs nothing (src/game.stet).
 - Saturday never begins with a move into an unfinished home, or the home of someone who's staying.
   Reconsidering always comes to an end, can't crash, and leaves no such move (src/fallout.stet).
-- When Friday comes, the offers change by the setbacks and reconsidered moves that it reports, and in
-  no other way. A household is only reconsidered if its new home isn't coming free. It gets the best
-  home that's free when its turn comes, and stays only if none is better than its own. A finished
-  home counts as free if it isn't promised and any tenant has a move approved, even one that's stuck,
-  so a household can lose the home that it was found. Moves that depend only on each other and on
-  empty homes are left alone. The same goes for reconsidering after Friday evening's changes
-  (src/game.stet, src/plans.stet).
-- The outcomes of reconsidering name each reconsidered household exactly once, and no other, with the
+- When Friday comes, the promises change just as its setbacks and reconsidered moves say
+  (src/game.stet).
+- A household is only reconsidered if its new home isn't coming free. Moves that depend only on each
+  other and on finished, empty homes are left alone (src/game.stet, src/plans.stet).
+- A reconsidered household gets the best home that's free when its turn comes, and stays only if none
+  beats its own. A finished home is free if it isn't promised and any tenant has a move approved. That
+  move may itself be stuck, so a household can lose its replacement home too (src/plans.stet).
+- The report of reconsidering names each reconsidered household exactly once, and no other, with the
   home that it had been promised and the one that it ends up with (src/fallout.stet).
-- The office's cash is never negative. Building, hiring and overtime take exactly their price,
-  calling off an apartment gives exactly its price back, each year adds the grant, and nothing else
-  changes it. An order that's refused changes nothing (src/game.stet).
+- The office's cash is never negative. Building and overtime take exactly their price, calling off an
+  apartment gives exactly its price back, and each year adds the grant. Nothing else changes the cash,
+  except hiring vans or storage and giving them back. That Monday charges and refunds the right
+  amounts for those is only tested (src/game.stet).
+- An order that's refused changes nothing (src/game.stet).
 - On Friday, any van or storage that was hired when the evening began, or has been since, is free to
   take again. Each further van, and storage that isn't paid for yet, costs double (src/game.stet,
   src/prices.stet).
-- On Monday the office can hire whatever it can pay for, build likewise up to the year's limit, and
-  approve any other finished home that's no worse and isn't promised to someone else (src/game.stet).
-- On Friday the same goes for approving while the evening's approvals last, and each new promise takes
-  one. Everyone who backed out is barred, and nobody else. Their homes are never promised to anyone
-  (src/game.stet).
+- On Monday the office can hire whatever it can pay for, and build whatever it can pay for up to the
+  year's limit. It can promise a household any other finished home that's no worse for it and isn't
+  promised to someone else (src/game.stet).
+- On Friday it can make such promises while the evening's approvals last, and each new one takes an
+  approval. The only exception is that a household that backed out can't be promised a home, and nobody
+  can be promised its home (src/game.stet).
 - Building adds just the apartment that was ordered, which counts once toward the limit. Building and
   hiring change no promise, and nothing but hiring changes what's hired for Saturday (src/game.stet).
-- Only the newest of this year's apartments can be called off, and it can be exactly when it's Monday
-  and nobody is promised it. It's then gone from the town and from the year's count, so it's refunded
-  only once. No other home, promise or hire changes, and the list of ways stays unless one of them
-  needs that apartment (src/game.stet).
+- Only the newest of this year's apartments can be called off. That always works on Monday if nobody
+  is promised it, and never otherwise. It's then gone from the town and from the year's count, so it's
+  refunded only once. No other home, promise or hire changes, and the list of ways stays unless one of
+  them needs that apartment (src/game.stet).
 - Building an apartment and calling it straight off leaves the whole game as it was, even Friday's
   luck, except that building ends the list of ways (src/game.stet).
 - Each new year starts with nothing hired or paid for, nobody barred for backing out, and all of its
@@ -99,9 +102,12 @@ lapses.
   one approval for each move, and nothing else changes but the list (src/game.stet).
 - Listing ways changes nothing but the list, not even Friday's luck. The list lapses when any promise
   changes, an apartment is built or the day changes (src/game.stet).
-- Everything on a list is a way, and the search misses none. A way is only left off a list that has
-  five, and is then worth no more than any of them, by an exact comparison. That takes each way's
-  grumbles, households kept and chance as the code works them out (src/ways.stet, src/way_rules.stet).
+- Everything on a list is a way: a whole chain or circle of up to four new moves, whose first household
+  loses a grumble or more. On Friday it has no more moves than there are approvals left
+  (src/way_rules.stet).
+- `ways` only leaves a way off a full list of five, and it's then worth no more than any of them. For
+  `ways NAME`, that holds among the ways that begin with that household. The figures that make up a
+  way's worth are only tested (src/ways.stet).
 
 The proofs are about the game's state and the reports that it hands to the screens, and stop short of
 what's typed and printed. They take the grumbles, the prices and the timetable as the code works them
@@ -120,6 +126,7 @@ out, and they trust Stet's libraries.
   are listed once, and that `ways NAME` lists no other household's. In random games, the tests compare
   every list with a slow model that approves each possible way by hand. That the search ends is only
   tested too.
+- That `take` leaves the same game as approving its moves by hand, down to Friday's luck.
 - That looking, hiring and mistakes leave the list of ways, and when `ways` is refused.
 - That Friday's reports print the outcomes of reconsidering, and the order of their lines.
 - That `next` reconsiders stuck moves before it begins Saturday.
