@@ -39,3 +39,44 @@
    `approve wren o17`, `offers` lists H5 because "the Wrens are leaving", and `approve amari h5` gives
    no warning. `plan` then shows both moves under STUCK. The owner has accepted that such a home counts
    as free in reconsidering, but NOTES.md doesn't say so for these screens.
+
+## 2027-01-08, a second look: long days, the odds and the years
+
+The code hasn't changed since the review above, so its bug and its questions stand.
+
+### What was tried
+- 4,000 whole games through the built program, with plans as large as a town allows, and up to 30
+  homes. In 24,000 Saturdays, every van's minutes added up, and the log agreed with the forecast and
+  the overtime. Some ended at exactly 18:00, 18:05 or midnight, or took the last crown.
+- In those games, each year's news accounted for every change to the town, Sunday's stars were the
+  households that left, and 180,000 answers to `offers NAME` and `offers HOME` listed the right moves.
+- The odds, which match NOTES.md. Keen, willing and wary movers backed out 5.0%, 12.7% and 33.3% of
+  the time, 16.2% of apartments were late, and newcomers took 49.9% of the spare homes.
+- 170,000 first-year plans in 30,000 towns, with one van more, and the long ones with one move fewer.
+  Another van still never added overtime, or more than 30 minutes. One move fewer found the bug below.
+- Two gaps that the owner has already accepted, which work as NOTES.md says: storage's rent taking the
+  overtime's cash, and reconsidering closing a circle that one van can't do.
+- A terminal with Ctrl-D, Ctrl-C and an arrow key, and replaying a random town by its number.
+
+### Bugs
+**1. Canceling a move can make the day longer, add overtime, and even get Saturday refused.** It's
+rare, and `plan` does show the new time, but `cancel` doesn't.
+- Input, in town 11972: `vans 2`, `ways`, `take 3`, `ways`, `take 5`, `ways`, `take 2`, `ways`,
+  `take 1`, `next`, `cancel amari`, `next`.
+- Right answer: Saturday goes ahead. Without the `cancel`, all eight moves are done by 23:55. Nobody
+  waits for the Amaris' home, so the same vans could just leave out that trip. NOTES.md holds Saturday
+  back only until the moves can be finished and paid for, and the game's own advice on overtime is
+  "Cancel a move to shorten the day."
+- What it did, with seven moves: "Saturday can't begin. The day would run about 1 hour past midnight.
+  It needs more vans or fewer moves." Yet one move more, `approve amari h4`, lets it begin.
+- It can cost money without warning too. In town 5755, `vans 2`, `ways`, `take 5`, `ways`, `take 5`,
+  `next` forecasts 17:45 and no overtime. `cancel yoon`, `next` should then cost nothing, but the day
+  ends at 18:05, with "Overtime cost 20 crowns." Van 1 stands parked from 12:30 to 16:35.
+
+### For the owner to decide
+1. **Should a promise that can't be kept be safer than one that can?** A reconsidered household only
+   ever risks backing out of the home that it was first promised. In town 4, `approve zeller o16`,
+   `next` has the Zellers back out of that empty home. But `approve zeller m10`, `next` promises them a
+   better one whose tenant isn't moving, and gets "You find them O16 instead." In 5,695 towns, that
+   trick got a willing household into the empty home 95% of the time, against 88% for promising it
+   directly. It takes no cash or approval, and breaks no rule.
