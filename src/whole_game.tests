@@ -441,6 +441,55 @@ test "unbuild refunds what was paid for this year's newest apartment, once, unle
   }
 }
 
+// The last sentences of `plan`.
+fn forecast(game: Game) -> Text {
+  would_say(game, "plan").cut_text(" left. ").1 else panic("the forecast follows the cash")
+}
+
+// A time such as "17:45", unless the forecast has no day that ends by midnight.
+fn end_time(forecast: Str) -> Text? { (try forecast.strip_prefix("The day would end at "))[..5] }
+
+// Tries every cancel, and returns how many of them make the day longer.
+fn check_cancels(game: Game) -> Int {
+  end = end_time(forecast(game))
+  var longer_days = 0
+  for id in game.town.movers() {
+    var after = copy game
+    said = say(edit after, "cancel {game.town.households[id].family.name}").join(" ")
+    now = forecast(after)
+    if end is some(was)
+        and (now.contains("past midnight") or end_time(now) is some(time) and time > was) {
+      expect said.ends_with(". That makes the day longer. {now}")
+      longer_days += 1
+    } else {
+      expect not said.contains(" day ")
+    }
+  }
+
+  longer_days
+}
+
+test "a cancel warns exactly when a day that would have ended by midnight gets longer" (seed: Int) {
+  _ = play_at_random(seed, game => { _ = check_cancels(game) })
+}
+
+// Random orders seldom make such a day, so this fills many towns' days with ways.
+test "on busy days, every cancel that makes the day longer says so" {
+  var longer_days = 0
+  for seed in 0..300 {
+    var game = Game.new(seed), rng = random.stream(seed, 6)
+    for _ in 0..4 {
+      for line in ["ways", "take {rng.between(1, 5)}"] { _ = say(edit game, line) }
+      for line in ["vans 2", "storage on", "vans 3", "storage off"] {
+        _ = say(edit game, line)
+        longer_days += check_cancels(game)
+      }
+    }
+  }
+
+  expect longer_days >= 10
+}
+
 test "any line at all gets an answer" (line: Text) {
   var game = Game.new(1)
   _ = say(edit game, line)
