@@ -31,6 +31,7 @@ clashes with a rule below, and the rule is kept.
 13. The office gets back exactly what it paid for an apartment that it calls off, and only once.
 14. Building an apartment and calling it straight off leaves the cash, the town, the year's limit and
     Friday's luck as if it had never been ordered.
+15. No cancel makes a day that would have ended by midnight end later without saying so.
 
 ## Other rules
 The game's `help` gives the prices, the grumbles and the scoring.
@@ -83,6 +84,9 @@ The game's `help` gives the prices, the grumbles and the scoring.
   reconsidering and where it ends up. The lines go by when each was last reconsidered.
 - Saturday doesn't begin until the moves can all be finished, by midnight and with the overtime paid.
   Till then the player has to hire more or cancel some.
+- If the forecast had the day ending by midnight, and a cancel makes it end later or run past midnight,
+  the cancel goes through, and adds "That makes the day longer." and the new forecast. It says nothing
+  about a day that already ran past midnight, or that has no timetable before or after.
 - At most six vans can be hired, and each carries one household's furniture at a time.
 - A circle's lightest load either goes through storage, or waits on its van, which takes two vans.
 - With storage and two vans or more, the crews send every circle through storage or none, whichever

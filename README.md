@@ -44,6 +44,10 @@ On Monday, `unbuild` calls off the newest apartment that you ordered this year, 
 back. If you've promised it to someone, cancel their move first. If a listed way needs it, the list
 lapses.
 
+The crews don't look for the best possible timetable. Each van takes the next trip on a list, so
+canceling a move can make the day longer, and even push it past midnight. If the forecast had the day
+ending by midnight, `cancel` then says so, and gives the new forecast.
+
 ## How sure it is
 
 **Proved**
@@ -61,6 +65,9 @@ lapses.
 - With the same moves and vans, a day that can be finished by midnight without storage can be with
   it, and ends no later. That leaves out the rent, which can take cash that the overtime needed
   (src/day.stet).
+- A cancel reports that it makes the day longer exactly when the day would have ended by midnight, and
+  now ends later or runs past midnight. A cancel that leaves a move stuck leaves no timetable to
+  compare (src/game.stet).
 - A Saturday with every move canceled is never refused, and costs nothing (src/game.stet).
 - Saturday never begins with a move into an unfinished home, or the home of someone who's staying.
   Reconsidering always comes to an end, can't crash, and leaves no such move (src/fallout.stet).
@@ -129,6 +136,7 @@ out, and they trust Stet's libraries.
 - That `take` leaves the same game as approving its moves by hand, down to Friday's luck.
 - That looking, hiring and mistakes leave the list of ways, and when `ways` is refused.
 - That Friday's reports print the outcomes of reconsidering, and the order of their lines.
+- That `cancel` prints its warning of a longer day, with the same forecast as `plan`.
 - That `next` reconsiders stuck moves before it begins Saturday.
 - The timetable, and so which days run past midnight. The tests pin a few days to the minute, and
   follow every plan for five households with one to three vans, and random plans for a whole town.

@@ -79,6 +79,15 @@ pub fn play_out(town: Town, equipment: Equipment) -> Street {
   street
 }
 
+// When the day would end, even if that's past midnight, or none if there's no timetable.
+pub fn end_time(town: Town, equipment: Equipment) -> Minute? {
+  street = play_out(town, equipment) catch obstacle {
+    return if obstacle is :ends_too_late(end) { end } else { none }
+  }
+
+  street.now
+}
+
 fn carry_out(town: Town, take jobs: List<Job>, vans: VanCount) -> Street {
   proved require is_workable(town, jobs, vans)
 

@@ -180,14 +180,27 @@ pub fn Game.approve(edit self, id: HouseholdId, home: Home) {
   @listed.clear()
 }
 
-pub fn Game.cancel(edit self, id: HouseholdId) {
+// Returns whether that lengthens a day that would have ended by midnight. It can, since the vans
+// then share out the other trips differently.
+pub fn Game.cancel(edit self, id: HouseholdId) -> Bool {
   claim fails == ((old @town.households)[id].offer is none)
   claim if fails { identical(self, old self) }
   claim plan_of(@town) == plan_of(old @town).with_offer(id, none) and @arranged == old @arranged
 
+  // It says so exactly when that day now ends later, or is refused for running past midnight.
+  claim if succeeds {
+    result
+      == (day.play_out(old @town, @arranged.equipment) returns before
+        and (day.play_out(@town, @arranged.equipment) fails :ends_too_late(_)
+          or day.play_out(@town, @arranged.equipment) returns after and after.now > before.now))
+  }
+
   if @town.households[id].offer is none { fail Refusal.not_moving(id) }
+  old_end = day.end_time(@town, @arranged.equipment)
   @town.cancel(id)
   @listed.clear()
+  new_end = day.end_time(@town, @arranged.equipment)
+  old_end is some(was) and was <= day.midnight and new_end is some(now) and now > was
 }
 
 // With `first`, lists only the ways that begin with that household.

@@ -81,7 +81,7 @@ test "a household that backed out can't be approved again until the next year" {
   [:backed_out(id, _), ..] = game.begin_friday().setbacks[..] else panic("nobody backed out")
   expect game.approve(id, game.town.homes[9]) fails :backed_out(_)
 
-  for mover in game.town.movers() { game.cancel(mover) }
+  for mover in game.town.movers() { _ = game.cancel(mover) }
   _ = game.hold_moving_day()
   _ = game.begin_next_year()
   family = game.town.households[id].family
@@ -103,7 +103,7 @@ test "each year allows two more apartments, and two more approvals on Friday" {
     game.approve(0, second)
     expect game.approve(0, first) fails :no_calls_left
 
-    game.cancel(0)
+    _ = game.cancel(0)
     _ = game.hold_moving_day()
     _ = game.begin_next_year()
   }

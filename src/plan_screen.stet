@@ -24,7 +24,7 @@ pub fn outlook(game: Game) -> Lines {
   paragraph("You have {hired}, with {crowns(game.cash)} left. {forecast(game)}")
 }
 
-fn forecast(game: Game) -> Text {
+pub fn forecast(game: Game) -> Text {
   if game.town.movers().is_empty() { return "No moves are approved." }
   street = day.play_out(game.town, game.arranged.equipment) catch obstacle {
     return explain_obstacle(obstacle)

@@ -48,8 +48,13 @@ fn obey(edit game: Game, command: Command) -> Lines {
       paragraph(confirm_approval(game.town, id, home) + approvals_left(game))
     }
     :cancel(id) => {
-      game.cancel(id)
-      paragraph(confirm_cancellation(game.town, id))
+      is_day_longer = game.cancel(id)
+      var text = confirm_cancellation(game.town, id)
+      if is_day_longer {
+        text += " That makes the day longer. {plan_screen.forecast(game)}"
+      }
+
+      paragraph(text)
     }
     :build(district, rooms) => {
       home = game.build(district, rooms)
