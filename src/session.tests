@@ -51,6 +51,15 @@ test "offers point out a swap that helps both sides, until one of them has a mov
   expect not answer(["approve chen o15", "offers"]).contains("swap")
 }
 
+test "offers suggest no swap with one approval left, and keep their table" {
+  suggestion = "\nThe Chens in O13 and the Nguyens in O14 would both gain by a swap."
+  expect answer(["vans 2", "next", "offers"]).ends_with(suggestion)
+
+  with_one_left = answer(["vans 2", "next", "approve wren o16", "offers"])
+  expect not with_one_left.contains("swap")
+  expect with_one_left + suggestion == answer(["approve wren o16", "offers"])
+}
+
 test "a bad offer is refused with its reason" {
   expect answer(["approve wren h5"]) == "The Wrens already live in H5."
   expect answer(["approve wren h1"])
