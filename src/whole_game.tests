@@ -236,6 +236,24 @@ test "whatever offers list can be approved, and when nothing can, they answer as
   })
 }
 
+test "any swap that offers suggest can be approved whole" (seed: Int) {
+  _ = play_at_random(seed, game => {
+    for line in would_print(game, "offers").filter(each => each.contains("swap")) {
+      words = line.words().list()
+      ["The", first, "in", first_home, "and", "the", second, "in", second_home, ..] =
+        words[..] else panic("a swap names two households and their homes")
+
+      var swapped = copy game
+      for order in ["approve {first} {second_home}", "approve {second} {first_home}"] {
+        expect say(edit swapped, order)[0].contains(" are promised ")
+      }
+
+      expect would_say(swapped, "plan").count("A circle of 2")
+        == would_say(game, "plan").count("A circle of 2") + 1
+    }
+  })
+}
+
 test "Friday's reports give each promise that changed one line, with its real outcome" (seed: Int) {
   _ = play_at_random(seed, before => {
     if before.phase is :sunday { return }
