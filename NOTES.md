@@ -32,6 +32,7 @@ clashes with a rule below, and the rule is kept.
 14. Building an apartment and calling it straight off leaves the cash, the town, the year's limit and
     Friday's luck as if it had never been ordered.
 15. No cancel makes a day that would have ended by midnight end later without saying so.
+16. `offers` never suggests a swap that can't be approved whole.
 
 ## Other rules
 The game's `help` gives the prices, the grumbles and the scoring.
@@ -48,6 +49,7 @@ The game's `help` gives the prices, the grumbles and the scoring.
   which homes it would have taken, and why it can't.
 - On Sunday, and once Friday's approvals are used up, `take` and every form of `offers` and `ways`
   give only the refusal that `approve` would. A mistyped line is still answered as a mistake.
+- With one approval left, `offers` suggests no swaps. Its table stays.
 - Approving a second home for a household replaces the first.
 - A way is one to four new moves that `approve` would accept, and on Friday no more than there are
   approvals left. Its first household has no move, and loses a grumble or more. Each tenant that has

@@ -128,7 +128,8 @@ out, and they trust Stet's libraries.
 **Only tested**
 - That the printed log tells what happened. The tests play whole games at random, and follow the log
   as a reader would.
-- That `offers` lists only moves that can be approved, and none when the office can't approve any.
+- That `offers` lists only moves that can be approved, and none when the office can't approve any,
+  and that it only suggests a swap that can be approved whole.
 - Each way's figures and whether it's a circle, the order of a list and its ties, that the same moves
   are listed once, and that `ways NAME` lists no other household's. In random games, the tests compare
   every list with a slow model that approves each possible way by hand. That the search ends is only

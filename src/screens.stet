@@ -146,6 +146,8 @@ pub fn suggested_offers(game: Game) -> Lines {
     offer_table(game, into_free_homes)
   }
 
+  // A swap is two moves, and on Friday each takes an approval.
+  if ways.move_limit(game) < 2 { return lines }
   for at, first in helpful {
     for second in helpful[at + 1..] {
       if town.tenant(first.home) == second.id and town.tenant(second.home) == first.id {
