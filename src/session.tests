@@ -38,6 +38,17 @@ test "offers follow the vacancy down a chain" {
   expect answer(["offers varga"]) == "There's no other home that the Vargas would take."
 }
 
+test "a household whose move is stuck isn't said to be leaving" {
+  expect answer(["approve wren o17", each("offers", "offers amari", "offers h5")])
+    .lines()
+    .any(row => row.starts_with("  Amari") and row.ends_with("willing  the Wrens are stuck"))
+}
+
+test "an approval behind a stuck move warns of it" {
+  expect answer(["approve wren o17", "approve amari h5"])
+    == "The Amaris are promised H5, where the Wrens are stuck. That frees H6."
+}
+
 test "offers don't call a home unwanted when it's only promised or unfinished" {
   expect answer(["approve moreno m9", "offers eriksen"])
     == "Every other home that the Eriksens would take is promised or unfinished: M9."
