@@ -254,6 +254,45 @@ test "any swap that offers suggest can be approved whole" (seed: Int) {
   })
 }
 
+// Whether `plan` shows the household's move under STUCK.
+fn is_shown_stuck(game: Game, name: Str) -> Bool {
+  var is_under_stuck = false
+  for line in would_print(game, "plan") {
+    if not line.starts_with(" ") { is_under_stuck = line.starts_with("STUCK") }
+    if line.words().first() == name { return is_under_stuck }
+  }
+
+  panic("the plan shows every move")
+}
+
+// Approves the move in a row of offers, and holds the row and the answer against the plan.
+fn check_warnings(game: Game, row: Str) {
+  words = row.words().list()
+  (name, address) = (words[0], words[2])
+  var after = copy game
+  said = say(edit after, "approve {name} {address}").join(" ")
+  is_stuck = is_shown_stuck(after, name)
+  expect said.contains(", where ") == is_stuck
+  expect would_say(after, "approve {name} {address}") == said
+
+  tenant_has_move =
+    game.town.households.any(each => each.home.address() == address and each.offer is not none)
+  expect said.contains(" are stuck.") == (tenant_has_move and is_stuck)
+  expect row.ends_with(" are stuck") == (tenant_has_move and is_stuck)
+  expect row.ends_with(" are leaving") == (tenant_has_move and not is_stuck)
+}
+
+test "approve and offers warn of a move exactly when plan would show it under STUCK" (seed: Int) {
+  var rng = random.stream(seed, 7)
+  _ = play_at_random(seed, game => {
+    for line in rng.sample(ways_to_ask_for_offers(game.town), 6) + ["offers"] {
+      for row in would_print(game, line) {
+        if row.contains(" -> ") { check_warnings(game, row) }
+      }
+    }
+  })
+}
+
 test "Friday's reports give each promise that changed one line, with its real outcome" (seed: Int) {
   _ = play_at_random(seed, before => {
     if before.phase is :sunday { return }
