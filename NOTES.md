@@ -33,12 +33,15 @@ clashes with a rule below, and the rule is kept.
     Friday's luck as if it had never been ordered.
 15. No cancel makes a day that would have ended by midnight end later without saying so.
 16. `offers` never suggests a swap that can't be approved whole.
+17. `approve` warns exactly when `plan` would show that move under STUCK.
 
 ## Other rules
 The game's `help` gives the prices, the grumbles and the scoring.
 - A year has three stops: Monday for planning, Friday evening, and Sunday, when orders are refused.
 - A move can be approved before the home's tenant has one. If that's still so on Friday, it's stuck,
   and is reconsidered like a move that fell through.
+- If a home's tenant has a move, but a move into that home would be under STUCK once approved, `approve`
+  and every form of `offers` say that the tenants "are stuck". A move that closes a circle isn't stuck.
 - A reconsidered household gets the best other free home that beats its own. Otherwise it stays, and
   whoever wanted its home is reconsidered in turn. A home counts as free even while its tenant's move
   is stuck.

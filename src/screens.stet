@@ -124,7 +124,7 @@ fn offer_table(game: Game, offers: [Offer]) -> Lines {
       offer.home.address(),
       "{household.grumbles()} -> {household.family.grumbles(offer.home)}",
       mood(household, offer.home).name,
-      describe_tenant(game.town, offer.home),
+      describe_tenant(game, offer.id, offer.home),
     ])
   }
 

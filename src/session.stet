@@ -7,6 +7,7 @@ import ./homes { Home, max_rooms }
 import ./plan_screen
 import ./screens
 import ./town { HouseholdId, Objection, Town }
+import ./ways { would_be_stuck }
 import ./wording {
   Lines, complaints, crowns, describe_size, describe_staying, describe_tenant, paragraph,
   plural_name,
@@ -45,7 +46,7 @@ fn obey(edit game: Game, command: Command) -> Lines {
     }
     :approve(id, home) => {
       game.approve(id, home)
-      paragraph(confirm_approval(game.town, id, home) + approvals_left(game))
+      paragraph(confirm_approval(game, id, home) + approvals_left(game))
     }
     :cancel(id) => {
       is_day_longer = game.cancel(id)
@@ -84,16 +85,16 @@ fn obey(edit game: Game, command: Command) -> Lines {
   }
 }
 
-fn confirm_approval(town: Town, id: HouseholdId, home: Home) -> Text {
+fn confirm_approval(game: Game, id: HouseholdId, home: Home) -> Text {
+  town = game.town
   old_home = town.households[id].home
   var text = "The {plural_name(town, id)} are promised {home.address()}"
-  text += if town.comes_free(home) {
-    "."
-  } else {
-    ", where {describe_tenant(town, home)} but have no move approved."
+  if would_be_stuck(game, id, home) {
+    text += ", where {describe_tenant(game, id, home)}"
+    if not town.comes_free(home) { text += " but have no move approved" }
   }
 
-  text += " That frees {old_home.address()}"
+  text += ". That frees {old_home.address()}"
   if town.next_tenant(old_home) is some(next) { text += " for the {plural_name(town, next)}" }
   text + "."
 }

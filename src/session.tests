@@ -49,6 +49,17 @@ test "an approval behind a stuck move warns of it" {
     == "The Amaris are promised H5, where the Wrens are stuck. That frees H6."
 }
 
+test "a move that closes a circle isn't stuck, even in place of one that was" {
+  week: List<Str> = ["approve nguyen m7", "approve chen o14"]
+  expect answer(week + ["offers o13"]) == """
+      Household  From  To   Grumbles  Mood     Where
+      Nguyen     O14   O13  1 -> 0    willing  the Chens are leaving
+      Abbott     H3    O13  2 -> 2    wary     the Chens are stuck
+    """
+  expect answer(week + ["approve nguyen o13"])
+    == "The Nguyens are promised O13. That frees O14 for the Chens."
+}
+
 test "offers don't call a home unwanted when it's only promised or unfinished" {
   expect answer(["approve moreno m9", "offers eriksen"])
     == "Every other home that the Eriksens would take is promised or unfinished: M9."

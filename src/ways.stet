@@ -109,6 +109,14 @@ fn search(game: Game, earlier: [Move], id: HouseholdId, edit found: List<Way>) {
   }
 }
 
+// Whether the move is stuck once it's approved, in place of any other that its household has.
+pub fn would_be_stuck(game: Game, id: HouseholdId, home: Home) -> Bool {
+  // Another household's promise could lead round a circle forever.
+  require (game.town.next_tenant(home) else id) == id
+
+  wait_for(game, home, id) is none
+}
+
 // Follows the approved moves from a way's last home. Returns none if they're stuck.
 fn wait_for(game: Game, last_home: Home, first: HouseholdId) -> Wait? {
   claim if result is some(wait) { game.desk().leads_out(last_home, wait.ahead, first) }
