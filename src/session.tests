@@ -202,6 +202,14 @@ test "storage is used if that's quicker than parking a van" {
   expect answer(week + ["storage on"], seed: 45).ends_with("The day would end at 13:20.")
 }
 
+test "a van that would make the day longer stays in the yard, and is still paid for" {
+  week: List<Str> = ["ways", "take 5", "vans 2"]
+  expect answer(week, seed: 8)
+    == "You have 2 vans, with 300 crowns left. The day would end at 12:55."
+  expect answer(week + ["vans 3"], seed: 8)
+    == "You have 3 vans, with 200 crowns left. The day would end at 12:55."
+}
+
 // In town 4, a chain of five and two swaps.
 const busy_day: List<Str> = [
   "approve zeller o16", "approve ito m8", "approve chen m10", "approve eriksen m9",
