@@ -105,3 +105,12 @@ pub proof fn storage_never_hurts(town: Town, vans: VanCount) {
     rented.now <= plain.now
   }
 }
+
+// Any day that can be finished with some vans can be finished with more, and ends no later.
+pub proof fn more_vans_never_hurt(town: Town, fewer: Equipment, more: Equipment) {
+  require fewer.vans <= more.vans, fewer.has_storage == more.has_storage
+  claim if play_out(town, more) fails _ { not (play_out(town, fewer) returns _) }
+  claim if play_out(town, fewer) returns plain and play_out(town, more) returns helped {
+    helped.now <= plain.now
+  }
+}
