@@ -34,6 +34,8 @@ clashes with a rule below, and the rule is kept.
 15. No cancel makes a day that would have ended by midnight end later without saying so.
 16. `offers` never suggests a swap that can't be approved whole.
 17. `approve` warns exactly when `plan` would show that move under STUCK.
+18. With the same moves and storage, another van never makes a day end later, or pushes it past
+    midnight. This is about the timetable alone: the van's price stands.
 
 ## Other rules
 The game's `help` gives the prices, the grumbles and the scoring.
@@ -97,6 +99,10 @@ The game's `help` gives the prices, the grumbles and the scoring.
 - With storage and two vans or more, the crews send every circle through storage or none, whichever
   ends the day sooner. On a tie, or with one van, they use storage. The forecast, the log, the overtime
   and the midnight limit all go by that way, and unused storage still costs its rent.
+- The crews use whichever number of the hired vans ends the day soonest, and on a tie the most. A number
+  that can't do the moves doesn't count, and storage is chosen for each number as above. The forecast,
+  the log, the overtime and the midnight limit are as if only that number had been hired. A van that's
+  left in the yard is still hired and paid for.
 - `storage on` goes through even if its rent leaves too little for the overtime. The forecast warns.
 - Each year eight households grow, shrink or change jobs, or all of them if there are fewer. A spare
   room makes growing likelier, and a missing one makes shrinking likelier.

@@ -46,7 +46,8 @@ lapses.
 
 The crews don't look for the best possible timetable. Each van takes the next trip on a list, so
 canceling a move can make the day longer, and even push it past midnight. If the forecast had the day
-ending by midnight, `cancel` then says so, and gives the new forecast.
+ending by midnight, `cancel` then says so, and gives the new forecast. Another van never makes the day
+longer, since the crews leave vans in the yard if that's quicker. You still pay for those.
 
 ## How sure it is
 
@@ -65,6 +66,8 @@ ending by midnight, `cancel` then says so, and gives the new forecast.
 - With the same moves and vans, a day that can be finished by midnight without storage can be with
   it, and ends no later. That leaves out the rent, which can take cash that the overtime needed
   (src/day.stet).
+- With the same moves and storage, a day that some vans can finish by midnight can be finished with
+  more, and ends no later. That leaves out the vans' price, too (src/day.stet).
 - A cancel reports that it makes the day longer exactly when the day would have ended by midnight, and
   now ends later or runs past midnight. A cancel that leaves a move stuck leaves no timetable to
   compare (src/game.stet).
@@ -141,7 +144,8 @@ out, and they trust Stet's libraries.
 - That `next` reconsiders stuck moves before it begins Saturday.
 - The timetable, and so which days run past midnight. The tests pin a few days to the minute, and
   follow every plan for five households with one to three vans, and random plans for a whole town.
-- That the crews do use storage when it's quicker, and on a tie.
+- That the crews do use storage when it's quicker, and that on a tie they use the most vans, and then
+  storage.
 - How grumbles are counted, the prices, the odds of Friday's setbacks, and that the limits on
   apartments and on Friday's approvals are both two.
 - The changes between years, that the news tells them all, and that everyone who stays in town keeps

@@ -1,5 +1,5 @@
 // Decides whether moving day can be held, and plays it out.
-import ./chains { find_chains }
+import ./chains { Chain, are_separate_chains, find_chains, is_listed, is_mover }
 import ./fleet { work_until_done }
 import ./jobs { Job, is_workable, list_jobs }
 import ./street { Minute, Place, Street }
@@ -62,19 +62,11 @@ pub fn play_out(town: Town, equipment: Equipment) -> Street {
 
   chains = find_chains(town)
   if not town.has_no_stuck_moves() { fail Obstacle.stuck_moves }
-  if not chains.is_empty() and equipment.vans == 0 { fail Obstacle.no_van }
-  has_circle = chains.any(chain => chain.kind is :circle)
-  can_park = equipment.vans >= 2
-  if has_circle and not can_park and not equipment.has_storage { fail Obstacle.nowhere_to_wait }
-
-  // The crews use storage if they have it, unless parking a van ends the day sooner.
-  uses_storage = has_circle and equipment.has_storage
-  var street = carry_out(town, list_jobs(town, chains, uses_storage), equipment.vans)
-  if uses_storage and can_park {
-    parked = carry_out(town, list_jobs(town, chains, uses_storage: false), equipment.vans)
-    if parked.now < street.now { street = parked }
+  if equipment.vans < vans_needed(chains, equipment.has_storage) {
+    fail if equipment.vans == 0 { Obstacle.no_van } else { Obstacle.nowhere_to_wait }
   }
 
+  street = quickest_day(town, chains, equipment)
   if street.now > midnight { fail Obstacle.ends_too_late(street.now) }
   street
 }
@@ -86,6 +78,65 @@ pub fn end_time(town: Town, equipment: Equipment) -> Minute? {
   }
 
   street.now
+}
+
+fn has_circle(chains: [Chain]) -> Bool { chains.any(chain => chain.kind is :circle) }
+
+// Without storage, a circle takes a second van to park.
+fn vans_needed(chains: [Chain], has_storage: Bool) -> VanCount {
+  if chains.is_empty() { 0 } else if has_circle(chains) and not has_storage { 2 } else { 1 }
+}
+
+spec fn can_be_done(town: Town, chains: [Chain], equipment: Equipment) -> Bool {
+  town.has_no_stuck_moves()
+    and are_separate_chains(town, chains)
+    and every id in 0..town.households.size {
+      if is_mover(town, id) { is_listed(chains, id) }
+    }
+    and equipment.vans >= vans_needed(chains, equipment.has_storage)
+}
+
+// The crews use all the vans, unless leaving some in the yard ends the day sooner.
+fn quickest_day(town: Town, chains: [Chain], equipment: Equipment) -> Street {
+  proved require can_be_done(town, chains, equipment)
+
+  spec needed = vans_needed(chains, equipment.has_storage)
+  claim any vans in needed..=equipment.vans {
+    used = Equipment { ..equipment, vans }
+    day_with_every_van(town, chains, used) returns _
+      and result == day_with_every_van(town, chains, used)
+  }
+
+  claim every vans in needed..=equipment.vans {
+    result.now <= day_with_every_van(town, chains, Equipment { ..equipment, vans }).now
+  }
+
+  // Nor would the day end sooner without storage.
+  claim every vans in vans_needed(chains, has_storage: false)..=equipment.vans {
+    result.now <= carry_out(town, list_jobs(town, chains, uses_storage: false), vans).now
+  }
+
+  var street = day_with_every_van(town, chains, equipment)
+  for vans in reverse vans_needed(chains, equipment.has_storage)..equipment.vans {
+    with_fewer = day_with_every_van(town, chains, Equipment { ..equipment, vans })
+    if with_fewer.now < street.now { street = with_fewer }
+  }
+
+  street
+}
+
+// The crews use storage if they have it, unless parking a van ends the day sooner.
+fn day_with_every_van(town: Town, chains: [Chain], equipment: Equipment) -> Street {
+  proved require can_be_done(town, chains, equipment)
+
+  uses_storage = has_circle(chains) and equipment.has_storage
+  var street = carry_out(town, list_jobs(town, chains, uses_storage), equipment.vans)
+  if uses_storage and equipment.vans >= vans_needed(chains, has_storage: false) {
+    parked = carry_out(town, list_jobs(town, chains, uses_storage: false), equipment.vans)
+    if parked.now < street.now { street = parked }
+  }
+
+  street
 }
 
 fn carry_out(town: Town, take jobs: List<Job>, vans: VanCount) -> Street {

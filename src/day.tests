@@ -140,20 +140,45 @@ fn day_by_one_way(town: Town, vans: VanCount, uses_storage: Bool) -> Street {
   street
 }
 
-test "with storage and a van to park, the crews take the quicker way, and storage on a tie" {
-  var ties = 0
+data Timetable { vans: VanCount, uses_storage: Bool, street: Street }
+
+// Every way to do the moves with some or all of the equipment.
+fn every_timetable(town: Town, equipment: Equipment) -> List<Timetable> {
+  has_to_wait = find_chains(town).any(chain => chain.kind is :circle)
+  var timetables = List<Timetable>()
+  for vans in 1..=equipment.vans {
+    for uses_storage in [false, true] {
+      is_possible = if uses_storage { equipment.has_storage } else { vans > 1 or not has_to_wait }
+      if is_possible {
+        street = day_by_one_way(town, vans, uses_storage)
+        timetables.push(Timetable { vans, uses_storage, street })
+      }
+    }
+  }
+
+  timetables
+}
+
+test "the crews take the quickest way, and on a tie the most vans and then storage" {
+  has_storage = each(false, true)
+  var storage_ties = 0, van_ties = 0, days_with_fewer_vans = 0
   for_every_plan(5, town => {
     if not town.has_no_stuck_moves() { return }
-    for vans in [2, 3, 6] {
-      stored = day_by_one_way(town, vans, uses_storage: true)
-      parked = day_by_one_way(town, vans, uses_storage: false)
-      if stored.now == parked.now and stored != parked { ties += 1 }
-      expect play_out(town, Equipment { vans, has_storage: true })
-        == if parked.now < stored.now { parked } else { stored }
+    for vans in 2..=max_vans {
+      equipment = Equipment { vans, has_storage }
+      ranked = every_timetable(town, equipment)
+        .sorted_by(way => (way.street.now, -way.vans, not way.uses_storage))
+      best = ranked[0]
+      expect play_out(town, equipment) == best.street
+
+      ties = ranked.filter(way => way.street.now == best.street.now and way.street != best.street)
+      storage_ties += ties.count(way => way.vans == best.vans)
+      van_ties += ties.count(way => way.vans < best.vans)
+      if best.vans < vans { days_with_fewer_vans += 1 }
     }
   })
 
-  expect ties > 0
+  expect van_ties > 0 and days_with_fewer_vans > 0 and (storage_ties > 0) == has_storage
 }
 
 test "a whole town can move at once, in any mix of chains and circles" (
