@@ -115,6 +115,14 @@ test "a cancel that pushes the day past midnight says so" {
     """
 }
 
+test "the Finches are called that, and can be typed in three ways" {
+  name = each("finch", "finches", "finchs")
+  expect answer(["approve {name} m12"], seed: 3).starts_with("The Finches are promised M12")
+  expect answer(["approve finch m12", "cancel {name}"], seed: 3)
+    .starts_with("The Finches will stay")
+  expect answer([each("offers {name}", "ways {name}")], seed: 3).contains("\n  Finch ")
+}
+
 test "a mistyped line is explained" {
   expect answer(["dance"]) == "That isn't a command. Type help for the list."
   expect answer(["approve wren"]) == "Type it like this: approve NAME HOME"
