@@ -52,8 +52,16 @@ fn reach_saturday(edit game: Game) -> (Town, List<Text>) {
   panic("Saturday never began")
 }
 
+// The rule of English, which has to stay apart from the game's own.
+fn plural(surname: Str) -> Text {
+  match surname.bytes {
+    [.., 's' | 'x' | 'z'] | [.., 'c' | 's', 'h'] => "{surname}es"
+    else => "{surname}s"
+  }
+}
+
 fn tenants(town: Town) -> Map<Text, Text> {
-  Map.of(town.households, each => (each.home.address(), "{each.family.name}s"))
+  Map.of(town.households, each => (each.home.address(), plural(each.family.name)))
 }
 
 // Follows the log as a reader would, and returns who it leaves at each address.
@@ -188,7 +196,9 @@ test "every screen says that a household is staying exactly when it has backed o
       questions: List<Text> = ["offers {address}", "offers {other}", "approve {other} {address}"]
       said = overview + questions.map(line => would_say(game, line)).join(" ")
       for phrase in ["are staying", "are leaving", "want to leave", "are content"] {
-        if said.contains("the {name}s {phrase}") { expect (phrase == "are staying") == is_staying }
+        if said.contains("the {plural(name)} {phrase}") {
+          expect (phrase == "are staying") == is_staying
+        }
       }
     }
   })
@@ -229,7 +239,7 @@ test "whatever offers list can be approved, and when nothing can, they answer as
       } else {
         for (name, address) in listed_offers(game, line) {
           expect would_say(game, "approve {name} {address}")
-            .starts_with("The {name}s are promised {address}")
+            .starts_with("The {plural(name)} are promised {address}")
         }
       }
     }
@@ -309,7 +319,7 @@ test "Friday's reports give each promise that changed one line, with its real ou
         "They stay in {now.home.address()}."
       }
 
-      expected.push("  - The {now.family.name}s can't have {promised.address()}. {outcome}")
+      expected.push("  - The {plural(now.family.name)} can't have {promised.address()}. {outcome}")
     }
 
     expect lines.filter(line => line.starts_with("  - ")).sorted() == expected.sorted()
@@ -331,7 +341,7 @@ test "two bad Saturdays in a row drive a household out, and the warning is true 
 
     if game.phase is :sunday {
       news = would_say(game, "next")
-      expect at_risk.all(name => news.contains("The {name}s give up"))
+      expect at_risk.all(name => news.contains("The {plural(name)} give up"))
       expect news.count("give up") == at_risk.size
       had_bad_saturday = Set.of(badly_housed).difference(Set.of(at_risk))
     }
@@ -545,6 +555,29 @@ test "on busy days, every cancel that makes the day longer says so" {
   }
 
   expect longer_days >= 10
+}
+
+test "every screen spells each name's plural rightly, and every command accepts it" (seed: Int) {
+  _ = play_at_random(seed, game => {
+    var later = copy game
+    var said = ["plan", "offers", "next"].flat_map(line => say(edit later, line))
+    for household in game.town.households {
+      name = household.family.name
+      for order in ["offers NAME", "ways NAME", "cancel NAME", "approve NAME 9"] {
+        reply = would_print(game, order.replace("NAME", name))
+        expect would_print(game, order.replace("NAME", plural(name))) == reply
+        said += reply
+      }
+    }
+
+    words = Set.of(said.join(" ").words().map(word => Text(word.trim_chars(ascii_set(".'")))))
+    for household in game.town.households + later.town.households {
+      name = household.family.name
+      for word in words {
+        if word.starts_with(name) and word != name { expect word == plural(name) }
+      }
+    }
+  })
 }
 
 test "any line at all gets an answer" (line: Text) {
