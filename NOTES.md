@@ -110,4 +110,5 @@ The game's `help` gives the prices, the grumbles and the scoring.
   leaves out late apartments, and the homes of households that are only now leaving town.
 - Nobody leaves town after the last year.
 - A name may be typed in the plural, an address by its number, and a district by its first letter.
+- Finch's plural is printed as "Finches", and may be typed as `finches` or `finchs`.
 - The end of the input ends the game, with exit code 0.

@@ -120,12 +120,12 @@ fn pass_year(edit game: Game) -> Lines {
 fn describe_news(news: News, turn: Size) -> Text {
   match news {
     :left_town(household) => {
-      "The {household.family.name}s give up on the town, and leave {household.home.address()}."
+      "The {household.family.plural_name()} give up on the town, and leave {household.home.address()}."
     }
     :arrived(household) => {
-      "The {household.family.name}s come to town, and take {household.home.address()}."
+      "The {household.family.plural_name()} come to town, and take {household.home.address()}."
     }
-    :life(family, event) => "The {family.name}s {describe_life_event(event, turn)}."
+    :life(family, event) => "The {family.plural_name()} {describe_life_event(event, turn)}."
   }
 }
 

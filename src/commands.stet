@@ -86,7 +86,7 @@ fn has_digit(word: Str) -> Bool { word.bytes.any(byte => byte.is_digit()) }
 fn find_household(town: Town, word: Str) -> HouseholdId {
   town.households.find_where(household => {
     name = household.family.name.lower_ascii()
-    word == name or word == "{name}s"
+    word == name or word == "{name}s" or word == household.family.plural_name().lower_ascii()
   }) else fail Mistake.unknown_household
 }
 

@@ -44,6 +44,11 @@ pub data Family {
   bad_saturdays: Size = 0,
 }
 
+// The family as it's named in a sentence, after "the".
+pub fn Family.plural_name(self) -> Text {
+  if @name.ends_with("ch") { "{@name}es" } else { "{@name}s" }
+}
+
 pub fn Family.furniture(self) -> List<Piece> {
   List.filled(@people, Piece.bed) + [:kitchen_table, :heirloom(@heirloom)]
 }

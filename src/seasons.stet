@@ -4,7 +4,7 @@ import ./families { Family, Heirloom }
 import ./homes { District, Home, Rooms, max_rooms }
 import ./town { Household, HouseholdId, Town }
 
-// There are enough for every home that a game can have. Each makes its plural with an s.
+// There are enough for every home that a game can have. `Family.plural_name` has to suit each.
 const surnames: List<Text> = [
   "Abbott", "Bello", "Chen", "Dubek", "Eriksen", "Farrow", "Gupta", "Haddad", "Ito", "Jansen",
   "Kowal", "Lund", "Moreno", "Nguyen", "Okafor", "Patel", "Quill", "Rossi", "Sato", "Tembo",

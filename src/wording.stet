@@ -47,7 +47,7 @@ pub fn describe_equipment(equipment: Equipment) -> Text {
 }
 
 // A household as it's named in a sentence, after "the".
-pub fn plural_name(town: Town, id: HouseholdId) -> Text { "{town.households[id].family.name}s" }
+pub fn plural_name(town: Town, id: HouseholdId) -> Text { town.households[id].family.plural_name() }
 
 // Whether a home is likely to come free for this mover, in words that follow "where".
 pub fn describe_tenant(game: Game, mover: HouseholdId, home: Home) -> Text {
