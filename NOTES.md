@@ -1,14 +1,11 @@
 # Notes
 
 ## Open questions
-The ticket for `unbuild` says that promises and the list of ways stay as they were. In two cases that
-clashes with a rule below, and the rule is kept.
-- What if the apartment is promised? The promise would move a household into a home that's gone
-  (rule 2). For now `unbuild` is refused: "M19 is promised to the Bellos. Cancel their move first."
-  Should it cancel the move itself?
-- What if a listed way moves someone into it? That way could no longer be taken (rule 10). For now
-  the apartment is called off and the whole list lapses, as it does after `build`. Should the other
-  ways stay?
+- Should a cancel warn when the day only gets longer a step later? A cancel that leaves someone stuck
+  leaves no timetable, so for now it only says who's stuck. Reconsidering or canceling the stuck moves
+  may then give a later day than before. `next` shows that forecast before Saturday begins, but a second
+  `cancel` doesn't, since there was no forecast just before it. In town 1207, `ways`, `take 1`, `ways`,
+  `take 2`, `ways`, `take 3`, `vans 3` ends at 14:05, and after `cancel quill`, `cancel dubek` at 14:15.
 
 ## Rules that must always hold
 1. Nobody unloads into a home that's still occupied.
@@ -71,12 +68,14 @@ The game's `help` gives the prices, the grumbles and the scoring.
 - `ways NAME` is refused for a household that has a move, or has backed out.
 - `take` approves a way from the latest list, and uses an approval for each move on Friday. Any whole
   number that isn't on the list, even a negative or a huge one, gets "The list has no such way."
-- A list lapses when any promise changes, an apartment is built, one that a listed way needs is called
-  off, the day changes, or `ways` finds none. Looking, hiring, mistakes, refusals, calling off any
-  other apartment and approving a promise that's already made leave it. `unbuild` doesn't bring back
-  the list that `build` ended.
+- The whole list lapses when any promise changes, an apartment is built, one that a listed way needs is
+  called off, the day changes, or `ways` finds none. Looking, hiring, mistakes, refusals, calling off
+  any other apartment and approving a promise that's already made leave it. `unbuild` doesn't bring
+  back the list that `build` ended.
 - On Friday a mover backs out 1 time in 20 if it would lose 2 grumbles or more, 1 in 8 if it would
   lose 1, and 1 in 3 if none. It can't be approved again that year.
+- A household never backs out of a home that reconsidering finds it, even though that can make a stuck
+  promise the safer one.
 - A new apartment is late 1 time in 6. It's ready the next year, and isn't refunded.
 - On Monday, `unbuild` calls off the newest of this year's apartments, which frees its number and its
   place among the year's two. It's refused while that apartment is promised, even if the year's other

@@ -33,7 +33,8 @@ pub fn help() -> Lines {
     "A way is a whole chain or circle of up to {ways.max_moves} new moves. Its worth is the grumbles"
       + " that it ends, plus {departure_penalty} for each starred household that it keeps in town,"
       + " all times its chance of getting through Friday. Type ways for the best {ways.list_size},"
-      + " and take to approve one. The list lasts until a promise changes, you build, or the day ends.",
+      + " and take to approve one. The list lasts until a promise changes, you build, you call off"
+      + " an apartment that it needs, or the day ends.",
     "You get {prices.yearly_grant} crowns a year, and keep what you don't spend. A van costs"
       + " {prices.van_price} and storage {prices.storage_price}. You can build {builds_per_year}"
       + " apartments a year, from {prices.building_price(1)} for 1 room to"

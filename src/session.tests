@@ -353,6 +353,14 @@ test "a household that's found one home and then another gets one line, with the
       """)
 }
 
+test "a household never backs out of a home that reconsidering finds it" {
+  expect answer(["approve zeller o16", "next"], seed: 4).contains("! The Zellers are staying")
+
+  week: List<Str> = ["approve zeller m10", "vans 1", "next"]
+  expect answer(week, seed: 4).contains("The Zellers can't have M10. You find them O16 instead.")
+  expect answer(week + ["next"], seed: 4).contains("unloads the Zellers into O16")
+}
+
 test "nobody moves into an apartment that the builders haven't finished" {
   week: List<Str> = ["build m 2", "approve goodall m19", "next"]
   expect answer(week, seed: 6).starts_with("""
@@ -619,6 +627,10 @@ test "help explains ways and take" {
   help = answer(["help"])
   expect help.contains("  ways [NAME]  ") and help.contains("  take NUMBER  ")
   expect help.contains("A way is a whole chain or circle of up to 4 new moves.")
+  expect help.replace("\n", " ").contains(
+    "The list lasts until a promise changes, you build, you call off an apartment that it needs, or"
+      + " the day ends."
+  )
 }
 
 test "unbuild gives back the price of an apartment of any size" {
