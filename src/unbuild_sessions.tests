@@ -1,17 +1,5 @@
 // Whole sessions with `unbuild`, as the owner wrote them out.
-import ./game { Game }
-import ./session
-
-// Plays the lines that begin with "> ", and expects each to be answered by the lines below it.
-fn expect_session(seed: Int, transcript: Str) {
-  var game = Game.new(seed), shown = List<Text>()
-  for line in transcript.lines() {
-    order = line.strip_prefix("> ") else continue
-    shown += ["> {order}"] + session.respond(edit game, order).lines
-  }
-
-  expect shown.join("\n") == transcript
-}
+import ./transcripts { expect_session }
 
 test "an apartment that's called off is gone, and the next one gets its number" {
   expect_session(1, """

@@ -1,0 +1,417 @@
+// Whole sessions about what the player is told of the day ahead, as the owner wrote them out.
+import ./transcripts { expect_session }
+
+test "a cancel that brings overtime warns, and those that shorten the day don't" {
+  expect_session(5755, """
+    > vans 2
+    You have 2 vans, with 300 crowns left. No moves are approved.
+    >> ways
+    >> take 5
+    >> ways
+    >> take 5
+    > next
+    FRIDAY
+      ! The Eriksens are staying, because they're in the middle of a very large
+        jigsaw.
+      - The Wrens can't have M10. You find them O17 instead.
+
+    A chain of 3, from the vacancy at O16:
+      Nguyen   H5  -> O16  grumbles 2 -> 0  keen
+      Sato     M9  -> H5   grumbles 2 -> 1  willing
+      Yoon     M7  -> M9   grumbles 2 -> 0  keen
+    A chain of 1, from the vacancy at H6:
+      Okafor   O15 -> H6   grumbles 2 -> 2  wary
+    A circle of 2, where the first load has to wait somewhere:
+      Wren     O18 -> O17  grumbles 1 -> 0  willing
+      Moreno   O17 -> O18  grumbles 2 -> 0  keen
+    You have 2 vans, with 300 crowns left. The day would end at 17:45.
+
+    There's time tonight for 2 more approvals. Hiring now costs double, with no
+    refunds. Type next to begin Saturday.
+    > cancel yoon
+    The Yoons will stay in M7. That makes the day longer. The day would end at
+    18:05, and cost 20 crowns in overtime.
+    > cancel okafor
+    The Okafors will stay in O15.
+    > plan
+    A chain of 2, from the vacancy at O16:
+      Nguyen   H5  -> O16  grumbles 2 -> 0  keen
+      Sato     M9  -> H5   grumbles 2 -> 1  willing
+    A circle of 2, where the first load has to wait somewhere:
+      Wren     O18 -> O17  grumbles 1 -> 0  willing
+      Moreno   O17 -> O18  grumbles 2 -> 0  keen
+    You have 2 vans, with 300 crowns left. The day would end at 14:15.
+    > cancel nguyen
+    The Nguyens will stay in H5. That leaves the Satos stuck.
+    > cancel sato
+    The Satos will stay in M9.
+    """)
+}
+
+test "a cancel that runs past midnight warns, and Saturday waits for another" {
+  expect_session(11972, """
+    > vans 2
+    You have 2 vans, with 300 crowns left. No moves are approved.
+    >> ways
+    >> take 3
+    >> ways
+    >> take 5
+    >> ways
+    >> take 2
+    >> ways
+    >> take 1
+    > next
+    FRIDAY
+      ! The Lunds are staying, because the tomatoes are about to ripen.
+      - The Satos can't have M10. They stay in H5.
+      - The Amaris can't have H5. You find them H4 instead.
+
+    A chain of 1, from the vacancy at O18:
+      Eriksen  M12 -> O18  grumbles 1 -> 0  willing
+    A chain of 3, from the vacancy at H6:
+      Moreno   M11 -> H6   grumbles 2 -> 1  willing
+      Yoon     H4  -> M11  grumbles 1 -> 0  willing
+      Amari    O16 -> H4   grumbles 2 -> 0  keen
+    A circle of 4, where the first load has to wait somewhere:
+      Goodall  H1  -> O15  grumbles 2 -> 1  willing
+      Ito      H2  -> H1   grumbles 1 -> 0  willing
+      Okafor   O14 -> H2   grumbles 2 -> 0  keen
+      Holt     O15 -> O14  grumbles 0 -> 0  wary
+    You have 2 vans, with 300 crowns left. The day would end at 23:55, and cost 240
+    crowns in overtime.
+
+    There's time tonight for 2 more approvals. Hiring now costs double, with no
+    refunds. Type next to begin Saturday.
+    > cancel amari
+    The Amaris will stay in O16. That makes the day longer. The day would run about
+    1 hour past midnight. It needs more vans or fewer moves.
+    > next
+    Saturday can't begin. The day would run about 1 hour past midnight. It needs
+    more vans or fewer moves.
+    > cancel eriksen
+    The Eriksens will stay in M12.
+    > plan
+    A chain of 2, from the vacancy at H6:
+      Moreno   M11 -> H6   grumbles 2 -> 1  willing
+      Yoon     H4  -> M11  grumbles 1 -> 0  willing
+    A circle of 4, where the first load has to wait somewhere:
+      Goodall  H1  -> O15  grumbles 2 -> 1  willing
+      Ito      H2  -> H1   grumbles 1 -> 0  willing
+      Okafor   O14 -> H2   grumbles 2 -> 0  keen
+      Holt     O15 -> O14  grumbles 0 -> 0  wary
+    You have 2 vans, with 300 crowns left. The day would end at 20:15, and cost 100
+    crowns in overtime.
+    """)
+}
+
+test "a cancel on Monday warns of a longer day, even without overtime" {
+  expect_session(47, """
+    >> ways
+    >> take 1
+    >> ways
+    >> take 2
+    >> ways
+    >> take 3
+    > vans 3
+    You have 3 vans, with 200 crowns left. The day would end at 16:35.
+    > cancel doyle
+    The Doyles will stay in M7. That makes the day longer. The day would end at
+    16:45.
+    """)
+}
+
+test "offers drop the swap when one approval is left, and help says when a list lapses" {
+  expect_session(1, """
+    > vans 2
+    You have 2 vans, with 300 crowns left. No moves are approved.
+    > next
+    FRIDAY
+      The telephone doesn't ring. Nobody has backed out.
+
+    You have 2 vans, with 300 crowns left. No moves are approved.
+
+    There's time tonight for 2 more approvals. Hiring now costs double, with no
+    refunds. Type next to begin Saturday.
+    > offers
+      Household  From  To   Grumbles  Mood     Where
+      Chen       O13   O15  2 -> 0    keen     nobody lives
+      Abbott     H3    O15  2 -> 0    keen     nobody lives
+      Wren       H5    O16  2 -> 0    keen     nobody lives
+      Moreno     M7    O15  2 -> 1    willing  nobody lives
+      Quill      O17   O15  1 -> 0    willing  nobody lives
+      Chen       O13   O16  2 -> 1    willing  nobody lives
+      Ueda       M9    O16  2 -> 1    willing  nobody lives
+      Abbott     H3    O16  2 -> 1    willing  nobody lives
+    The Chens in O13 and the Nguyens in O14 would both gain by a swap.
+    > approve wren o16
+    The Wrens are promised O16. That frees H5. You have 1 approval left.
+    > offers
+      Household  From  To   Grumbles  Mood     Where
+      Chen       O13   O15  2 -> 0    keen     nobody lives
+      Abbott     H3    O15  2 -> 0    keen     nobody lives
+      Ueda       M9    H5   2 -> 1    willing  the Wrens are leaving
+      Amari      H6    H5   1 -> 0    willing  the Wrens are leaving
+      Moreno     M7    O15  2 -> 1    willing  nobody lives
+      Quill      O17   O15  1 -> 0    willing  nobody lives
+    > offers nguyen
+      Household  From  To   Grumbles  Mood     Where
+      Nguyen     O14   O13  1 -> 0    willing  the Chens want to leave
+      Nguyen     O14   M7   1 -> 1    wary     the Morenos want to leave
+      Nguyen     O14   O15  1 -> 1    wary     nobody lives
+    > help
+      requests               list who wants to move, and why
+      homes                  list every home and who lives in it
+      offers [NAME or HOME]  list helpful moves, or all for one household or home
+      ways [NAME]            list the best chains and circles, or one household's
+      take NUMBER            approve every move of a way on the latest list
+      approve NAME HOME      promise a home to a household
+      cancel NAME            take a promise back
+      build DISTRICT ROOMS   build an apartment, in time for Saturday
+      unbuild                call off this year's newest apartment, on Monday
+      vans COUNT             hire this many vans in all
+      storage on or off      rent storage, so that a circle needs no parked van
+      plan                   show the chains and circles that are approved
+      next                   go on to the next day
+      help                   show this list
+      quit                   leave the game
+
+    Harbor, Market and Orchard lie along one road. A household grumbles twice for
+    each missing room, once for each spare room, and once for each district between
+    home and work. It will take any home that's no worse, but the less it gains, the
+    likelier it is to back out on Friday. Two Saturdays in a row with 2 grumbles or
+    more, and it leaves town.
+
+    A way is a whole chain or circle of up to 4 new moves. Its worth is the grumbles
+    that it ends, plus 10 for each starred household that it keeps in town, all
+    times its chance of getting through Friday. Type ways for the best 5, and take
+    to approve one. The list lasts until a promise changes, you build, you call off
+    an apartment that it needs, or the day ends.
+
+    You get 500 crowns a year, and keep what you don't spend. A van costs 100 and
+    storage 40. You can build 2 apartments a year, from 150 for 1 room to 300 for 4.
+    Overtime is 20 a half hour from 18:00, and everyone has to be in by midnight.
+
+    Your score is the grumbles left on each Saturday night, plus 10 for each
+    household that leaves. Finish on 30 or less, and you get a statue.
+    """)
+}
+
+test "tenants are stuck until their chain reaches a vacancy, except to whoever closes their circle" {
+  expect_session(1, """
+    > approve wren o17
+    The Wrens are promised O17, where the Quills want to leave but have no move
+    approved. That frees H5.
+    > offers
+      Household  From  To   Grumbles  Mood     Where
+      Chen       O13   O15  2 -> 0    keen     nobody lives
+      Abbott     H3    O15  2 -> 0    keen     nobody lives
+      Ueda       M9    H5   2 -> 1    willing  the Wrens are stuck
+      Amari      H6    H5   1 -> 0    willing  the Wrens are stuck
+      Moreno     M7    O15  2 -> 1    willing  nobody lives
+      Quill      O17   O15  1 -> 0    willing  nobody lives
+      Chen       O13   O16  2 -> 1    willing  nobody lives
+      Ueda       M9    O16  2 -> 1    willing  nobody lives
+      Abbott     H3    O16  2 -> 1    willing  nobody lives
+    The Chens in O13 and the Nguyens in O14 would both gain by a swap.
+    > offers amari
+      Household  From  To   Grumbles  Mood     Where
+      Amari      H6    H4   1 -> 0    willing  the Tembos are content
+      Amari      H6    H5   1 -> 0    willing  the Wrens are stuck
+      Amari      H6    M10  1 -> 1    wary     the Bellos want to leave
+      Amari      H6    M11  1 -> 1    wary     the Okafors are content
+    > approve amari h5
+    The Amaris are promised H5, where the Wrens are stuck. That frees H6.
+    > offers h6
+      Household  From  To  Grumbles  Mood     Where
+      Bello      M10   H6  2 -> 1    willing  the Amaris are stuck
+      Patel      M12   H6  1 -> 0    willing  the Amaris are stuck
+      Ueda       M9    H6  2 -> 2    wary     the Amaris are stuck
+    > approve quill o15
+    The Quills are promised O15. That frees O17 for the Wrens.
+    > offers h6
+      Household  From  To  Grumbles  Mood     Where
+      Bello      M10   H6  2 -> 1    willing  the Amaris are leaving
+      Patel      M12   H6  1 -> 0    willing  the Amaris are leaving
+      Ueda       M9    H6  2 -> 2    wary     the Amaris are leaving
+    > approve patel h6
+    The Patels are promised H6. That frees M12.
+    > approve chen o14
+    The Chens are promised O14, where the Nguyens want to leave but have no move
+    approved. That frees O13.
+    > offers o13
+      Household  From  To   Grumbles  Mood     Where
+      Nguyen     O14   O13  1 -> 0    willing  the Chens are leaving
+      Abbott     H3    O13  2 -> 2    wary     the Chens are stuck
+    > approve nguyen o13
+    The Nguyens are promised O13. That frees O14 for the Chens.
+    > plan
+    A chain of 4, from the vacancy at O15:
+      Quill    O17 -> O15  grumbles 1 -> 0  willing
+      Wren     H5  -> O17  grumbles 2 -> 0  keen
+      Amari    H6  -> H5   grumbles 1 -> 0  willing
+      Patel    M12 -> H6   grumbles 1 -> 0  willing
+    A circle of 2, where the first load has to wait somewhere:
+      Nguyen   O14 -> O13  grumbles 1 -> 0  willing
+      Chen     O13 -> O14  grumbles 2 -> 0  keen
+    You have no vans, with 500 crowns left. Nobody can move without a van.
+    """)
+}
+
+test "a third van doesn't make the day longer, and a fourth shortens it" {
+  expect_session(8, """
+    >> ways
+    >> take 5
+    > vans 2
+    You have 2 vans, with 300 crowns left. The day would end at 12:55.
+    > vans 3
+    You have 3 vans, with 200 crowns left. The day would end at 12:55.
+    > storage on
+    You have 3 vans and storage, with 160 crowns left. The day would end at 12:55.
+    > vans 4
+    You have 4 vans and storage, with 60 crowns left. The day would end at 10:45.
+    """)
+}
+
+test "the log leaves out a van that stays in the yard" {
+  expect_session(860, """
+    >> ways
+    >> take 1
+    >> ways
+    >> take 3
+    > vans 3
+    You have 3 vans, with 200 crowns left. The day would end at 13:05.
+    > next
+    FRIDAY
+      The telephone doesn't ring. Nobody has backed out.
+
+    A chain of 2, from the vacancy at O14:
+      Quill    M9  -> O14  grumbles 1 -> 0  willing
+      Tembo    O13 -> M9   grumbles 2 -> 1  willing
+    A circle of 2, where the first load has to wait somewhere:
+      Costa    H4  -> H3   grumbles 1 -> 0  willing
+      Doyle    H3  -> H4   grumbles 2 -> 0  keen
+    You have 3 vans, with 200 crowns left. The day would end at 13:05.
+
+    There's time tonight for 2 more approvals. Hiring now costs double, with no
+    refunds. Type next to begin Saturday.
+    > next
+    SATURDAY
+      08:00  Every lease in town ends. The yard opens its gates.
+      09:15  Van 1 has emptied M9 of the Quills' 2 beds, table and fish tank.
+      09:25  Van 2 has emptied O13 of the Tembos' 2 beds, table and canoe.
+      09:40  Van 1 unloads the Quills into O14. The fish ride in last, in a soup
+             tureen.
+      09:50  Van 2 unloads the Tembos into M9. The canoe goes in by the kitchen
+             window.
+      12:05  Van 2 has emptied H3 of the Doyles' 3 beds, table and stuffed pike.
+      12:10  Van 1 has emptied H4 of the Costas' 2 beds, table and lemon tree.
+      12:15  Van 2 unloads the Doyles into H4. The stuffed pike is hung before
+             anyone finds the kettle.
+      12:20  Van 1 unloads the Costas into H3. The lemon tree leaves a lemon on
+             every landing.
+      13:05  The last bed is in, and every household has its key.
+
+    4 households moved, and the town went from 13 grumbles to 8.
+    Your score so far is 8. Type next for next year.
+    """)
+}
+
+test "the Finches are named rightly in answers, the log and the news" {
+  expect_session(0, """
+    > offers finches
+      Household  From  To   Grumbles  Mood     Where
+      Finch      H6    H4   1 -> 0    willing  the Jansens want to leave
+      Finch      H6    H5   1 -> 0    willing  the Guptas are content
+      Finch      H6    M10  1 -> 1    wary     the Kowals want to leave
+      Finch      H6    M11  1 -> 1    wary     the Wrens want to leave
+    > approve finch h4
+    The Finches are promised H4, where the Jansens want to leave but have no move
+    approved. That frees H6.
+    > cancel finchs
+    The Finches will stay in H6.
+    > approve finches h4
+    The Finches are promised H4, where the Jansens want to leave but have no move
+    approved. That frees H6.
+    > approve jansen h6
+    The Jansens are promised H6. That frees H4 for the Finches.
+    > vans 2
+    You have 2 vans, with 300 crowns left. The day would end at 11:25.
+    > next
+    FRIDAY
+      The telephone doesn't ring. Nobody has backed out.
+
+    A circle of 2, where the first load has to wait somewhere:
+      Finch    H6  -> H4   grumbles 1 -> 0  willing
+      Jansen   H4  -> H6   grumbles 2 -> 0  keen
+    You have 2 vans, with 300 crowns left. The day would end at 11:25.
+
+    There's time tonight for 2 more approvals. Hiring now costs double, with no
+    refunds. Type next to begin Saturday.
+    > next
+    SATURDAY
+      08:00  Every lease in town ends. The yard opens its gates.
+      09:15  Van 1 has emptied H6 of the Finches' 3 beds, table and parrot cage.
+      09:25  Van 1 parks outside H4 with the Finches' things, until the Jansens are
+             out.
+      09:50  Van 2 has emptied H4 of the Jansens' 4 beds, table and fish tank.
+      09:50  Van 1 unloads the Finches into H4. The parrot has picked up a new word
+             from the crew.
+      10:00  Van 2 unloads the Jansens into H6. The fish ride in last, in a soup
+             tureen.
+      11:25  The last bed is in, and every household has its key.
+
+    2 households moved, and the town went from 13 grumbles to 10.
+    Your score so far is 10. Type next for next year.
+    > next
+    A YEAR GOES BY
+      The Kowals have a baby, and need a room more.
+      The Finches find a new job in Market.
+      The Jansens find a new job in Orchard.
+      The Guptas find a new job in Orchard.
+      The Abbotts have a baby, and need a room more.
+      The Holts take in a grandmother, and need a room more.
+      The Tembos find a new job in Orchard.
+      The Farrows get a cousin who came for a weekend, and need a room more.
+
+    YEAR 2 OF 6, MONDAY
+      Household  Home  Wants               Grumbles           Offer
+      Gupta      H5    3 rooms in Orchard  2: a long commute
+      Jansen     H6    4 rooms in Orchard  2: a long commute
+      Farrow     M7    2 rooms in Market   2: 1 room short
+      Abbott     M9    3 rooms in Market   2: 1 room short
+      Dubek *    O13   1 room in Harbor    2: a long commute
+      Zeller *   O17   4 rooms in Orchard  2: 1 room short
+      Finch      H4    3 rooms in Market   1: a commute
+      Tembo      M8    2 rooms in Orchard  1: a commute
+      Wren       M11   2 rooms in Market   1: 1 room spare
+      Goodall    M12   4 rooms in Harbor   1: a commute
+      Rossi      O14   1 room in Orchard   1: 1 room spare
+      Ueda       O18   3 rooms in Orchard  1: 1 room spare
+      * will leave town, unless Saturday brings them down to 1 grumble or none
+
+    Standing empty: H2 (2 rooms), H3 (2 rooms)
+    The town has 18 grumbles, and you have 800 crowns.
+    """)
+}
+
+test "a way frees two moves that were stuck behind it" {
+  expect_session(1, """
+    > approve amari h5
+    The Amaris are promised H5, where the Wrens want to leave but have no move
+    approved. That frees H6.
+    > approve patel h6
+    The Patels are promised H6, where the Amaris are stuck. That frees M12.
+    >> ways bello
+    >> ways wren
+    > take 2
+    Way 2 is approved.
+    A chain of 6, from the vacancy at O16:
+      Chen     O13 -> O16  grumbles 2 -> 1  willing
+      Nguyen   O14 -> O13  grumbles 1 -> 0  willing
+      Quill    O17 -> O14  grumbles 1 -> 0  willing
+      Wren     H5  -> O17  grumbles 2 -> 0  keen
+      Amari    H6  -> H5   grumbles 1 -> 0  willing
+      Patel    M12 -> H6   grumbles 1 -> 0  willing
+    You have no vans, with 500 crowns left. Nobody can move without a van.
+    """)
+}
