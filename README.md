@@ -56,6 +56,8 @@ longer, since the crews leave vans in the yard if that's quicker. You still pay 
 - Each household always has exactly one home, which is finished, and shares it with no other. No home
   is promised twice, or to a household that would grumble more there (src/town.stet).
 - Each mover is in exactly one chain or circle, and nobody else is in any (src/chains.stet).
+- A move is judged to be stuck exactly when approving it would put it in one of the plan's stuck
+  chains. That `approve` and `offers` print that judgment is only tested (src/ways.stet).
 - The vans always finish, and take each household's furniture, which travels as one load, to the home
   that it was promised. Everyone else's stays where it is (src/day.stet).
 - Each household ends Saturday in the home that it was promised, or else in its old one, and owns the
@@ -125,6 +127,7 @@ out, and they trust Stet's libraries.
 
 **Checked as the game runs**
 - An order names one of the town's households and homes, and the days come in their order.
+- The game only asks whether a move would be stuck if nobody else is promised that home.
 - Newcomers take an empty home, and there's a surname left for them.
 - When the log names the household that a van is waiting for, there is one.
 
@@ -133,6 +136,8 @@ out, and they trust Stet's libraries.
   as a reader would.
 - That `offers` lists only moves that can be approved, and none when the office can't approve any,
   and that it only suggests a swap that can be approved whole.
+- That `approve` warns exactly when `plan` would show the move under STUCK, and that `offers` then says
+  "stuck" and not "leaving".
 - Each way's figures and whether it's a circle, the order of a list and its ties, that the same moves
   are listed once, and that `ways NAME` lists no other household's. In random games, the tests compare
   every list with a slow model that approves each possible way by hand. That the search ends is only

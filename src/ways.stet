@@ -1,9 +1,11 @@
 // Finds whole chains and circles of new moves, and ranks them.
-part proofs/ways
+part proofs/stuck, proofs/ways
 
+import ./chains { Chain, find_chains, is_chain }
 import ./chance { Chance }
 import ./game { Game }
 import ./homes { Home }
+import ./plans { plan_of }
 import ./score { departure_penalty }
 import ./seasons { is_badly_housed }
 import ./setbacks { builders_late_one_in, mood }
@@ -115,6 +117,32 @@ pub fn would_be_stuck(game: Game, id: HouseholdId, home: Home) -> Bool {
   require (game.town.next_tenant(home) else id) == id
 
   wait_for(game, home, id) is none
+}
+
+// `after` is the game's town, with just this one promise made.
+pub spec fn is_approved(game: Game, id: HouseholdId, home: Home, after: Town) -> Bool {
+  id < game.town.households.size and plan_of(after) == plan_of(game.town).with_offer(id, home)
+}
+
+// A move is called stuck exactly when approving it would put it in one of the plan's stuck chains.
+pub proof fn stuck_agrees_with_plan(game: Game, id: HouseholdId, home: Home, after: Town) {
+  require is_approved(game, id, home, after)
+  claim would_be_stuck(game, id, home)
+    == any chain in find_chains(after) { chain.kind is :stuck and chain.movers.has(id) }
+
+  prove every chain in find_chains(after) {
+    if chain.movers.has(id) { (chain.kind is :stuck) == has_no_way_out(game, id, home) }
+  } by {
+    if chain.movers.find(id) is some(at) {
+      if chain.kind is :stuck {
+        prove every ahead: List<HouseholdId> { not game.desk().leads_out(home, ahead, id) } by {
+          stuck_chain_has_no_way_out(game, home, after, chain, at, ahead)
+        }
+      } else {
+        other_chain_leads_out(game, home, after, chain, at)
+      }
+    }
+  }
 }
 
 // Follows the approved moves from a way's last home. Returns none if they're stuck.
