@@ -51,6 +51,8 @@ proof fn other_chain_leads_out(game: Game, home: Home, after: Town, chain: Chain
   ahead = range_list(0, count)
     .map(step => movers[if step < at { at - 1 - step } else { movers.size + at - 1 - step }])
   prove game.desk().are_ahead(home, ahead)
+
+  // They lead to the chain's vacancy, or round to this mover's own home.
   prove game.desk().leads_out(home, ahead, movers[at])
 }
 
