@@ -39,3 +39,16 @@ expect_text 'Way 5 is approved.'
   yes "$(printf 'build h 4\nunbuild')" | head -n 20000
 } | "$PROGRAM" --seed 89 | tail -n 2 > out
 expect_text 'Work stops on H30. You get 300 crowns back, and have 550.'
+
+# The largest town with a busy day and all the equipment, so each forecast weighs the most timetables.
+{
+  for year in 1 2 3 4 5; do printf '%s\n' 'build m 1' 'build m 2' next next next; done
+  printf '%s\n' 'build m 2' 'build m 3' 'vans 6' 'storage on'
+  yes "$(printf 'offers\nways\ntake 1')" | head -n 30
+  printf '%s\n' 'cancel okafor' 'cancel sato' 'offers o16' 'approve okafor o16'
+} | "$PROGRAM" --seed 89 > out
+expect_text 'Work starts on M30'
+expect_text 'You have 6 vans and storage, with 160 crowns left. The day would end at 14:35.'
+expect_text 'The Okafors will stay in O17.'
+expect_text '  the Quills are stuck'
+expect_text 'The Okafors are promised O16, where the Quills are stuck.'
