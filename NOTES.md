@@ -1,12 +1,5 @@
 # Notes
 
-## Open questions
-- Should a cancel warn when the day only gets longer a step later? A cancel that leaves someone stuck
-  leaves no timetable, so for now it only says who's stuck. Reconsidering or canceling the stuck moves
-  may then give a later day than before. `next` shows that forecast before Saturday begins, but a second
-  `cancel` doesn't, since there was no forecast just before it. In town 1207, `ways`, `take 1`, `ways`,
-  `take 2`, `ways`, `take 3`, `vans 3` ends at 14:05, and after `cancel quill`, `cancel dubek` at 14:15.
-
 ## Rules that must always hold
 1. Nobody unloads into a home that's still occupied.
 2. Each household ends Saturday with exactly one home, and shares it with no other.
@@ -28,7 +21,9 @@
 13. The office gets back exactly what it paid for an apartment that it calls off, and only once.
 14. Building an apartment and calling it straight off leaves the cash, the town, the year's limit and
     Friday's luck as if it had never been ordered.
-15. No cancel makes a day that would have ended by midnight end later without saying so.
+15. No cancel makes a day that would have ended by midnight end later without saying so. It compares
+    only the forecasts just before and just after it, so a day that gets longer by way of a stuck move
+    gives no warning.
 16. `offers` never suggests a swap that can't be approved whole.
 17. `approve` warns exactly when `plan` would show that move under STUCK.
 18. With the same moves and storage, another van never makes a day end later, or pushes it past

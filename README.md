@@ -46,8 +46,10 @@ lapses.
 
 The crews don't look for the best possible timetable. Each van takes the next trip on a list, so
 canceling a move can make the day longer, and even push it past midnight. If the forecast had the day
-ending by midnight, `cancel` then says so, and gives the new forecast. Another van never makes the day
-longer, since the crews leave vans in the yard if that's quicker. You still pay for those.
+ending by midnight, `cancel` then says so, and gives the new forecast. It compares only the forecasts
+just before and just after it, so a day that gets longer by way of a stuck move gives no warning.
+Another van never makes the day longer, since the crews leave vans in the yard if that's quicker. You
+still pay for those.
 
 ## How sure it is
 
