@@ -1,14 +1,13 @@
 // Whole sessions about what the player is told of the day ahead, as the owner wrote them out.
-import ./transcripts { expect_session }
+import ./play/helpers/player { in_town }
 
 test "a cancel that brings overtime warns, and those that shorten the day don't" {
-  expect_session(5755, """
+  in_town(5755).expect_session("""
     > vans 2
     You have 2 vans, with 300 crowns left. No moves are approved.
-    >> ways
-    >> take 5
-    >> ways
-    >> take 5
+    """)
+
+  in_town(5755).after(["vans 2", "ways", "take 5", "ways", "take 5"]).expect_session("""
     > next
     FRIDAY
       ! The Eriksens are staying, because they're in the middle of a very large
@@ -49,17 +48,14 @@ test "a cancel that brings overtime warns, and those that shorten the day don't"
 }
 
 test "a cancel that runs past midnight warns, and Saturday waits for another" {
-  expect_session(11972, """
+  in_town(11972).expect_session("""
     > vans 2
     You have 2 vans, with 300 crowns left. No moves are approved.
-    >> ways
-    >> take 3
-    >> ways
-    >> take 5
-    >> ways
-    >> take 2
-    >> ways
-    >> take 1
+    """)
+
+  week = in_town(11972)
+    .after(["vans 2", "ways", "take 3", "ways", "take 5", "ways", "take 2", "ways", "take 1"])
+  week.expect_session("""
     > next
     FRIDAY
       ! The Lunds are staying, because the tomatoes are about to ripen.
@@ -105,13 +101,7 @@ test "a cancel that runs past midnight warns, and Saturday waits for another" {
 }
 
 test "a cancel on Monday warns of a longer day, even without overtime" {
-  expect_session(47, """
-    >> ways
-    >> take 1
-    >> ways
-    >> take 2
-    >> ways
-    >> take 3
+  in_town(47).after(["ways", "take 1", "ways", "take 2", "ways", "take 3"]).expect_session("""
     > vans 3
     You have 3 vans, with 200 crowns left. The day would end at 16:35.
     > cancel doyle
@@ -121,7 +111,7 @@ test "a cancel on Monday warns of a longer day, even without overtime" {
 }
 
 test "offers drop the swap when one approval is left, and help says when a list lapses" {
-  expect_session(1, """
+  in_town(1).expect_session("""
     > vans 2
     You have 2 vans, with 300 crowns left. No moves are approved.
     > next
@@ -197,7 +187,7 @@ test "offers drop the swap when one approval is left, and help says when a list 
 }
 
 test "tenants are stuck until their chain reaches a vacancy, except to whoever closes their circle" {
-  expect_session(1, """
+  in_town(1).expect_session("""
     > approve wren o17
     The Wrens are promised O17, where the Quills want to leave but have no move
     approved. That frees H5.
@@ -258,9 +248,7 @@ test "tenants are stuck until their chain reaches a vacancy, except to whoever c
 }
 
 test "a third van doesn't make the day longer, and a fourth shortens it" {
-  expect_session(8, """
-    >> ways
-    >> take 5
+  in_town(8).after(["ways", "take 5"]).expect_session("""
     > vans 2
     You have 2 vans, with 300 crowns left. The day would end at 12:55.
     > vans 3
@@ -273,11 +261,7 @@ test "a third van doesn't make the day longer, and a fourth shortens it" {
 }
 
 test "the log leaves out a van that stays in the yard" {
-  expect_session(860, """
-    >> ways
-    >> take 1
-    >> ways
-    >> take 3
+  in_town(860).after(["ways", "take 1", "ways", "take 3"]).expect_session("""
     > vans 3
     You have 3 vans, with 200 crowns left. The day would end at 13:05.
     > next
@@ -317,7 +301,7 @@ test "the log leaves out a van that stays in the yard" {
 }
 
 test "the Finches are named rightly in answers, the log and the news" {
-  expect_session(0, """
+  in_town(0).expect_session("""
     > offers finches
       Household  From  To   Grumbles  Mood     Where
       Finch      H6    H4   1 -> 0    willing  the Jansens want to leave
@@ -395,14 +379,16 @@ test "the Finches are named rightly in answers, the log and the news" {
 }
 
 test "a way frees two moves that were stuck behind it" {
-  expect_session(1, """
+  in_town(1).expect_session("""
     > approve amari h5
     The Amaris are promised H5, where the Wrens want to leave but have no move
     approved. That frees H6.
     > approve patel h6
     The Patels are promised H6, where the Amaris are stuck. That frees M12.
-    >> ways bello
-    >> ways wren
+    """)
+
+  week = in_town(1).after(["approve amari h5", "approve patel h6", "ways bello", "ways wren"])
+  week.expect_session("""
     > take 2
     Way 2 is approved.
     A chain of 6, from the vacancy at O16:

@@ -1,8 +1,8 @@
 // Whole sessions with `unbuild`, as the owner wrote them out.
-import ./transcripts { expect_session }
+import ./play/helpers/player { in_town }
 
 test "an apartment that's called off is gone, and the next one gets its number" {
-  expect_session(1, """
+  in_town(1).expect_session("""
     > unbuild
     No apartment is being built.
     > build h 4
@@ -43,7 +43,7 @@ test "an apartment that's called off is gone, and the next one gets its number" 
 }
 
 test "both of the year's apartments can be called off, newest first, and built again" {
-  expect_session(1, """
+  in_town(1).expect_session("""
     > build h 1
     Work starts on H19, with 1 room. You have 350 crowns left.
     > build o 2
@@ -70,7 +70,7 @@ test "both of the year's apartments can be called off, newest first, and built a
 }
 
 test "promises and hiring stay, and the refund can be spent" {
-  expect_session(1, """
+  in_town(1).expect_session("""
     > approve wren o16
     The Wrens are promised O16. That frees H5.
     > approve amari h5
@@ -142,7 +142,7 @@ test "promises and hiring stay, and the refund can be spent" {
 }
 
 test "a list that doesn't need the apartment stays" {
-  expect_session(1, """
+  in_town(1).expect_session("""
     > build h 1
     Work starts on H19, with 1 room. You have 350 crowns left.
     > ways quill
@@ -182,7 +182,7 @@ test "a list that doesn't need the apartment stays" {
 }
 
 test "the other apartment keeps its promise, and Friday and Sunday are too late" {
-  expect_session(1, """
+  in_town(1).expect_session("""
     > build m 4
     Work starts on M19, with 4 rooms. You have 200 crowns left.
     > approve bello m19
@@ -227,7 +227,7 @@ test "the other apartment keeps its promise, and Friday and Sunday are too late"
 }
 
 test "last year's apartment can't be called off, though it came late and stands empty" {
-  expect_session(6, """
+  in_town(6).expect_session("""
     > build m 2
     Work starts on M19, with 2 rooms. You have 300 crowns left.
     > next
@@ -308,7 +308,7 @@ test "last year's apartment can't be called off, though it came late and stands 
 }
 
 test "Friday is too late with nothing ordered, and a later year's refund adds to its savings" {
-  expect_session(1, """
+  in_town(1).expect_session("""
     > next
     FRIDAY
       The telephone doesn't ring. Nobody has backed out.

@@ -1,23 +1,8 @@
 // Whole sessions with `ways` and `take`, as the owner wrote them out.
-import ./game { Game }
-import ./session
-
-// Plays the orders, and returns what `ways` and `take` answered, each after the line that asked.
-fn transcript(seed: Int, orders: Str) -> Text {
-  var game = Game.new(seed), shown = List<Text>()
-  for order in orders.split(',') {
-    line = order.trim()
-    reply = session.respond(edit game, line).lines
-    if line.starts_with("ways") or line.starts_with("take") { shown += ["> {line}"] + reply }
-  }
-
-  shown.join("\n")
-}
+import ./play/helpers/player { in_town }
 
 test "two ways are taken in turn, until none is left" {
-  orders = "ways, take 4, ways nguyen, take 2, ways varga, ways wren, approve abbott o14,"
-    + " approve moreno m9, offers, ways"
-  expect transcript(1, orders) == """
+  in_town(1).expect_session("""
     > ways
     Way 1, a chain: 6 grumbles fewer, 69% sure.
       Wren     H5  -> O17  grumbles 2 -> 0  keen
@@ -88,14 +73,20 @@ test "two ways are taken in turn, until none is left" {
     No way of up to 4 moves helps the Vargas.
     > ways wren
     The Wrens are already promised O16.
+    > approve abbott o14
+    The Abbotts are promised O14. That frees H3.
+    > approve moreno m9
+    The Morenos are promised M9. That frees M7.
+    > offers
+    No free home would help anyone who's still waiting. Try ways to look for a
+    circle, or offers HOME to see who'd move as a favor.
     > ways
     No way of up to 4 moves helps anyone.
-    """
+    """)
 }
 
 test "a circle is listed once, and is held on Saturday" {
-  orders = "ways, take 1, vans 3, next, next, ways, take 1"
-  expect transcript(22, orders) == """
+  in_town(22).expect_session("""
     > ways
     Way 1, a circle: 5 grumbles fewer, 64% sure.
       Gupta    H3  -> H5   grumbles 2 -> 0  keen
@@ -130,16 +121,18 @@ test "a circle is listed once, and is held on Saturday" {
       Sato     H5  -> M10  grumbles 1 -> 0  willing
       Gupta    H3  -> H5   grumbles 2 -> 0  keen
     You have no vans, with 500 crowns left. Nobody can move without a van.
+    """)
+
+  in_town(22).after(["ways", "take 1", "vans 3", "next", "next"]).expect_session("""
     > ways
     The office is closed on Sunday. Type next to go on.
     > take 1
     The office is closed on Sunday. Type next to go on.
-    """
+    """)
 }
 
 test "ways avoid stuck moves, and may free them" {
-  orders = "approve amari h5, approve patel h6, ways bello, ways wren, take 2"
-  expect transcript(1, orders) == """
+  in_town(1).after(["approve amari h5", "approve patel h6"]).expect_session("""
     > ways bello
     No way of up to 4 moves helps the Bellos.
     > ways wren
@@ -177,12 +170,11 @@ test "ways avoid stuck moves, and may free them" {
       Amari    H6  -> H5   grumbles 1 -> 0  willing
       Patel    M12 -> H6   grumbles 1 -> 0  willing
     You have no vans, with 500 crowns left. Nobody can move without a van.
-    """
+    """)
 }
 
 test "building ends the list, and a new apartment adds its risk" {
-  orders = "ways amari, build o 3, take 1, approve wren o19, ways amari, take 1"
-  expect transcript(1, orders) == """
+  in_town(1).expect_session("""
     > ways amari
     Way 1, a circle: 5 grumbles fewer, 64% sure.
       Amari    H6  -> H5   grumbles 1 -> 0  willing
@@ -206,8 +198,12 @@ test "building ends the list, and a new apartment adds its risk" {
       Wren     H5  -> O17  grumbles 2 -> 0  keen
       Quill    O17 -> O15  grumbles 1 -> 0  willing
     Type take and a number to approve one.
+    > build o 3
+    Work starts on O19, with 3 rooms. You have 250 crowns left.
     > take 1
     There's no list to take from. Type ways for one.
+    > approve wren o19
+    The Wrens are promised O19. That frees H5.
     > ways amari
     Way 1, a chain: 1 grumble fewer, 69% sure.
       Amari    H6  -> H5   grumbles 1 -> 0  willing
@@ -221,13 +217,11 @@ test "building ends the list, and a new apartment adds its risk" {
       Wren     H5  -> O19  grumbles 2 -> 0  keen
       Amari    H6  -> H5   grumbles 1 -> 0  willing
     You have no vans, with 250 crowns left. Nobody can move without a van.
-    """
+    """)
 }
 
 test "mistakes, hiring and refusals leave the list, and canceling ends it" {
-  orders = "take 1, ways quill, take 6, take 0, take first, ways nobody, vans 2,"
-    + " approve varga o18, take 1, ways moreno, cancel quill, take 1"
-  expect transcript(1, orders) == """
+  in_town(1).expect_session("""
     > take 1
     There's no list to take from. Type ways for one.
     > ways quill
@@ -262,6 +256,10 @@ test "mistakes, hiring and refusals leave the list, and canceling ends it" {
     Type it like this: take NUMBER
     > ways nobody
     No household has that name. Type homes for the list.
+    > vans 2
+    You have 2 vans, with 300 crowns left. No moves are approved.
+    > approve varga o18
+    The Vargas would rather stay than take O18: 3 rooms spare, a long commute.
     > take 1
     Way 1 is approved.
     A chain of 3, from the vacancy at O15:
@@ -294,15 +292,19 @@ test "mistakes, hiring and refusals leave the list, and canceling ends it" {
       Ueda     M9  -> H5   grumbles 2 -> 1  willing
       Wren     H5  -> O16  grumbles 2 -> 0  keen
     Type take and a number to approve one.
+    > cancel quill
+    The Quills will stay in O17.
     > take 1
     There's no list to take from. Type ways for one.
-    """
+    """)
 }
 
 test "on Friday ways are short and certain, and use up the approvals" {
-  orders = "approve quill o16, approve tembo o18, approve zeller o17, approve ito m8, vans 2,"
-    + " next, ways quill, ways, take 1, ways, take 1"
-  expect transcript(4, orders) == """
+  week = in_town(4).after([
+    "approve quill o16", "approve tembo o18", "approve zeller o17", "approve ito m8", "vans 2",
+    "next",
+  ])
+  week.expect_session("""
     > ways quill
     The Quills have made up their minds for this year.
     > ways
@@ -335,13 +337,15 @@ test "on Friday ways are short and certain, and use up the approvals" {
     It's too late at night to call anyone else.
     > take 1
     It's too late at night to call anyone else.
-    """
+    """)
 }
 
 test "starred households count for more than grumbles" {
-  orders = "approve wren o16, approve amari h5, approve chen o14, approve nguyen o13, vans 2,"
-    + " next, next, next, ways ueda, take 1, ways"
-  expect transcript(1, orders) == """
+  week = in_town(1).after([
+    "approve wren o16", "approve amari h5", "approve chen o14", "approve nguyen o13", "vans 2",
+    "next", "next", "next",
+  ])
+  week.expect_session("""
     > ways ueda
     Way 1, a chain: 8 grumbles fewer, 2 households kept, 69% sure.
       Ueda     M9  -> M12  grumbles 4 -> 0  keen
@@ -399,14 +403,15 @@ test "starred households count for more than grumbles" {
       Moreno   M7  -> H2   grumbles 2 -> 1  willing
       Kowal    H2  -> O15  grumbles 2 -> 0  keen
     Type take and a number to approve one.
-    """
+    """)
 }
 
 test "a way shares the risks of the moves ahead, until Friday" {
-  orders = "approve wren o16, approve amari h5, approve chen o15, approve patel h6,"
-    + " approve bello m12, approve ueda m10, approve moreno m9, ways, next, take 1,"
-    + " approve nguyen o13, ways, ways quill, ways ito"
-  expect transcript(1, orders) == """
+  week = in_town(1).after([
+    "approve wren o16", "approve amari h5", "approve chen o15", "approve patel h6",
+    "approve bello m12", "approve ueda m10", "approve moreno m9",
+  ])
+  week.expect_session("""
     > ways
     Way 1, a chain: 3 grumbles fewer, 79% sure.
       Abbott   H3  -> O14  grumbles 2 -> 0  keen
@@ -424,8 +429,27 @@ test "a way shares the risks of the moves ahead, until Friday" {
       Abbott   H3  -> O14  grumbles 2 -> 0  keen
       Nguyen   O14 -> M7   grumbles 1 -> 1  wary
     Type take and a number to approve one.
+    > next
+    FRIDAY
+      The telephone doesn't ring. Nobody has backed out.
+
+    A chain of 1, from the vacancy at O15:
+      Chen     O13 -> O15  grumbles 2 -> 0  keen
+    A chain of 6, from the vacancy at O16:
+      Wren     H5  -> O16  grumbles 2 -> 0  keen
+      Amari    H6  -> H5   grumbles 1 -> 0  willing
+      Patel    M12 -> H6   grumbles 1 -> 0  willing
+      Bello    M10 -> M12  grumbles 2 -> 0  keen
+      Ueda     M9  -> M10  grumbles 2 -> 0  keen
+      Moreno   M7  -> M9   grumbles 2 -> 0  keen
+    You have no vans, with 500 crowns left. Nobody can move without a van.
+
+    There's time tonight for 2 more approvals. Hiring now costs double, with no
+    refunds. Type next to begin Saturday.
     > take 1
     There's no list to take from. Type ways for one.
+    > approve nguyen o13
+    The Nguyens are promised O13. That frees O14. You have 1 approval left.
     > ways
     Way 1, a chain: 2 grumbles fewer, 100% sure.
       Abbott   H3  -> O14  grumbles 2 -> 0  keen
@@ -438,5 +462,5 @@ test "a way shares the risks of the moves ahead, until Friday" {
     Type take and a number to approve one.
     > ways ito
     No way of up to 1 move helps the Itos.
-    """
+    """)
 }
