@@ -1,56 +1,14 @@
 // Plays whole games through the player's own commands, and judges them by what's printed.
-import random { Rng }
+import random
 import ./chains { find_chains }
 import ./game { Game }
 import ./homes { Home }
-import ./session
+import ./play/helpers/player { say, would_print, would_say }
+import ./play/helpers/random_player {
+  Week, play_at_random, random_order, random_weeks, reach_saturday,
+}
 import ./town { Town }
 import ./ways_by_hand { Found, every_way, top_five }
-
-fn say(edit game: Game, line: Str) -> List<Text> {
-  lines = session.respond(edit game, line).lines
-  expect not lines.is_empty() and lines.all(each => each.size <= 80 and not each.contains("\n"))
-  lines
-}
-
-// Mostly approvals that the household would accept, since those are what build chains and circles.
-fn random_order(town: Town, edit rng: Rng) -> Text {
-  id = rng.below(town.households.size)
-  name = town.households[id].family.name
-  any_home = town.homes[rng.below(town.homes.size)]
-  acceptable = rng.choice(town.homes.filter(home => town.objection(id, home) is none))
-  match rng.below(32) {
-    0 | 9 => "build {any_home.district.name} {any_home.rooms}"
-    1 => "vans {rng.below(7)}"
-    2 => if rng.chance(0.5) { "storage on" } else { "storage off" }
-    3 => "cancel {name}"
-    4 => "approve {name} {any_home.address()}"
-    5 => ["plan", "homes", "requests", "offers", "help"][rng.below(5)]
-    6 => "offers {if rng.chance(0.5) { name } else { any_home.address() }}"
-    7 => if rng.chance(0.5) { "ways" } else { "ways {name}" }
-    8 => "take {rng.below(7)}"
-    10 => "unbuild"
-    else => "approve {name} {(acceptable else any_home).address()}"
-  }
-}
-
-// A player can always get to Saturday, by hiring more or else by canceling moves.
-fn reach_saturday(edit game: Game) -> (Town, List<Text>) {
-  for _ in 0..100 {
-    morning = copy game.town
-    lines = say(edit game, "next")
-    if lines[0] == "SATURDAY" { return (morning, lines) }
-    if not lines[0].starts_with("Saturday can't begin") { continue }
-
-    vans = game.arranged.equipment.vans
-    _ = say(edit game, "vans {vans + 1}")
-    if game.arranged.equipment.vans == vans {
-      _ = say(edit game, "cancel {game.town.households[game.town.movers()[0]].family.name}")
-    }
-  }
-
-  panic("Saturday never began")
-}
 
 // The rule of English, which has to stay apart from the game's own.
 fn plural(surname: Str) -> Text {
@@ -92,60 +50,36 @@ fn tenants_by_log(morning: Town, log: [Text]) -> Map<Text, Text> {
   living
 }
 
-// Checks each Saturday, and returns all their logs. `visit` sees the game after each Monday's
-// orders, before and after each Friday's, and on each Sunday that a player gets to see.
-fn play_at_random(seed: Int, visit: fn(Game)) -> List<Text> {
-  var game = Game.new(seed), rng = random.stream(seed, 1), logs = List<Text>()
-  for year in 1..=6 {
-    if year > 1 {
-      visit(game)
-      _ = say(edit game, "next")
-    }
-
-    for _ in 0..rng.below(50) { _ = say(edit game, random_order(game.town, edit rng)) }
-    visit(game)
-    _ = say(edit game, "next")
-    expect game.town.has_no_stuck_moves()
-    visit(game)
-    for _ in 0..rng.below(5) { _ = say(edit game, random_order(game.town, edit rng)) }
-    visit(game)
-
-    (morning, log) = reach_saturday(edit game)
-    expect tenants_by_log(morning, log) == tenants(game.town)
-    expect tenants(game.town).size == morning.households.size
-    expect Set.of(tenants(game.town).values()).size == morning.households.size
-    logs += log
-  }
-
-  expect game.record.is_complete()
-  logs
+fn check_log(week: Week) {
+  expect tenants_by_log(week.morning, week.log) == tenants(week.night)
+  expect tenants(week.night).size == week.morning.households.size
+  expect Set.of(tenants(week.night).values()).size == week.morning.households.size
 }
 
 test "whatever the player orders, each log takes every household to one home" (seed: Int) {
-  _ = play_at_random(seed, _ => {})
+  for week in random_weeks(seed, games: 14) { check_log(week) }
 }
 
 test "random play is busy enough to reach parked vans, storage and overtime" {
-  var logs = List<Text>()
-  for seed in 0..20 {
-    logs += play_at_random(seed, _ => {})
-  }
+  weeks = random_weeks(0, games: 20)
+  for week in weeks { check_log(week) }
 
+  lines = weeks.flat_map(week => week.log)
   expect ["parks outside", "into storage", "Overtime"].all(
-    words => logs.any(line => line.contains(words))
+    words => lines.any(line => line.contains(words))
   )
 }
 
-// These try the line on a copy of the game.
-fn would_print(take game: Game, line: Str) -> List<Text> { say(edit game, line) }
-fn would_say(game: Game, line: Str) -> Text { would_print(game, line).join(" ") }
+test "whatever the player orders, no move is stuck as Friday evening begins" (seed: Int) {
+  for week in random_weeks(seed, games: 14) { expect week.friday.has_no_stuck_moves() }
+}
 
 fn kept_homes(game: Game) -> List<Home> {
   game.arranged.backed_out.map(id => game.town.households[id].home)
 }
 
 test "offers say that there are no takers exactly when that's so" (seed: Int) {
-  _ = play_at_random(seed, game => {
+  play_at_random(seed, game => {
     if game.phase is :sunday or game.arranged.calls_left == 0 { return }
     town = game.town
     kept = kept_homes(game)
@@ -181,7 +115,7 @@ fn has_made_up_its_mind(game: Game, name: Str) -> Bool {
 
 test "every screen says that a household is staying exactly when it has backed out" (seed: Int) {
   var rng = random.stream(seed, 2)
-  _ = play_at_random(seed, game => {
+  play_at_random(seed, game => {
     requests = would_print(game, "requests")
     overview = would_say(game, "plan") + would_say(game, "offers")
     for tenant in game.town.households {
@@ -218,7 +152,7 @@ fn ways_to_ask_for_offers(town: Town) -> List<Text> {
 }
 
 test "no list of offers has a home whose tenant has backed out" (seed: Int) {
-  _ = play_at_random(seed, game => {
+  play_at_random(seed, game => {
     kept = kept_homes(game).map(home => home.address())
     if kept.is_empty() { return }
     for line in ways_to_ask_for_offers(game.town) {
@@ -230,7 +164,7 @@ test "no list of offers has a home whose tenant has backed out" (seed: Int) {
 test "whatever offers list can be approved, and when nothing can, they answer as approve does" (
   seed: Int,
 ) {
-  _ = play_at_random(seed, game => {
+  play_at_random(seed, game => {
     for line in ways_to_ask_for_offers(game.town) {
       if game.phase is :sunday {
         expect would_say(game, line) == "The office is closed on Sunday. Type next to go on."
@@ -247,7 +181,7 @@ test "whatever offers list can be approved, and when nothing can, they answer as
 }
 
 test "any swap that offers suggest can be approved whole" (seed: Int) {
-  _ = play_at_random(seed, game => {
+  play_at_random(seed, game => {
     for line in would_print(game, "offers").filter(each => each.contains("swap")) {
       words = line.words().list()
       ["The", first, "in", first_home, "and", "the", second, "in", second_home, ..] =
@@ -294,7 +228,7 @@ fn check_warnings(game: Game, row: Str) {
 
 test "approve and offers warn of a move exactly when plan would show it under STUCK" (seed: Int) {
   var rng = random.stream(seed, 7)
-  _ = play_at_random(seed, game => {
+  play_at_random(seed, game => {
     for line in rng.sample(ways_to_ask_for_offers(game.town), 6) + ["offers"] {
       for row in would_print(game, line) {
         if row.contains(" -> ") { check_warnings(game, row) }
@@ -304,7 +238,7 @@ test "approve and offers warn of a move exactly when plan would show it under ST
 }
 
 test "Friday's reports give each promise that changed one line, with its real outcome" (seed: Int) {
-  _ = play_at_random(seed, before => {
+  play_at_random(seed, before => {
     if before.phase is :sunday { return }
     var after = copy before, expected = List<Text>()
     lines = say(edit after, "next")
@@ -330,7 +264,7 @@ test "two bad Saturdays in a row drive a household out, and the warning is true 
   seed: Int,
 ) {
   var had_bad_saturday = Set<Text>()
-  _ = play_at_random(seed, game => {
+  play_at_random(seed, game => {
     badly_housed =
       game.town.households.filter(each => each.grumbles() >= 2).map(each => each.family.name)
     at_risk = badly_housed.filter(name => had_bad_saturday.has(name) and game.year < 6)
@@ -366,7 +300,7 @@ fn as_listed(found: [Found]) -> List<Text> {
 }
 
 test "ways lists the best five of all that could be approved by hand" (seed: Int) {
-  _ = play_at_random(seed, game => {
+  play_at_random(seed, game => {
     found = every_way(game)
     expect listed_ways(game, "ways") == as_listed(found)
     for id, household in game.town.households {
@@ -386,7 +320,7 @@ fn future(take game: Game) -> List<Text> {
 test "listing changes nothing, and taking any listed way is the same as approving it by hand" (
   seed: Int,
 ) {
-  _ = play_at_random(seed, game => {
+  play_at_random(seed, game => {
     var listing = copy game
     if not say(edit listing, "ways")[0].starts_with("Way 1") { return }
     expect future(listing) == future(game)
@@ -454,7 +388,7 @@ test "building an apartment and calling it straight off is as if it had never be
   seed: Int,
 ) {
   var rng = random.stream(seed, 4)
-  _ = play_at_random(seed, game => {
+  play_at_random(seed, game => {
     var undone = copy game
     if not say(edit undone, "build m {1 + rng.below(4)}")[0].starts_with("Work starts") { return }
 
@@ -537,7 +471,7 @@ fn check_cancels(game: Game) -> Int {
 }
 
 test "a cancel warns exactly when a day that would have ended by midnight gets longer" (seed: Int) {
-  _ = play_at_random(seed, game => { _ = check_cancels(game) })
+  play_at_random(seed, game => { _ = check_cancels(game) })
 }
 
 // Random orders seldom make such a day, so this fills many towns' days with ways.
@@ -558,7 +492,7 @@ test "on busy days, every cancel that makes the day longer says so" {
 }
 
 test "every screen spells each name's plural rightly, and every command accepts it" (seed: Int) {
-  _ = play_at_random(seed, game => {
+  play_at_random(seed, game => {
     var later = copy game
     var said = ["plan", "offers", "next"].flat_map(line => say(edit later, line))
     for household in game.town.households {

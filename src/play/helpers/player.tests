@@ -9,6 +9,10 @@ pub fn say(edit game: Game, order: Str) -> List<Text> {
   lines
 }
 
+// These try the order on a copy of the game.
+pub fn would_print(take game: Game, order: Str) -> List<Text> { say(edit game, order) }
+pub fn would_say(game: Game, order: Str) -> Text { would_print(game, order).join(" ") }
+
 // A moment in a scripted game. Playing on from a scene leaves it as it was.
 pub type Scene { game: Game, pub readonly last_answer: Text = "" }
 
