@@ -7,16 +7,12 @@ import ./play/helpers/player { say, would_print, would_say }
 import ./play/helpers/random_player {
   Week, play_at_random, random_order, random_weeks, reach_saturday,
 }
+import ./play/helpers/readers {
+  LogEntry, OfferRow, Swap, bare_words, end_time, forecast, has_made_up_its_mind, is_shown_stuck,
+  listed_offers, listed_ways, log_entries, plural, suggested_swaps,
+}
 import ./town { Town }
 import ./ways_by_hand { Found, every_way, top_five }
-
-// The rule of English, which has to stay apart from the game's own.
-fn plural(surname: Str) -> Text {
-  match surname.bytes {
-    [.., 's' | 'x' | 'z'] | [.., 'c' | 's', 'h'] => "{surname}es"
-    else => "{surname}s"
-  }
-}
 
 fn tenants(town: Town) -> Map<Text, Text> {
   Map.of(town.households, each => (each.home.address(), plural(each.family.name)))
@@ -25,24 +21,16 @@ fn tenants(town: Town) -> Map<Text, Text> {
 // Follows the log as a reader would, and returns who it leaves at each address.
 fn tenants_by_log(morning: Town, log: [Text]) -> Map<Text, Text> {
   var living = tenants(morning), aboard = Map<Text, Text>(), stored = Set<Text>()
-  for entry in log.join("\n").replace("\n    ", "").lines() {  // This rejoins wrapped lines.
-    words = entry.words().map(word => Text(word.trim_chars(ascii_set(".'"))))
-    [_, "Van", van, ..] = words[..] else continue
-    match words[3..] {
-      ["has", "emptied", address, "of", "the", name, ..] => {
+  for entry in log_entries(log) {
+    LogEntry { van, name, deed } = entry
+    match deed {
+      :emptied(address) =>
         expect living.swap_remove(address) == name and aboard.put(van, name) is none
-      }
-      ["has", "the", name, "things", "back", ..] => {
-        expect stored.swap_remove(name) and aboard.put(van, name) is none
-      }
-      ["puts", "the", name, ..] => expect aboard.swap_remove(van) == name and stored.add(name)
-      ["parks", "outside", address, "with", "the", name, _, "until", "the", tenant, ..] => {
-        expect aboard.get(van) == name and living.get(address) == tenant
-      }
-      ["unloads", "the", name, "into", address, ..] => {
+      :took_from_storage => expect stored.swap_remove(name) and aboard.put(van, name) is none
+      :put_in_storage => expect aboard.swap_remove(van) == name and stored.add(name)
+      :parked(address, tenant) => expect aboard.get(van) == name and living.get(address) == tenant
+      :unloaded(address) =>
         expect aboard.swap_remove(van) == name and living.put(address, name) is none
-      }
-      else => panic("the log has a line that this test doesn't know")
     }
   }
 
@@ -108,11 +96,6 @@ test "offers say that there are no takers exactly when that's so" (seed: Int) {
   })
 }
 
-// Whether the office would refuse to approve any move for the household, since it has backed out.
-fn has_made_up_its_mind(game: Game, name: Str) -> Bool {
-  would_say(game, "approve {name} 1").contains("made up their minds")
-}
-
 test "every screen says that a household is staying exactly when it has backed out" (seed: Int) {
   var rng = random.stream(seed, 2)
   play_at_random(seed, game => {
@@ -138,14 +121,6 @@ test "every screen says that a household is staying exactly when it has backed o
   })
 }
 
-// The household and the address in each row of the offers that the line would list.
-fn listed_offers(game: Game, line: Str) -> List<(Text, Text)> {
-  would_print(game, line).filter(row => row.contains(" -> ")).map(row => {
-    words = row.words().list()
-    (Text(words[0]), Text(words[2]))
-  })
-}
-
 fn ways_to_ask_for_offers(town: Town) -> List<Text> {
   names = town.households.map(household => "offers {household.family.name}")
   names + town.homes.map(home => "offers {home.address()}") + ["offers"]
@@ -156,7 +131,7 @@ test "no list of offers has a home whose tenant has backed out" (seed: Int) {
     kept = kept_homes(game).map(home => home.address())
     if kept.is_empty() { return }
     for line in ways_to_ask_for_offers(game.town) {
-      for (_, address) in listed_offers(game, line) { expect not kept.has(address) }
+      for row in listed_offers(game, line) { expect not kept.has(row.address) }
     }
   })
 }
@@ -171,9 +146,9 @@ test "whatever offers list can be approved, and when nothing can, they answer as
       } else if game.arranged.calls_left == 0 {
         expect would_say(game, line) == "It's too late at night to call anyone else."
       } else {
-        for (name, address) in listed_offers(game, line) {
-          expect would_say(game, "approve {name} {address}")
-            .starts_with("The {plural(name)} are promised {address}")
+        for row in listed_offers(game, line) {
+          expect would_say(game, "approve {row.name} {row.address}")
+            .starts_with("The {plural(row.name)} are promised {row.address}")
         }
       }
     }
@@ -182,11 +157,8 @@ test "whatever offers list can be approved, and when nothing can, they answer as
 
 test "any swap that offers suggest can be approved whole" (seed: Int) {
   play_at_random(seed, game => {
-    for line in would_print(game, "offers").filter(each => each.contains("swap")) {
-      words = line.words().list()
-      ["The", first, "in", first_home, "and", "the", second, "in", second_home, ..] =
-        words[..] else panic("a swap names two households and their homes")
-
+    for suggested in suggested_swaps(game) {
+      Swap { first, first_home, second, second_home } = suggested
       var swapped = copy game
       for order in ["approve {first} {second_home}", "approve {second} {first_home}"] {
         expect say(edit swapped, order)[0].contains(" are promised ")
@@ -198,21 +170,9 @@ test "any swap that offers suggest can be approved whole" (seed: Int) {
   })
 }
 
-// Whether `plan` shows the household's move under STUCK.
-fn is_shown_stuck(game: Game, name: Str) -> Bool {
-  var is_under_stuck = false
-  for line in would_print(game, "plan") {
-    if not line.starts_with(" ") { is_under_stuck = line.starts_with("STUCK") }
-    if line.words().first() == name { return is_under_stuck }
-  }
-
-  panic("the plan shows every move")
-}
-
 // Approves the move in a row of offers, and holds the row and the answer against the plan.
-fn check_warnings(game: Game, row: Str) {
-  words = row.words().list()
-  (name, address) = (words[0], words[2])
+fn check_warnings(game: Game, row: OfferRow) {
+  OfferRow { name, address, remark } = row
   var after = copy game
   said = say(edit after, "approve {name} {address}").join(" ")
   is_stuck = is_shown_stuck(after, name)
@@ -222,17 +182,15 @@ fn check_warnings(game: Game, row: Str) {
   tenant_has_move =
     game.town.households.any(each => each.home.address() == address and each.offer is not none)
   expect said.contains(" are stuck.") == (tenant_has_move and is_stuck)
-  expect row.ends_with(" are stuck") == (tenant_has_move and is_stuck)
-  expect row.ends_with(" are leaving") == (tenant_has_move and not is_stuck)
+  expect remark.ends_with(" are stuck") == (tenant_has_move and is_stuck)
+  expect remark.ends_with(" are leaving") == (tenant_has_move and not is_stuck)
 }
 
 test "approve and offers warn of a move exactly when plan would show it under STUCK" (seed: Int) {
   var rng = random.stream(seed, 7)
   play_at_random(seed, game => {
     for line in rng.sample(ways_to_ask_for_offers(game.town), 6) + ["offers"] {
-      for row in would_print(game, line) {
-        if row.contains(" -> ") { check_warnings(game, row) }
-      }
+      for row in listed_offers(game, line) { check_warnings(game, row) }
     }
   })
 }
@@ -280,17 +238,6 @@ test "two bad Saturdays in a row drive a household out, and the warning is true 
       had_bad_saturday = Set.of(badly_housed).difference(Set.of(at_risk))
     }
   })
-}
-
-// The list that the line would print, with just the household and the new home of each move.
-fn listed_ways(game: Game, line: Str) -> List<Text> {
-  var rows = List<Text>()
-  for row in would_print(game, line) {
-    if row.starts_with("Way ") { rows.push(row) }
-    if row.words().list()[..] is [name, _, "->", home, ..] { rows.push("{name} {home}") }
-  }
-
-  rows
 }
 
 fn as_listed(found: [Found]) -> List<Text> {
@@ -442,14 +389,6 @@ test "unbuild refunds what was paid for this year's newest apartment, once, unle
   }
 }
 
-// The last sentences of `plan`.
-fn forecast(game: Game) -> Text {
-  would_say(game, "plan").cut_text(" left. ").1 else panic("the forecast follows the cash")
-}
-
-// A time such as "17:45", unless the forecast has no day that ends by midnight.
-fn end_time(forecast: Str) -> Text? { (try forecast.strip_prefix("The day would end at "))[..5] }
-
 // Tries every cancel, and returns how many of them make the day longer.
 fn check_cancels(game: Game) -> Int {
   end = end_time(forecast(game))
@@ -504,7 +443,7 @@ test "every screen spells each name's plural rightly, and every command accepts 
       }
     }
 
-    words = Set.of(said.join(" ").words().map(word => Text(word.trim_chars(ascii_set(".'")))))
+    words = Set.of(bare_words(said.join(" ")))
     for household in game.town.households + later.town.households {
       name = household.family.name
       for word in words {
