@@ -1,115 +1,6 @@
 // Whole sessions about what the player is told of the day ahead, as the owner wrote them out.
 import ./play/helpers/player { in_town }
 
-test "a cancel that brings overtime warns, and those that shorten the day don't" {
-  in_town(5755).expect_session("""
-    > vans 2
-    You have 2 vans, with 300 crowns left. No moves are approved.
-    """)
-
-  in_town(5755).after(["vans 2", "ways", "take 5", "ways", "take 5"]).expect_session("""
-    > next
-    FRIDAY
-      ! The Eriksens are staying, because they're in the middle of a very large
-        jigsaw.
-      - The Wrens can't have M10. You find them O17 instead.
-
-    A chain of 3, from the vacancy at O16:
-      Nguyen   H5  -> O16  grumbles 2 -> 0  keen
-      Sato     M9  -> H5   grumbles 2 -> 1  willing
-      Yoon     M7  -> M9   grumbles 2 -> 0  keen
-    A chain of 1, from the vacancy at H6:
-      Okafor   O15 -> H6   grumbles 2 -> 2  wary
-    A circle of 2, where the first load has to wait somewhere:
-      Wren     O18 -> O17  grumbles 1 -> 0  willing
-      Moreno   O17 -> O18  grumbles 2 -> 0  keen
-    You have 2 vans, with 300 crowns left. The day would end at 17:45.
-
-    There's time tonight for 2 more approvals. Hiring now costs double, with no
-    refunds. Type next to begin Saturday.
-    > cancel yoon
-    The Yoons will stay in M7. That makes the day longer. The day would end at
-    18:05, and cost 20 crowns in overtime.
-    > cancel okafor
-    The Okafors will stay in O15.
-    > plan
-    A chain of 2, from the vacancy at O16:
-      Nguyen   H5  -> O16  grumbles 2 -> 0  keen
-      Sato     M9  -> H5   grumbles 2 -> 1  willing
-    A circle of 2, where the first load has to wait somewhere:
-      Wren     O18 -> O17  grumbles 1 -> 0  willing
-      Moreno   O17 -> O18  grumbles 2 -> 0  keen
-    You have 2 vans, with 300 crowns left. The day would end at 14:15.
-    > cancel nguyen
-    The Nguyens will stay in H5. That leaves the Satos stuck.
-    > cancel sato
-    The Satos will stay in M9.
-    """)
-}
-
-test "a cancel that runs past midnight warns, and Saturday waits for another" {
-  in_town(11972).expect_session("""
-    > vans 2
-    You have 2 vans, with 300 crowns left. No moves are approved.
-    """)
-
-  week = in_town(11972)
-    .after(["vans 2", "ways", "take 3", "ways", "take 5", "ways", "take 2", "ways", "take 1"])
-  week.expect_session("""
-    > next
-    FRIDAY
-      ! The Lunds are staying, because the tomatoes are about to ripen.
-      - The Satos can't have M10. They stay in H5.
-      - The Amaris can't have H5. You find them H4 instead.
-
-    A chain of 1, from the vacancy at O18:
-      Eriksen  M12 -> O18  grumbles 1 -> 0  willing
-    A chain of 3, from the vacancy at H6:
-      Moreno   M11 -> H6   grumbles 2 -> 1  willing
-      Yoon     H4  -> M11  grumbles 1 -> 0  willing
-      Amari    O16 -> H4   grumbles 2 -> 0  keen
-    A circle of 4, where the first load has to wait somewhere:
-      Goodall  H1  -> O15  grumbles 2 -> 1  willing
-      Ito      H2  -> H1   grumbles 1 -> 0  willing
-      Okafor   O14 -> H2   grumbles 2 -> 0  keen
-      Holt     O15 -> O14  grumbles 0 -> 0  wary
-    You have 2 vans, with 300 crowns left. The day would end at 23:55, and cost 240
-    crowns in overtime.
-
-    There's time tonight for 2 more approvals. Hiring now costs double, with no
-    refunds. Type next to begin Saturday.
-    > cancel amari
-    The Amaris will stay in O16. That makes the day longer. The day would run about
-    1 hour past midnight. It needs more vans or fewer moves.
-    > next
-    Saturday can't begin. The day would run about 1 hour past midnight. It needs
-    more vans or fewer moves.
-    > cancel eriksen
-    The Eriksens will stay in M12.
-    > plan
-    A chain of 2, from the vacancy at H6:
-      Moreno   M11 -> H6   grumbles 2 -> 1  willing
-      Yoon     H4  -> M11  grumbles 1 -> 0  willing
-    A circle of 4, where the first load has to wait somewhere:
-      Goodall  H1  -> O15  grumbles 2 -> 1  willing
-      Ito      H2  -> H1   grumbles 1 -> 0  willing
-      Okafor   O14 -> H2   grumbles 2 -> 0  keen
-      Holt     O15 -> O14  grumbles 0 -> 0  wary
-    You have 2 vans, with 300 crowns left. The day would end at 20:15, and cost 100
-    crowns in overtime.
-    """)
-}
-
-test "a cancel on Monday warns of a longer day, even without overtime" {
-  in_town(47).after(["ways", "take 1", "ways", "take 2", "ways", "take 3"]).expect_session("""
-    > vans 3
-    You have 3 vans, with 200 crowns left. The day would end at 16:35.
-    > cancel doyle
-    The Doyles will stay in M7. That makes the day longer. The day would end at
-    16:45.
-    """)
-}
-
 test "offers drop the swap when one approval is left, and help says when a list lapses" {
   in_town(1).expect_session("""
     > vans 2

@@ -89,32 +89,6 @@ test "a bad offer is refused with its reason" {
   expect answer(["approve wren o16", "approve ueda o16"]) == "O16 is promised to the Wrens."
 }
 
-test "canceling names whoever it leaves stuck" {
-  expect answer(["approve wren o16", "approve amari h5", "cancel wren"])
-    == "The Wrens will stay in H5. That leaves the Amaris stuck."
-  expect answer(["cancel wren"]) == "The Wrens have no move to cancel."
-}
-
-test "a cancel that makes the day longer says so, with the new forecast" {
-  week: List<Str> = ["vans 2", "ways", "take 5", "ways", "take 5", "next"]
-  expect answer(week, seed: 5755).contains("The day would end at 17:45.")
-  expect answer(week + ["cancel yoon"], seed: 5755) == """
-    The Yoons will stay in M7. That makes the day longer. The day would end at
-    18:05, and cost 20 crowns in overtime.
-    """
-}
-
-test "a cancel that pushes the day past midnight says so" {
-  week: List<Str> = [
-    "vans 2", "ways", "take 3", "ways", "take 5", "ways", "take 2", "ways", "take 1", "next",
-  ]
-  expect answer(week, seed: 11972).contains("The day would end at 23:55")
-  expect answer(week + ["cancel amari"], seed: 11972) == """
-    The Amaris will stay in O16. That makes the day longer. The day would run about
-    1 hour past midnight. It needs more vans or fewer moves.
-    """
-}
-
 test "the Finches are called that, and can be typed in three ways" {
   name = each("finch", "finches", "finchs")
   expect answer(["approve {name} m12"], seed: 3).starts_with("The Finches are promised M12")

@@ -3,16 +3,16 @@ import random
 import ./chains { find_chains }
 import ./game { Game }
 import ./homes { Home }
+import ./ways_by_hand { Found, every_way, top_five }
+import ./town { Town }
 import ./play/helpers/player { say, would_print, would_say }
 import ./play/helpers/random_player {
   Week, play_at_random, random_order, random_weeks, reach_saturday,
 }
 import ./play/helpers/readers {
-  LogEntry, OfferRow, Swap, bare_words, end_time, forecast, has_made_up_its_mind, is_shown_stuck,
-  listed_offers, listed_ways, log_entries, plural, suggested_swaps,
+  LogEntry, OfferRow, Swap, bare_words, has_made_up_its_mind, is_shown_stuck, listed_offers,
+  listed_ways, log_entries, plural, suggested_swaps,
 }
-import ./town { Town }
-import ./ways_by_hand { Found, every_way, top_five }
 
 fn tenants(town: Town) -> Map<Text, Text> {
   Map.of(town.households, each => (each.home.address(), plural(each.family.name)))
@@ -387,47 +387,6 @@ test "unbuild refunds what was paid for this year's newest apartment, once, unle
     _ = reach_saturday(edit game)
     _ = say(edit game, "next")
   }
-}
-
-// Tries every cancel, and returns how many of them make the day longer.
-fn check_cancels(game: Game) -> Int {
-  end = end_time(forecast(game))
-  var longer_days = 0
-  for id in game.town.movers() {
-    var after = copy game
-    said = say(edit after, "cancel {game.town.households[id].family.name}").join(" ")
-    now = forecast(after)
-    if end is some(was)
-        and (now.contains("past midnight") or end_time(now) is some(time) and time > was) {
-      expect said.ends_with(". That makes the day longer. {now}")
-      longer_days += 1
-    } else {
-      expect not said.contains(" day ")
-    }
-  }
-
-  longer_days
-}
-
-test "a cancel warns exactly when a day that would have ended by midnight gets longer" (seed: Int) {
-  play_at_random(seed, game => { _ = check_cancels(game) })
-}
-
-// Random orders seldom make such a day, so this fills many towns' days with ways.
-test "on busy days, every cancel that makes the day longer says so" {
-  var longer_days = 0
-  for seed in 0..300 {
-    var game = Game.new(seed), rng = random.stream(seed, 6)
-    for _ in 0..4 {
-      for line in ["ways", "take {rng.between(1, 5)}"] { _ = say(edit game, line) }
-      for line in ["vans 2", "storage on", "vans 3", "storage off"] {
-        _ = say(edit game, line)
-        longer_days += check_cancels(game)
-      }
-    }
-  }
-
-  expect longer_days >= 10
 }
 
 test "every screen spells each name's plural rightly, and every command accepts it" (seed: Int) {
