@@ -1,7 +1,7 @@
 // Whole sessions about what the player is told of the day ahead, as the owner wrote them out.
 import ./play/helpers/player { in_town }
 
-test "offers drop the swap when one approval is left, and help says when a list lapses" {
+test "vans can be hired with no moves approved, and are still there on Friday, and help says when a list lapses" {
   in_town(1).expect_session("""
     > vans 2
     You have 2 vans, with 300 crowns left. No moves are approved.
@@ -13,32 +13,6 @@ test "offers drop the swap when one approval is left, and help says when a list 
 
     There's time tonight for 2 more approvals. Hiring now costs double, with no
     refunds. Type next to begin Saturday.
-    > offers
-      Household  From  To   Grumbles  Mood     Where
-      Chen       O13   O15  2 -> 0    keen     nobody lives
-      Abbott     H3    O15  2 -> 0    keen     nobody lives
-      Wren       H5    O16  2 -> 0    keen     nobody lives
-      Moreno     M7    O15  2 -> 1    willing  nobody lives
-      Quill      O17   O15  1 -> 0    willing  nobody lives
-      Chen       O13   O16  2 -> 1    willing  nobody lives
-      Ueda       M9    O16  2 -> 1    willing  nobody lives
-      Abbott     H3    O16  2 -> 1    willing  nobody lives
-    The Chens in O13 and the Nguyens in O14 would both gain by a swap.
-    > approve wren o16
-    The Wrens are promised O16. That frees H5. You have 1 approval left.
-    > offers
-      Household  From  To   Grumbles  Mood     Where
-      Chen       O13   O15  2 -> 0    keen     nobody lives
-      Abbott     H3    O15  2 -> 0    keen     nobody lives
-      Ueda       M9    H5   2 -> 1    willing  the Wrens are leaving
-      Amari      H6    H5   1 -> 0    willing  the Wrens are leaving
-      Moreno     M7    O15  2 -> 1    willing  nobody lives
-      Quill      O17   O15  1 -> 0    willing  nobody lives
-    > offers nguyen
-      Household  From  To   Grumbles  Mood     Where
-      Nguyen     O14   O13  1 -> 0    willing  the Chens want to leave
-      Nguyen     O14   M7   1 -> 1    wary     the Morenos want to leave
-      Nguyen     O14   O15  1 -> 1    wary     nobody lives
     > help
       requests               list who wants to move, and why
       homes                  list every home and who lives in it

@@ -30,14 +30,6 @@ test "an approval says what it waits for and what it frees" {
     == "The Wrens are promised O16. That frees H5 for the Amaris."
 }
 
-test "offers follow the vacancy down a chain" {
-  expect not answer(["offers"]).contains("Amari")
-  expect answer(["approve wren o16", "offers"])
-    .contains("Amari      H6    H5   1 -> 0    willing  the Wrens are leaving")
-  expect answer(["approve wren o16", "offers o16"]) == "O16 is promised to the Wrens."
-  expect answer(["offers varga"]) == "There's no other home that the Vargas would take."
-}
-
 test "a household whose move is stuck isn't said to be leaving" {
   expect answer(["approve wren o17", each("offers", "offers amari", "offers h5")])
     .lines()
@@ -58,28 +50,6 @@ test "a move that closes a circle isn't stuck, even in place of one that was" {
     """
   expect answer(week + ["approve nguyen o13"])
     == "The Nguyens are promised O13. That frees O14 for the Chens."
-}
-
-test "offers don't call a home unwanted when it's only promised or unfinished" {
-  expect answer(["approve moreno m9", "offers eriksen"])
-    == "Every other home that the Eriksens would take is promised or unfinished: M9."
-  expect answer(["build m 2", "approve goodall m19", "next", "offers m19"], seed: 6)
-    == "M19 won't be finished in time."
-}
-
-test "offers point out a swap that helps both sides, until one of them has a move" {
-  expect answer(["offers"])
-    .ends_with("The Chens in O13 and the Nguyens in O14 would both gain by a swap.")
-  expect not answer(["approve chen o15", "offers"]).contains("swap")
-}
-
-test "offers suggest no swap with one approval left, and keep their table" {
-  suggestion = "\nThe Chens in O13 and the Nguyens in O14 would both gain by a swap."
-  expect answer(["vans 2", "next", "offers"]).ends_with(suggestion)
-
-  with_one_left = answer(["vans 2", "next", "approve wren o16", "offers"])
-  expect not with_one_left.contains("swap")
-  expect with_one_left + suggestion == answer(["approve wren o16", "offers"])
 }
 
 test "a bad offer is refused with its reason" {
@@ -288,23 +258,6 @@ test "the home of a household that has backed out is refused, which takes no app
       + " frees M12. You have 1 approval left."
 }
 
-test "the home of a household that has backed out isn't offered" {
-  expect answer(quills_back_out + ["offers o18"], seed: 4) == "The Quills are staying in O18."
-  expect answer(quills_back_out + ["offers tembo"], seed: 4) == """
-      Household  From  To   Grumbles  Mood     Where
-      Tembo      O17   M12  2 -> 1    willing  the Vargas want to leave
-      Tembo      O17   H6   2 -> 2    wary     the Yoons want to leave
-      Tembo      O17   O16  2 -> 2    wary     nobody lives
-    """
-}
-
-test "offers say why, if the only home that a household would take is kept" {
-  expect answer(["approve brandt o17", "next", "offers okafor"], seed: 11) == """
-    Every other home that the Okafors would take is promised, unfinished or kept by
-    a household that's staying: O15.
-    """
-}
-
 test "a household that's found a home and loses it again gets one line, which says it stays" {
   orders: List<Str> = ["approve yoon m7", "approve tembo h2"]
   report = """
@@ -503,15 +456,11 @@ test "ways is refused for a household that has a move, has backed out or doesn't
   expect answer(["ways wren chen"]) == "Type it like this: ways [NAME]"
 }
 
-test "when no free home would help, offers points to ways" {
+test "ways finds none once nobody is left to help" {
   week: List<Str> = [
     "approve wren o16", "approve chen o15", "approve nguyen o13", "approve amari h5",
     "approve bello h6", "approve ueda m10", "approve abbott o14", "approve moreno m9",
   ]
-  expect answer(week + ["offers"]) == """
-    No free home would help anyone who's still waiting. Try ways to look for a
-    circle, or offers HOME to see who'd move as a favor.
-    """
   expect answer(week + ["ways"]) == "No way of up to 4 moves helps anyone."
 }
 

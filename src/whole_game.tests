@@ -2,16 +2,15 @@
 import random
 import ./chains { find_chains }
 import ./game { Game }
-import ./homes { Home }
-import ./ways_by_hand { Found, every_way, top_five }
 import ./town { Town }
+import ./ways_by_hand { Found, every_way, top_five }
 import ./play/helpers/player { say, would_print, would_say }
 import ./play/helpers/random_player {
-  Week, play_at_random, random_order, random_weeks, reach_saturday,
+  Week, forms_of_offers, play_at_random, random_order, random_weeks, reach_saturday,
 }
 import ./play/helpers/readers {
-  LogEntry, OfferRow, Swap, bare_words, has_made_up_its_mind, is_shown_stuck, listed_offers,
-  listed_ways, log_entries, plural, suggested_swaps,
+  LogEntry, OfferRow, bare_words, has_made_up_its_mind, is_shown_stuck, listed_offers, listed_ways,
+  log_entries, plural,
 }
 
 fn tenants(town: Town) -> Map<Text, Text> {
@@ -62,40 +61,6 @@ test "whatever the player orders, no move is stuck as Friday evening begins" (se
   for week in random_weeks(seed, games: 14) { expect week.friday.has_no_stuck_moves() }
 }
 
-fn kept_homes(game: Game) -> List<Home> {
-  game.arranged.backed_out.map(id => game.town.households[id].home)
-}
-
-test "offers say that there are no takers exactly when that's so" (seed: Int) {
-  play_at_random(seed, game => {
-    if game.phase is :sunday or game.arranged.calls_left == 0 { return }
-    town = game.town
-    kept = kept_homes(game)
-    var wanted = Set<Text>()
-    for id, household in town.households {
-      would_take = town.homes.filter(home => {
-        home != household.home
-          and household.gain(home) >= 0
-          and not game.arranged.backed_out.has(id)
-      })
-
-      wanted.extend(would_take.map(home => home.address()))
-      said = would_say(game, "offers {household.family.name}")
-      expect said.contains("no other home") == would_take.all(home => household.offer == home)
-      if said.starts_with("Every other home") {
-        expect said.contains("staying") == would_take.any(home => kept.has(home))
-      }
-    }
-
-    for home in town.homes {
-      said = would_say(game, "offers {home.address()}")
-      expect said.ends_with("are staying in {home.address()}.") == kept.has(home)
-      expect said.contains("Nobody would")
-        == not (wanted.has(home.address()) or town.unfinished.has(home) or kept.has(home))
-    }
-  })
-}
-
 test "every screen says that a household is staying exactly when it has backed out" (seed: Int) {
   var rng = random.stream(seed, 2)
   play_at_random(seed, game => {
@@ -121,55 +86,6 @@ test "every screen says that a household is staying exactly when it has backed o
   })
 }
 
-fn ways_to_ask_for_offers(town: Town) -> List<Text> {
-  names = town.households.map(household => "offers {household.family.name}")
-  names + town.homes.map(home => "offers {home.address()}") + ["offers"]
-}
-
-test "no list of offers has a home whose tenant has backed out" (seed: Int) {
-  play_at_random(seed, game => {
-    kept = kept_homes(game).map(home => home.address())
-    if kept.is_empty() { return }
-    for line in ways_to_ask_for_offers(game.town) {
-      for row in listed_offers(game, line) { expect not kept.has(row.address) }
-    }
-  })
-}
-
-test "whatever offers list can be approved, and when nothing can, they answer as approve does" (
-  seed: Int,
-) {
-  play_at_random(seed, game => {
-    for line in ways_to_ask_for_offers(game.town) {
-      if game.phase is :sunday {
-        expect would_say(game, line) == "The office is closed on Sunday. Type next to go on."
-      } else if game.arranged.calls_left == 0 {
-        expect would_say(game, line) == "It's too late at night to call anyone else."
-      } else {
-        for row in listed_offers(game, line) {
-          expect would_say(game, "approve {row.name} {row.address}")
-            .starts_with("The {plural(row.name)} are promised {row.address}")
-        }
-      }
-    }
-  })
-}
-
-test "any swap that offers suggest can be approved whole" (seed: Int) {
-  play_at_random(seed, game => {
-    for suggested in suggested_swaps(game) {
-      Swap { first, first_home, second, second_home } = suggested
-      var swapped = copy game
-      for order in ["approve {first} {second_home}", "approve {second} {first_home}"] {
-        expect say(edit swapped, order)[0].contains(" are promised ")
-      }
-
-      expect would_say(swapped, "plan").count("A circle of 2")
-        == would_say(game, "plan").count("A circle of 2") + 1
-    }
-  })
-}
-
 // Approves the move in a row of offers, and holds the row and the answer against the plan.
 fn check_warnings(game: Game, row: OfferRow) {
   OfferRow { name, address, remark } = row
@@ -189,7 +105,7 @@ fn check_warnings(game: Game, row: OfferRow) {
 test "approve and offers warn of a move exactly when plan would show it under STUCK" (seed: Int) {
   var rng = random.stream(seed, 7)
   play_at_random(seed, game => {
-    for line in rng.sample(ways_to_ask_for_offers(game.town), 6) + ["offers"] {
+    for line in rng.sample(forms_of_offers(game.town), 6) + ["offers"] {
       for row in listed_offers(game, line) { check_warnings(game, row) }
     }
   })

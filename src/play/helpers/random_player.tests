@@ -25,6 +25,12 @@ pub fn random_order(town: Town, edit rng: Rng) -> Text {
   }
 }
 
+// Every order that lists offers in this town.
+pub fn forms_of_offers(town: Town) -> List<Text> {
+  names = town.households.map(household => "offers {household.family.name}")
+  names + town.homes.map(home => "offers {home.address()}") + ["offers"]
+}
+
 // A player can always get to Saturday, by hiring more or else by canceling moves.
 pub fn reach_saturday(edit game: Game) -> (Town, List<Text>) {
   for _ in 0..100 {
