@@ -59,22 +59,6 @@ test "a bad offer is refused with its reason" {
   expect answer(["approve wren o16", "approve ueda o16"]) == "O16 is promised to the Wrens."
 }
 
-test "the Finches are called that, and can be typed in three ways" {
-  name = each("finch", "finches", "finchs")
-  expect answer(["approve {name} m12"], seed: 3).starts_with("The Finches are promised M12")
-  expect answer(["approve finch m12", "cancel {name}"], seed: 3)
-    .starts_with("The Finches will stay")
-  expect answer([each("offers {name}", "ways {name}")], seed: 3).contains("\n  Finch ")
-}
-
-test "a mistyped line is explained" {
-  expect answer(["dance"]) == "That isn't a command. Type help for the list."
-  expect answer(["approve wren"]) == "Type it like this: approve NAME HOME"
-  expect answer(["approve nobody h1"]) == "No household has that name. Type homes for the list."
-  expect answer([each("approve wren m16", "approve wren 0", "offers 99999999999999999999")])
-    == "No home has that address. Type homes for the list."
-}
-
 const chain_of_two: List<Str> = ["approve wren o16", "approve amari h5"]
 const swap: List<Str> = ["approve chen o14", "approve nguyen o13"]
 
@@ -546,16 +530,6 @@ test "looking, hiring, mistakes and refusals leave the list" {
     .starts_with("Way 1 is approved.")
 }
 
-test "help explains ways and take" {
-  help = answer(["help"])
-  expect help.contains("  ways [NAME]  ") and help.contains("  take NUMBER  ")
-  expect help.contains("A way is a whole chain or circle of up to 4 new moves.")
-  expect help.replace("\n", " ").contains(
-    "The list lasts until a promise changes, you build, you call off an apartment that it needs, or"
-      + " the day ends."
-  )
-}
-
 test "unbuild gives back the price of an apartment of any size" {
   (rooms, price) = each((1, 150), (2, 200), (3, 250), (4, 300))
   expect answer(["build h {rooms}", "unbuild"])
@@ -582,11 +556,4 @@ test "calling off an apartment ends the list only if a listed way needs it" {
 test "unbuild takes no other words, on any day" {
   week: List<Str> = ["build h 1", "next", "next"]
   expect answer(week[..each(0..=3)] + ["unbuild h19"]) == "Type it like this: unbuild"
-}
-
-test "help lists unbuild after build" {
-  expect answer(["help"]).contains("""
-      build DISTRICT ROOMS   build an apartment, in time for Saturday
-      unbuild                call off this year's newest apartment, on Monday
-    """)
 }

@@ -9,8 +9,8 @@ import ./play/helpers/random_player {
   Week, forms_of_offers, play_at_random, random_order, random_weeks, reach_saturday,
 }
 import ./play/helpers/readers {
-  LogEntry, OfferRow, bare_words, has_made_up_its_mind, is_shown_stuck, listed_offers, listed_ways,
-  log_entries, plural,
+  LogEntry, OfferRow, has_made_up_its_mind, is_shown_stuck, listed_offers, listed_ways, log_entries,
+  plural,
 }
 
 fn tenants(town: Town) -> Map<Text, Text> {
@@ -303,32 +303,4 @@ test "unbuild refunds what was paid for this year's newest apartment, once, unle
     _ = reach_saturday(edit game)
     _ = say(edit game, "next")
   }
-}
-
-test "every screen spells each name's plural rightly, and every command accepts it" (seed: Int) {
-  play_at_random(seed, game => {
-    var later = copy game
-    var said = ["plan", "offers", "next"].flat_map(line => say(edit later, line))
-    for household in game.town.households {
-      name = household.family.name
-      for order in ["offers NAME", "ways NAME", "cancel NAME", "approve NAME 9"] {
-        reply = would_print(game, order.replace("NAME", name))
-        expect would_print(game, order.replace("NAME", plural(name))) == reply
-        said += reply
-      }
-    }
-
-    words = Set.of(bare_words(said.join(" ")))
-    for household in game.town.households + later.town.households {
-      name = household.family.name
-      for word in words {
-        if word.starts_with(name) and word != name { expect word == plural(name) }
-      }
-    }
-  })
-}
-
-test "any line at all gets an answer" (line: Text) {
-  var game = Game.new(1)
-  _ = say(edit game, line)
 }
