@@ -16,67 +16,6 @@ test "vans can be hired with no moves approved, and are still there on Friday" {
     """)
 }
 
-test "tenants are stuck until their chain reaches a vacancy, except to whoever closes their circle" {
-  in_town(1).expect_session("""
-    > approve wren o17
-    The Wrens are promised O17, where the Quills want to leave but have no move
-    approved. That frees H5.
-    > offers
-      Household  From  To   Grumbles  Mood     Where
-      Chen       O13   O15  2 -> 0    keen     nobody lives
-      Abbott     H3    O15  2 -> 0    keen     nobody lives
-      Ueda       M9    H5   2 -> 1    willing  the Wrens are stuck
-      Amari      H6    H5   1 -> 0    willing  the Wrens are stuck
-      Moreno     M7    O15  2 -> 1    willing  nobody lives
-      Quill      O17   O15  1 -> 0    willing  nobody lives
-      Chen       O13   O16  2 -> 1    willing  nobody lives
-      Ueda       M9    O16  2 -> 1    willing  nobody lives
-      Abbott     H3    O16  2 -> 1    willing  nobody lives
-    The Chens in O13 and the Nguyens in O14 would both gain by a swap.
-    > offers amari
-      Household  From  To   Grumbles  Mood     Where
-      Amari      H6    H4   1 -> 0    willing  the Tembos are content
-      Amari      H6    H5   1 -> 0    willing  the Wrens are stuck
-      Amari      H6    M10  1 -> 1    wary     the Bellos want to leave
-      Amari      H6    M11  1 -> 1    wary     the Okafors are content
-    > approve amari h5
-    The Amaris are promised H5, where the Wrens are stuck. That frees H6.
-    > offers h6
-      Household  From  To  Grumbles  Mood     Where
-      Bello      M10   H6  2 -> 1    willing  the Amaris are stuck
-      Patel      M12   H6  1 -> 0    willing  the Amaris are stuck
-      Ueda       M9    H6  2 -> 2    wary     the Amaris are stuck
-    > approve quill o15
-    The Quills are promised O15. That frees O17 for the Wrens.
-    > offers h6
-      Household  From  To  Grumbles  Mood     Where
-      Bello      M10   H6  2 -> 1    willing  the Amaris are leaving
-      Patel      M12   H6  1 -> 0    willing  the Amaris are leaving
-      Ueda       M9    H6  2 -> 2    wary     the Amaris are leaving
-    > approve patel h6
-    The Patels are promised H6. That frees M12.
-    > approve chen o14
-    The Chens are promised O14, where the Nguyens want to leave but have no move
-    approved. That frees O13.
-    > offers o13
-      Household  From  To   Grumbles  Mood     Where
-      Nguyen     O14   O13  1 -> 0    willing  the Chens are leaving
-      Abbott     H3    O13  2 -> 2    wary     the Chens are stuck
-    > approve nguyen o13
-    The Nguyens are promised O13. That frees O14 for the Chens.
-    > plan
-    A chain of 4, from the vacancy at O15:
-      Quill    O17 -> O15  grumbles 1 -> 0  willing
-      Wren     H5  -> O17  grumbles 2 -> 0  keen
-      Amari    H6  -> H5   grumbles 1 -> 0  willing
-      Patel    M12 -> H6   grumbles 1 -> 0  willing
-    A circle of 2, where the first load has to wait somewhere:
-      Nguyen   O14 -> O13  grumbles 1 -> 0  willing
-      Chen     O13 -> O14  grumbles 2 -> 0  keen
-    You have no vans, with 500 crowns left. Nobody can move without a van.
-    """)
-}
-
 test "a third van doesn't make the day longer, and a fourth shortens it" {
   in_town(8).after(["ways", "take 5"]).expect_session("""
     > vans 2

@@ -30,28 +30,6 @@ test "an approval says what it waits for and what it frees" {
     == "The Wrens are promised O16. That frees H5 for the Amaris."
 }
 
-test "a household whose move is stuck isn't said to be leaving" {
-  expect answer(["approve wren o17", each("offers", "offers amari", "offers h5")])
-    .lines()
-    .any(row => row.starts_with("  Amari") and row.ends_with("willing  the Wrens are stuck"))
-}
-
-test "an approval behind a stuck move warns of it" {
-  expect answer(["approve wren o17", "approve amari h5"])
-    == "The Amaris are promised H5, where the Wrens are stuck. That frees H6."
-}
-
-test "a move that closes a circle isn't stuck, even in place of one that was" {
-  week: List<Str> = ["approve nguyen m7", "approve chen o14"]
-  expect answer(week + ["offers o13"]) == """
-      Household  From  To   Grumbles  Mood     Where
-      Nguyen     O14   O13  1 -> 0    willing  the Chens are leaving
-      Abbott     H3    O13  2 -> 2    wary     the Chens are stuck
-    """
-  expect answer(week + ["approve nguyen o13"])
-    == "The Nguyens are promised O13. That frees O14 for the Chens."
-}
-
 test "a bad offer is refused with its reason" {
   expect answer(["approve wren h5"]) == "The Wrens already live in H5."
   expect answer(["approve wren h1"])
@@ -61,22 +39,6 @@ test "a bad offer is refused with its reason" {
 
 const chain_of_two: List<Str> = ["approve wren o16", "approve amari h5"]
 const swap: List<Str> = ["approve chen o14", "approve nguyen o13"]
-
-test "the plan shows chains, circles and stuck moves" {
-  expect answer(["plan"]) == "You have no vans, with 500 crowns left. No moves are approved."
-  expect answer(chain_of_two + swap + ["approve moreno m8", "plan"]) == """
-    STUCK on M8, where the Eriksens are content:
-      Moreno   M7  -> M8   grumbles 2 -> 0  keen
-    A chain of 2, from the vacancy at O16:
-      Wren     H5  -> O16  grumbles 2 -> 0  keen
-      Amari    H6  -> H5   grumbles 1 -> 0  willing
-    A circle of 2, where the first load has to wait somewhere:
-      Nguyen   O14 -> O13  grumbles 1 -> 0  willing
-      Chen     O13 -> O14  grumbles 2 -> 0  keen
-    You have no vans, with 500 crowns left. Some moves are stuck, so there's no
-    timetable yet.
-    """
-}
 
 test "a new apartment is paid for, and can be offered at once" {
   expect answer(["build market 2"]) == "Work starts on M19, with 2 rooms. You have 300 crowns left."

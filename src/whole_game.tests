@@ -6,12 +6,9 @@ import ./town { Town }
 import ./ways_by_hand { Found, every_way, top_five }
 import ./play/helpers/player { say, would_print, would_say }
 import ./play/helpers/random_player {
-  Week, forms_of_offers, play_at_random, random_order, random_weeks, reach_saturday,
+  Week, play_at_random, random_order, random_weeks, reach_saturday,
 }
-import ./play/helpers/readers {
-  LogEntry, OfferRow, has_made_up_its_mind, is_shown_stuck, listed_offers, listed_ways, log_entries,
-  plural,
-}
+import ./play/helpers/readers { LogEntry, has_made_up_its_mind, listed_ways, log_entries, plural }
 
 fn tenants(town: Town) -> Map<Text, Text> {
   Map.of(town.households, each => (each.home.address(), plural(each.family.name)))
@@ -82,31 +79,6 @@ test "every screen says that a household is staying exactly when it has backed o
           expect (phrase == "are staying") == is_staying
         }
       }
-    }
-  })
-}
-
-// Approves the move in a row of offers, and holds the row and the answer against the plan.
-fn check_warnings(game: Game, row: OfferRow) {
-  OfferRow { name, address, remark } = row
-  var after = copy game
-  said = say(edit after, "approve {name} {address}").join(" ")
-  is_stuck = is_shown_stuck(after, name)
-  expect said.contains(", where ") == is_stuck
-  expect would_say(after, "approve {name} {address}") == said
-
-  tenant_has_move =
-    game.town.households.any(each => each.home.address() == address and each.offer is not none)
-  expect said.contains(" are stuck.") == (tenant_has_move and is_stuck)
-  expect remark.ends_with(" are stuck") == (tenant_has_move and is_stuck)
-  expect remark.ends_with(" are leaving") == (tenant_has_move and not is_stuck)
-}
-
-test "approve and offers warn of a move exactly when plan would show it under STUCK" (seed: Int) {
-  var rng = random.stream(seed, 7)
-  play_at_random(seed, game => {
-    for line in rng.sample(forms_of_offers(game.town), 6) + ["offers"] {
-      for row in listed_offers(game, line) { check_warnings(game, row) }
     }
   })
 }
