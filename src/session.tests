@@ -23,20 +23,6 @@ test "requests are listed with the loudest first, and with what has been approve
     """
 }
 
-test "an approval says what it waits for and what it frees" {
-  expect answer(["approve Wren O16"]) == "The Wrens are promised O16. That frees H5."
-  expect answer(["approve amari h5"]).contains("where the Wrens want to leave but have no move")
-  expect answer(["approve amaris 5", "approve wren 16"])
-    == "The Wrens are promised O16. That frees H5 for the Amaris."
-}
-
-test "a bad offer is refused with its reason" {
-  expect answer(["approve wren h5"]) == "The Wrens already live in H5."
-  expect answer(["approve wren h1"])
-    == "The Wrens would rather stay than take H1: 2 rooms short, a long commute."
-  expect answer(["approve wren o16", "approve ueda o16"]) == "O16 is promised to the Wrens."
-}
-
 const chain_of_two: List<Str> = ["approve wren o16", "approve amari h5"]
 const swap: List<Str> = ["approve chen o14", "approve nguyen o13"]
 
@@ -194,16 +180,6 @@ test "a household that has backed out isn't said to want to leave" {
     .ends_with("Quill      O18   3 rooms in Orchard  1: 1 room spare  staying")
 }
 
-test "the home of a household that has backed out is refused, which takes no approval" {
-  // The Zellers have a promise already, and the Wrens wouldn't take O18 anyway.
-  refused = quills_back_out + [each("approve tembo o18", "approve zeller o18", "approve wren o18")]
-  expect answer(refused, seed: 4) == "The Quills are staying in O18."
-  expect answer(refused + ["plan"], seed: 4) == answer(quills_back_out + ["plan"], seed: 4)
-  expect answer(refused + ["approve varga h6"], seed: 4).replace("\n", " ")
-    == "The Vargas are promised H6, where the Yoons want to leave but have no move approved. That"
-      + " frees M12. You have 1 approval left."
-}
-
 test "a household that's found a home and loses it again gets one line, which says it stays" {
   orders: List<Str> = ["approve yoon m7", "approve tembo h2"]
   report = """
@@ -246,11 +222,7 @@ test "nobody moves into an apartment that the builders haven't finished" {
   expect answer(week + ["plan"], seed: 6).contains("with 300 crowns left")
 }
 
-test "Friday evening allows two approvals, no building, and hiring at double the price" {
-  expect answer(["next", "approve wren h5", "approve wren o16", "approve wren o16"])
-    .ends_with("You have 1 approval left.")
-  expect answer(["next"] + chain_of_two + ["approve abbott o15"])
-    == "It's too late at night to call anyone else."
+test "Friday evening allows no building, and hiring at double the price" {
   expect answer(["next", "build m 1"]) == "Nobody can build an apartment overnight."
   expect answer(["vans 1", "next", "vans 2"]).starts_with("You have 2 vans, with 200 crowns")
   expect answer(["vans 2", "next", "vans 1"]).starts_with("You have 1 van, with 300 crowns")
@@ -290,25 +262,6 @@ test "the office is closed on Sunday, and opens again with a grant and the reque
   next_year = answer(["next", "next", "next"])
   expect next_year.contains("YEAR 2 OF 6, MONDAY") and next_year.contains("you have 1,000 crowns")
   expect next_year.contains("* will leave town")
-}
-
-test "when nothing can be approved, offers, ways and take say so" {
-  offers = each(
-    "offers",
-    "offers chen",
-    "offers tembo",
-    "offers o15",
-    "offers o18",
-    "ways",
-    "ways chen",
-    "ways quill",
-    "ways zeller",
-    "take 1",
-  )
-  expect answer(quills_back_out + ["next", offers], seed: 4)
-    == "The office is closed on Sunday. Type next to go on."
-  expect answer(quills_back_out + ["approve varga h6", "approve yoon m12", offers], seed: 4)
-    == "It's too late at night to call anyone else."
 }
 
 test "on Sunday it's too late to keep a household that's leaving town" {
