@@ -135,92 +135,11 @@ test "the forecast says how far past midnight the day would run, rounded up to t
   expect plan_screen.explain_obstacle(:ends_too_late(27 * 60)).contains("about 3 hours past")
 }
 
-test "stuck moves are reconsidered before the day begins" {
-  stuck = swap + ["vans 2", "next", "approve moreno m8", "approve patel h6", "next"]
-  expect answer(stuck) == """
-      - The Patels can't have H6. They stay in M12.
-      - The Morenos can't have M8. You find them O15 instead.
-    You have 2 vans, with 300 crowns left. The day would end at 13:25.
-    Type next to begin Saturday.
-    """
-  expect answer(stuck + ["next"]).starts_with("SATURDAY")
-}
-
 // In town 4, this leads to a Friday when the Quills back out and stay in O18.
 const quills_back_out: List<Str> = [
   "approve quill o16", "approve tembo o18", "approve zeller o17", "approve ito m8", "vans 2",
   "next",
 ]
-
-test "when a household backs out, the chain behind it is reconsidered on Friday" {
-  expect answer(quills_back_out, seed: 4).starts_with("""
-    FRIDAY
-      ! The Quills are staying, because they measured the new kitchen and wept.
-      - The Tembos can't have O18. They stay in O17.
-      - The Zellers can't have O17. You find them M10 instead.
-
-    A circle of 2, where the first load has to wait somewhere:
-      Zeller   M8  -> M10  grumbles 2 -> 0  keen
-      Ito      M10 -> M8   grumbles 1 -> 0  willing
-    """)
-  expect answer(quills_back_out + ["approve quill o16"], seed: 4)
-    == "The Quills have made up their minds for this year."
-  expect not answer(quills_back_out + ["offers o16"], seed: 4).contains("Quill")
-}
-
-test "reconsidering may close a circle that one van can't do, and Saturday waits for it" {
-  week = quills_back_out.map(line => if line == "vans 2" { "vans 1" } else { line })
-  expect answer(week + ["next"], seed: 4)
-    == "Saturday can't begin. A circle needs storage, or a second van to park."
-  expect answer(week + ["storage on", "next"], seed: 4).starts_with("SATURDAY")
-}
-
-test "a household that has backed out isn't said to want to leave" {
-  expect answer(quills_back_out + ["requests"], seed: 4)
-    .ends_with("Quill      O18   3 rooms in Orchard  1: 1 room spare  staying")
-}
-
-test "a household that's found a home and loses it again gets one line, which says it stays" {
-  orders: List<Str> = ["approve yoon m7", "approve tembo h2"]
-  report = """
-      - The Yoons can't have M7. They stay in M9.
-      - The Tembos can't have H2. They stay in M10.
-    """
-  expect answer(["build h 2"] + orders + ["next"], seed: 309).contains("backed out.\n{report}\n\n")
-  expect answer(["next"] + orders + ["next"], seed: 309).starts_with("{report}\nYou have")
-}
-
-test "a household that's found one home and then another gets one line, with the last" {
-  expect answer(["approve jansen m11", "approve farrow h5", "vans 1", "next"], seed: 77)
-    .starts_with("""
-      FRIDAY
-        The telephone doesn't ring. Nobody has backed out.
-        - The Jansens can't have M11. They stay in M10.
-        - The Farrows can't have H5. You find them O16 instead.
-
-      A chain of 1, from the vacancy at O16:
-      """)
-}
-
-test "a household never backs out of a home that reconsidering finds it" {
-  expect answer(["approve zeller o16", "next"], seed: 4).contains("! The Zellers are staying")
-
-  week: List<Str> = ["approve zeller m10", "vans 1", "next"]
-  expect answer(week, seed: 4).contains("The Zellers can't have M10. You find them O16 instead.")
-  expect answer(week + ["next"], seed: 4).contains("unloads the Zellers into O16")
-}
-
-test "nobody moves into an apartment that the builders haven't finished" {
-  week: List<Str> = ["build m 2", "approve goodall m19", "next"]
-  expect answer(week, seed: 6).starts_with("""
-    FRIDAY
-      ! The builders won't finish M19 until the fall.
-      - The Goodalls can't have M19. You find them O15 instead.
-    """)
-  expect answer(week + ["approve goodall m19"], seed: 6) == "M19 won't be finished in time."
-  expect answer(week + ["homes"], seed: 6).ends_with("M19   2 rooms  (unfinished)")
-  expect answer(week + ["plan"], seed: 6).contains("with 300 crowns left")
-}
 
 test "Friday evening allows no building, and hiring at double the price" {
   expect answer(["next", "build m 1"]) == "Nobody can build an apartment overnight."

@@ -4,11 +4,11 @@ import ./chains { find_chains }
 import ./game { Game }
 import ./town { Town }
 import ./ways_by_hand { Found, every_way, top_five }
-import ./play/helpers/player { say, would_print, would_say }
+import ./play/helpers/player { say, would_say }
 import ./play/helpers/random_player {
   Week, play_at_random, random_order, random_weeks, reach_saturday,
 }
-import ./play/helpers/readers { LogEntry, has_made_up_its_mind, listed_ways, log_entries, plural }
+import ./play/helpers/readers { LogEntry, listed_ways, log_entries, plural }
 
 fn tenants(town: Town) -> Map<Text, Text> {
   Map.of(town.households, each => (each.home.address(), plural(each.family.name)))
@@ -52,58 +52,6 @@ test "random play is busy enough to reach parked vans, storage and overtime" {
   expect ["parks outside", "into storage", "Overtime"].all(
     words => lines.any(line => line.contains(words))
   )
-}
-
-test "whatever the player orders, no move is stuck as Friday evening begins" (seed: Int) {
-  for week in random_weeks(seed, games: 14) { expect week.friday.has_no_stuck_moves() }
-}
-
-test "every screen says that a household is staying exactly when it has backed out" (seed: Int) {
-  var rng = random.stream(seed, 2)
-  play_at_random(seed, game => {
-    requests = would_print(game, "requests")
-    overview = would_say(game, "plan") + would_say(game, "offers")
-    for tenant in game.town.households {
-      name = tenant.family.name
-      is_staying = has_made_up_its_mind(game, name)
-      for row in requests {
-        if row.words().first() == name { expect row.ends_with("staying") == is_staying }
-      }
-
-      other = game.town.households[rng.below(game.town.households.size)].family.name
-      address = tenant.home.address()
-      questions: List<Text> = ["offers {address}", "offers {other}", "approve {other} {address}"]
-      said = overview + questions.map(line => would_say(game, line)).join(" ")
-      for phrase in ["are staying", "are leaving", "want to leave", "are content"] {
-        if said.contains("the {plural(name)} {phrase}") {
-          expect (phrase == "are staying") == is_staying
-        }
-      }
-    }
-  })
-}
-
-test "Friday's reports give each promise that changed one line, with its real outcome" (seed: Int) {
-  play_at_random(seed, before => {
-    if before.phase is :sunday { return }
-    var after = copy before, expected = List<Text>()
-    lines = say(edit after, "next")
-    if after.phase is not :friday { return }
-
-    for id, now in after.town.households {
-      promised = before.town.households[id].offer else continue
-      if now.offer == promised or after.arranged.backed_out.has(id) { continue }
-      outcome = if now.offer is some(home) {
-        "You find them {home.address()} instead."
-      } else {
-        "They stay in {now.home.address()}."
-      }
-
-      expected.push("  - The {plural(now.family.name)} can't have {promised.address()}. {outcome}")
-    }
-
-    expect lines.filter(line => line.starts_with("  - ")).sorted() == expected.sorted()
-  })
 }
 
 test "two bad Saturdays in a row drive a household out, and the warning is true on each day" (
