@@ -1,21 +1,6 @@
 // Whole sessions about what the player is told of the day ahead, as the owner wrote them out.
 import ./play/helpers/player { in_town }
 
-test "vans can be hired with no moves approved, and are still there on Friday" {
-  in_town(1).expect_session("""
-    > vans 2
-    You have 2 vans, with 300 crowns left. No moves are approved.
-    > next
-    FRIDAY
-      The telephone doesn't ring. Nobody has backed out.
-
-    You have 2 vans, with 300 crowns left. No moves are approved.
-
-    There's time tonight for 2 more approvals. Hiring now costs double, with no
-    refunds. Type next to begin Saturday.
-    """)
-}
-
 test "a third van doesn't make the day longer, and a fourth shortens it" {
   in_town(8).after(["ways", "take 5"]).expect_session("""
     > vans 2

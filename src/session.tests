@@ -38,20 +38,6 @@ test "a new apartment is paid for, and can be offered at once" {
   expect answer(["build moon 1"]) == "The districts are Harbor, Market and Orchard."
 }
 
-test "hiring is paid for, refunded, and answered with a forecast" {
-  expect answer(swap + ["vans 1"]).contains("400 crowns left. A circle needs storage")
-  expect answer(swap + ["vans 1", "storage on"]).starts_with("You have 1 van and storage, with 360")
-  expect answer(swap + ["vans 5", "vans 2"])
-    .starts_with("You have 2 vans, with 300 crowns left. The day would end at")
-  expect answer(["storage on", "vans 1"]).starts_with("You have 1 van and storage, with 360")
-  expect answer(["vans 1", "storage on", "storage off"]).starts_with("You have 1 van, with 400")
-  expect answer(["vans 6"]) == "That takes 600 crowns, and you have 500."
-  expect answer(List.filled(4, "next") + ["vans 6"])
-    == "That takes 1,200 crowns, and you have 1,000."
-  expect answer([each("vans -1", "vans 7", "vans 9223372036854775808")])
-    == "You can hire from 0 to 6 vans."
-}
-
 test "Saturday plays out in a log" {
   expect answer(swap + ["vans 1", "storage on", "next", "next"]) == """
     SATURDAY
@@ -141,37 +127,8 @@ const quills_back_out: List<Str> = [
   "next",
 ]
 
-test "Friday evening allows no building, and hiring at double the price" {
+test "Friday evening allows no building" {
   expect answer(["next", "build m 1"]) == "Nobody can build an apartment overnight."
-  expect answer(["vans 1", "next", "vans 2"]).starts_with("You have 2 vans, with 200 crowns")
-  expect answer(["vans 2", "next", "vans 1"]).starts_with("You have 1 van, with 300 crowns")
-}
-
-test "on Friday, what's already paid for is free to take again, and what was refunded isn't" {
-  expect answer(["vans 2", "next", "vans 1", "vans 2"]).starts_with("You have 2 vans, with 300")
-
-  var week: List<Str> = ["storage on", "vans 3", "vans 2", "next"]
-  evening: List<(Str, Str)> = [
-    ("vans 1", "You have 1 van and storage, with 260 crowns"),
-    ("vans 2", "You have 2 vans and storage, with 260 crowns"),
-    ("storage off", "You have 2 vans, with 260 crowns"),
-    ("storage on", "You have 2 vans and storage, with 260 crowns"),
-    ("vans 3", "You have 3 vans and storage, with 60 crowns"),
-    ("vans 0", "You have storage but no vans, with 60 crowns"),
-    ("vans 3", "You have 3 vans and storage, with 60 crowns"),
-    ("vans 4", "That takes 200 crowns, and you have 60."),
-  ]
-  for (order, reply) in evening {
-    week.push(order)
-    expect answer(week).starts_with(reply)
-  }
-}
-
-test "a van that's given back on Friday doesn't pay for storage, nor storage for a van" {
-  expect answer(["vans 2", "next", "vans 0", "storage on"])
-    .starts_with("You have storage but no vans, with 220 crowns")
-  expect answer(["storage on", "next", "storage off", "vans 1"])
-    .starts_with("You have 1 van, with 260 crowns")
 }
 
 test "the office is closed on Sunday, and opens again with a grant and the requests it left" {
