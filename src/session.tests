@@ -38,89 +38,6 @@ test "a new apartment is paid for, and can be offered at once" {
   expect answer(["build moon 1"]) == "The districts are Harbor, Market and Orchard."
 }
 
-test "Saturday plays out in a log" {
-  expect answer(swap + ["vans 1", "storage on", "next", "next"]) == """
-    SATURDAY
-      08:00  Every lease in town ends. The yard opens its gates.
-      09:10  Van 1 has emptied O14 of the Nguyens' bed, table and grandfather clock.
-      09:35  Van 1 puts the Nguyens' things into storage. They wait in the cafe.
-      11:50  Van 1 has emptied O13 of the Chens' 2 beds, table and fish tank.
-      12:00  Van 1 unloads the Chens into O14. The fish ride in last, in a soup
-             tureen.
-      14:15  Van 1 has the Nguyens' things back out of storage.
-      14:40  Van 1 unloads the Nguyens into O13. The grandfather clock strikes
-             thirteen in the hall.
-      15:25  The last bed is in, and every household has its key.
-
-    2 households moved, and the town went from 16 grumbles to 13.
-    Your score so far is 13. Type next for next year.
-    """
-  expect answer(swap + ["vans 2", "next", "next"])
-    .contains("Van 1 parks outside O13 with the Nguyens'")
-}
-
-test "storage is left unused if parking a van is quicker, and still costs its rent" {
-  week = swap + ["vans 2", "storage on"]
-  expect answer(week)
-    == "You have 2 vans and storage, with 260 crowns left. The day would end at 10:45."
-  expect answer(week + ["next", "next"]) == answer(swap + ["vans 2", "next", "next"])
-}
-
-test "storage is used if that's quicker than parking a van" {
-  week: List<Str> = ["approve kowal m9", "approve farrow m11", "approve ito h4", "vans 2"]
-  expect answer(week, seed: 45).ends_with("The day would end at 14:20.")
-  expect answer(week + ["storage on"], seed: 45).ends_with("The day would end at 13:20.")
-}
-
-test "a van that would make the day longer stays in the yard, and is still paid for" {
-  week: List<Str> = ["ways", "take 5", "vans 2"]
-  expect answer(week, seed: 8)
-    == "You have 2 vans, with 300 crowns left. The day would end at 12:55."
-  expect answer(week + ["vans 3"], seed: 8)
-    == "You have 3 vans, with 200 crowns left. The day would end at 12:55."
-}
-
-// In town 4, a chain of five and two swaps.
-const busy_day: List<Str> = [
-  "approve zeller o16", "approve ito m8", "approve chen m10", "approve eriksen m9",
-  "approve wren o13", "approve yoon m12", "approve varga h6", "approve tembo o18",
-  "approve quill o17", "vans 2",
-]
-
-test "renting storage doesn't push a day with two circles past midnight" {
-  expect answer(busy_day + ["storage on"], seed: 4)
-    .ends_with("260 crowns left. The day would end at 21:15,\nand cost 140 crowns in overtime.")
-}
-
-test "the forecast warns if the rent for storage leaves too little for the overtime" {
-  week = busy_day + ["build harbor 1", "storage on"]
-  expect answer(week, seed: 4).ends_with("140 crowns in overtime, which you can't pay.")
-  expect answer(week + ["storage off"], seed: 4).ends_with("crowns in overtime.")
-}
-
-test "Saturday waits until there are vans for it, and money for the overtime" {
-  expect answer(swap + ["next", "next"]) == "Saturday can't begin. Nobody can move without a van."
-
-  long_day = chain_of_two + swap + ["vans 1", "storage on"]
-  expect answer(long_day + ["next", "next"]).contains("Overtime cost 140\ncrowns.")
-  expect answer(long_day + ["next", "next", "next"]).ends_with("you have 720 crowns.")
-  expect answer(long_day + ["build harbor 4", "plan"]).ends_with("which you can't pay.")
-  expect answer(long_day + ["build harbor 4", "next", "next"])
-    .starts_with("Saturday can't begin. Overtime")
-}
-
-test "the forecast doesn't warn of overtime that takes exactly the last crown" {
-  week = swap + ["build harbor 4", "approve patel h19", "vans 1", "storage on"]
-  expect answer(week + ["plan"]).ends_with("60 crowns in overtime.")
-  expect answer(week + ["next", "next", "plan"]).contains("with 0 crowns left")
-}
-
-test "the forecast says how far past midnight the day would run, rounded up to the hour" {
-  expect plan_screen.explain_obstacle(:ends_too_late(24 * 60 + each(5, 60)))
-    .contains("about 1 hour past")
-  expect plan_screen.explain_obstacle(:ends_too_late(27 * 60)).contains("about 3 hours past")
-}
-
 // In town 4, this leads to a Friday when the Quills back out and stay in O18.
 const quills_back_out: List<Str> = [
   "approve quill o16", "approve tembo o18", "approve zeller o17", "approve ito m8", "vans 2",

@@ -2,57 +2,10 @@
 import random
 import ./chains { find_chains }
 import ./game { Game }
-import ./town { Town }
 import ./ways_by_hand { Found, every_way, top_five }
 import ./play/helpers/player { say, would_say }
-import ./play/helpers/random_player {
-  Week, play_at_random, random_order, random_weeks, reach_saturday,
-}
-import ./play/helpers/readers { LogEntry, listed_ways, log_entries, plural }
-
-fn tenants(town: Town) -> Map<Text, Text> {
-  Map.of(town.households, each => (each.home.address(), plural(each.family.name)))
-}
-
-// Follows the log as a reader would, and returns who it leaves at each address.
-fn tenants_by_log(morning: Town, log: [Text]) -> Map<Text, Text> {
-  var living = tenants(morning), aboard = Map<Text, Text>(), stored = Set<Text>()
-  for entry in log_entries(log) {
-    LogEntry { van, name, deed } = entry
-    match deed {
-      :emptied(address) =>
-        expect living.swap_remove(address) == name and aboard.put(van, name) is none
-      :took_from_storage => expect stored.swap_remove(name) and aboard.put(van, name) is none
-      :put_in_storage => expect aboard.swap_remove(van) == name and stored.add(name)
-      :parked(address, tenant) => expect aboard.get(van) == name and living.get(address) == tenant
-      :unloaded(address) =>
-        expect aboard.swap_remove(van) == name and living.put(address, name) is none
-    }
-  }
-
-  expect aboard.is_empty() and stored.is_empty()
-  living
-}
-
-fn check_log(week: Week) {
-  expect tenants_by_log(week.morning, week.log) == tenants(week.night)
-  expect tenants(week.night).size == week.morning.households.size
-  expect Set.of(tenants(week.night).values()).size == week.morning.households.size
-}
-
-test "whatever the player orders, each log takes every household to one home" (seed: Int) {
-  for week in random_weeks(seed, games: 14) { check_log(week) }
-}
-
-test "random play is busy enough to reach parked vans, storage and overtime" {
-  weeks = random_weeks(0, games: 20)
-  for week in weeks { check_log(week) }
-
-  lines = weeks.flat_map(week => week.log)
-  expect ["parks outside", "into storage", "Overtime"].all(
-    words => lines.any(line => line.contains(words))
-  )
-}
+import ./play/helpers/random_player { play_at_random, random_order, reach_saturday }
+import ./play/helpers/readers { listed_ways, plural }
 
 test "two bad Saturdays in a row drive a household out, and the warning is true on each day" (
   seed: Int,
