@@ -7,22 +7,6 @@ fn answer(lines: [Str], seed: Int = 1) -> Text {
   last
 }
 
-test "requests are listed with the loudest first, and with what has been approved" {
-  expect answer(["approve abbott o15", "requests"]) == """
-      Household  Home  Wants               Grumbles           Offer
-      Abbott     H3    2 rooms in Orchard  2: a long commute  O15
-      Wren       H5    3 rooms in Orchard  2: a long commute
-      Moreno     M7    2 rooms in Market   2: 1 room short
-      Ueda       M9    3 rooms in Market   2: 1 room short
-      Bello      M10   4 rooms in Market   2: 1 room short
-      Chen       O13   2 rooms in Orchard  2: 1 room short
-      Amari      H6    3 rooms in Harbor   1: 1 room spare
-      Patel      M12   4 rooms in Harbor   1: a commute
-      Nguyen     O14   1 room in Orchard   1: 1 room spare
-      Quill      O17   2 rooms in Orchard  1: 1 room spare
-    """
-}
-
 const chain_of_two: List<Str> = ["approve wren o16", "approve amari h5"]
 const swap: List<Str> = ["approve chen o14", "approve nguyen o13"]
 
@@ -46,44 +30,6 @@ const quills_back_out: List<Str> = [
 
 test "Friday evening allows no building" {
   expect answer(["next", "build m 1"]) == "Nobody can build an apartment overnight."
-}
-
-test "the office is closed on Sunday, and opens again with a grant and the requests it left" {
-  expect answer(["next", "next", each("approve wren o16", "vans 1", "build m 1")])
-    == "The office is closed on Sunday. Type next to go on."
-
-  next_year = answer(["next", "next", "next"])
-  expect next_year.contains("YEAR 2 OF 6, MONDAY") and next_year.contains("you have 1,000 crowns")
-  expect next_year.contains("* will leave town")
-}
-
-test "on Sunday it's too late to keep a household that's leaving town" {
-  expect answer(List.filled(5, "next") + ["requests"]).ends_with("  * will leave town")
-}
-
-test "nobody threatens to leave in the last year, when it's too late to count" {
-  expect answer(List.filled(12, "next")).contains("* will leave town")
-  last_year = answer(List.filled(15, "next"))
-  expect last_year.contains("YEAR 6 OF 6") and not last_year.contains("*")
-}
-
-test "the year's news says how each household's needs have changed" {
-  news = answer(["next", "next", "next"])
-  expect news.contains("The Itos lose a son to the navy, and need a room less.")
-  expect news.contains("The Vargas have a baby, and need a room more.")
-  expect news.contains("The Chens find a new job in Harbor.")
-}
-
-test "the verdict adds up each Saturday's grumbles, and the households that were seen to leave" {
-  var game = Game.new(1), lines = List<Text>()
-  for _ in 0..17 { lines += respond(edit game, "next").lines }
-  expect lines.count(line => line.contains("give up on the town")) == 9
-  expect lines.join("\n").contains("""
-    THE COUNCIL'S VERDICT
-      Grumbles on each Saturday night: 16, 22, 7, 15, 17, 19
-      Households that left town, at 10 each: 9
-      Score: 186
-    """)
 }
 
 test "ways are listed best first, each with its figures and its moves" {

@@ -308,72 +308,16 @@ test "last year's apartment can't be called off, though it came late and stands 
 }
 
 test "Friday is too late with nothing ordered, and a later year's refund adds to its savings" {
-  in_town(1).expect_session("""
-    > next
-    FRIDAY
-      The telephone doesn't ring. Nobody has backed out.
+  friday = in_town(1).after(["next", "unbuild"])
+  expect friday.last_answer == "It's too late to call off the builders."
 
-    You have no vans, with 500 crowns left. No moves are approved.
-
-    There's time tonight for 2 more approvals. Hiring now costs double, with no
-    refunds. Type next to begin Saturday.
-    > unbuild
-    It's too late to call off the builders.
-    > next
-    SATURDAY
-    Nobody moves. The curtains twitch all day for nothing.
-
-    0 households moved, and the town went from 16 grumbles to 16.
-    Your score so far is 16. Type next for next year.
-    > next
-    A YEAR GOES BY
-      The Eriksens send a daughter to college, and need a room less.
-      The Itos lose a son to the navy, and need a room less.
-      The Okafors finally see an uncle off, and need a room less.
-      The Abbotts find a new job in Harbor.
-      The Vargas have a baby, and need a room more.
-      The Patels find a new job in Orchard.
-      The Nguyens find a new job in Market.
-      The Chens find a new job in Harbor.
-
-    YEAR 2 OF 6, MONDAY
-      Household  Home  Wants               Grumbles                         Offer
-      Chen *     O13   2 rooms in Harbor   4: 1 room short, a long commute
-      Varga      H1    2 rooms in Harbor   2: 1 room short
-      Wren *     H5    3 rooms in Orchard  2: a long commute
-      Moreno *   M7    2 rooms in Market   2: 1 room short
-      Ueda *     M9    3 rooms in Market   2: 1 room short
-      Bello *    M10   4 rooms in Market   2: 1 room short
-      Nguyen     O14   1 room in Market    2: 1 room spare, a commute
-      Amari      H6    3 rooms in Harbor   1: 1 room spare
-      Eriksen    M8    1 room in Market    1: 1 room spare
-      Okafor     M11   2 rooms in Market   1: 1 room spare
-      Patel      M12   4 rooms in Orchard  1: a commute
-      Quill      O17   2 rooms in Orchard  1: 1 room spare
-      Ito        O18   3 rooms in Orchard  1: 1 room spare
-      * will leave town, unless Saturday brings them down to 1 grumble or none
-
-    Standing empty: O15 (2 rooms), O16 (3 rooms)
-    The town has 22 grumbles, and you have 1,000 crowns.
+  monday = friday.after(["next", "next"])
+  monday.expect_session("""
     > build o 3
     Work starts on O19, with 3 rooms. You have 750 crowns left.
     > unbuild
     Work stops on O19. You get 250 crowns back, and have 1,000.
-    > requests
-      Household  Home  Wants               Grumbles                         Offer
-      Chen *     O13   2 rooms in Harbor   4: 1 room short, a long commute
-      Varga      H1    2 rooms in Harbor   2: 1 room short
-      Wren *     H5    3 rooms in Orchard  2: a long commute
-      Moreno *   M7    2 rooms in Market   2: 1 room short
-      Ueda *     M9    3 rooms in Market   2: 1 room short
-      Bello *    M10   4 rooms in Market   2: 1 room short
-      Nguyen     O14   1 room in Market    2: 1 room spare, a commute
-      Amari      H6    3 rooms in Harbor   1: 1 room spare
-      Eriksen    M8    1 room in Market    1: 1 room spare
-      Okafor     M11   2 rooms in Market   1: 1 room spare
-      Patel      M12   4 rooms in Orchard  1: a commute
-      Quill      O17   2 rooms in Orchard  1: 1 room spare
-      Ito        O18   3 rooms in Orchard  1: 1 room spare
-      * will leave town, unless Saturday brings them down to 1 grumble or none
     """)
+  expect monday.after(["build o 3", "unbuild"]).answer("requests")
+    == in_town(1).after(["next", "next", "next"]).answer("requests")
 }

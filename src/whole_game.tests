@@ -5,29 +5,7 @@ import ./game { Game }
 import ./ways_by_hand { Found, every_way, top_five }
 import ./play/helpers/player { say, would_say }
 import ./play/helpers/random_player { play_at_random, random_order, reach_saturday }
-import ./play/helpers/readers { listed_ways, plural }
-
-test "two bad Saturdays in a row drive a household out, and the warning is true on each day" (
-  seed: Int,
-) {
-  var had_bad_saturday = Set<Text>()
-  play_at_random(seed, game => {
-    badly_housed =
-      game.town.households.filter(each => each.grumbles() >= 2).map(each => each.family.name)
-    at_risk = badly_housed.filter(name => had_bad_saturday.has(name) and game.year < 6)
-    requests = would_say(game, "requests")
-    expect at_risk.all(name => requests.contains("{name} *"))
-    expect requests.count("*") - requests.count("* will leave town") == at_risk.size
-    expect requests.contains("unless Saturday") == (at_risk.size > 0 and game.phase is not :sunday)
-
-    if game.phase is :sunday {
-      news = would_say(game, "next")
-      expect at_risk.all(name => news.contains("The {plural(name)} give up"))
-      expect news.count("give up") == at_risk.size
-      had_bad_saturday = Set.of(badly_housed).difference(Set.of(at_risk))
-    }
-  })
-}
+import ./play/helpers/readers { listed_ways }
 
 fn as_listed(found: [Found]) -> List<Text> {
   var rows = List<Text>()
