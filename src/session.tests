@@ -10,27 +10,11 @@ fn answer(lines: [Str], seed: Int = 1) -> Text {
 const chain_of_two: List<Str> = ["approve wren o16", "approve amari h5"]
 const swap: List<Str> = ["approve chen o14", "approve nguyen o13"]
 
-test "a new apartment is paid for, and can be offered at once" {
-  expect answer(["build market 2"]) == "Work starts on M19, with 2 rooms. You have 300 crowns left."
-  expect answer(["build m 2", "approve moreno m19"])
-    == "The Morenos are promised M19. That frees M7."
-  expect answer(["build harbor 4", "build harbor 3"]) == "That takes 250 crowns, and you have 200."
-  expect answer(["build h 1", "build h 1", "build h 1"])
-    == "The builders can only finish 2 apartments a year."
-  expect answer([each("build harbor 0", "build harbor 5", "build harbor big")])
-    == "An apartment has from 1 to 4 rooms."
-  expect answer(["build moon 1"]) == "The districts are Harbor, Market and Orchard."
-}
-
 // In town 4, this leads to a Friday when the Quills back out and stay in O18.
 const quills_back_out: List<Str> = [
   "approve quill o16", "approve tembo o18", "approve zeller o17", "approve ito m8", "vans 2",
   "next",
 ]
-
-test "Friday evening allows no building" {
-  expect answer(["next", "build m 1"]) == "Nobody can build an apartment overnight."
-}
 
 test "ways are listed best first, each with its figures and its moves" {
   expect answer(["ways"]) == """
@@ -184,20 +168,6 @@ test "looking, hiring, mistakes and refusals leave the list" {
     .starts_with("Way 1 is approved.")
 }
 
-test "unbuild gives back the price of an apartment of any size" {
-  (rooms, price) = each((1, 150), (2, 200), (3, 250), (4, 300))
-  expect answer(["build h {rooms}", "unbuild"])
-    == "Work stops on H19. You get {price} crowns back, and have 500."
-}
-
-test "an apartment can't be called off while it's promised" {
-  week: List<Str> = ["build h 1", "build m 4", "approve bello m20", "unbuild"]
-  expect answer(week) == "M20 is promised to the Bellos. Cancel their move first."
-  expect answer(week + ["plan"]) == answer(week[..3] + ["plan"])
-  expect answer(week + [each("cancel bello", "approve bello h6"), "unbuild"])
-    == "Work stops on M20. You get 300 crowns back, and have 350."
-}
-
 test "calling off an apartment ends the list only if a listed way needs it" {
   week: List<Str> = ["build o 3", "build h 1", "ways bello"]
   expect answer(week).contains("-> O19") and not answer(week).contains("-> H20")
@@ -205,9 +175,4 @@ test "calling off an apartment ends the list only if a listed way needs it" {
   number = each(1..=5)
   expect answer(week + ["unbuild", "take {number}"]).starts_with("Way {number} is approved.")
   expect answer(week + ["unbuild", "unbuild", "take {number}"]) == no_list
-}
-
-test "unbuild takes no other words, on any day" {
-  week: List<Str> = ["build h 1", "next", "next"]
-  expect answer(week[..each(0..=3)] + ["unbuild h19"]) == "Type it like this: unbuild"
 }

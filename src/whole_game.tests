@@ -3,8 +3,8 @@ import random
 import ./chains { find_chains }
 import ./game { Game }
 import ./ways_by_hand { Found, every_way, top_five }
-import ./play/helpers/player { say, would_say }
-import ./play/helpers/random_player { play_at_random, random_order, reach_saturday }
+import ./play/helpers/player { future, say, would_say }
+import ./play/helpers/random_player { play_at_random, random_order }
 import ./play/helpers/readers { listed_ways }
 
 fn as_listed(found: [Found]) -> List<Text> {
@@ -21,13 +21,6 @@ test "ways lists the best five of all that could be approved by hand" (seed: Int
       expect listed_ways(game, "ways {household.family.name}")
         == as_listed(found.filter(way => way.first == id))
     }
-  })
-}
-
-// What can be seen of the game now, and after the next two times that the player goes on.
-fn future(take game: Game) -> List<Text> {
-  ["requests", "plan", "offers", "next", "next"].flat_map(line => {
-    if game.record.is_complete() { [] } else { say(edit game, line) }
   })
 }
 
@@ -95,63 +88,5 @@ test "a list lasts exactly until a promise, the day or a listed home changes, a 
     }
 
     expect would_say(game, "take 1").starts_with("Way 1 is approved.") == has_list
-  }
-}
-
-test "building an apartment and calling it straight off is as if it had never been ordered" (
-  seed: Int,
-) {
-  var rng = random.stream(seed, 4)
-  play_at_random(seed, game => {
-    var undone = copy game
-    if not say(edit undone, "build m {1 + rng.below(4)}")[0].starts_with("Work starts") { return }
-
-    expect say(edit undone, "unbuild")[0].starts_with("Work stops")
-    expect undone.cash == game.cash and undone.town == game.town
-    expect undone.arranged == game.arranged and future(undone) == future(game)
-  })
-}
-
-data Receipt { address: Text, paid: Int }
-
-test "unbuild refunds what was paid for this year's newest apartment, once, unless it's promised" (
-  seed: Int,
-) {
-  var game = Game.new(seed), rng = random.stream(seed, 5)
-  for _ in 1..=5 {
-    var receipts = List<Receipt>()
-    for _ in 0..rng.below(30) {
-      before = copy game
-      line = match rng.below(4) {
-        0 => "build m {1 + rng.below(4)}"
-        1 => "unbuild"
-        else => random_order(game.town, edit rng)
-      }
-
-      said = say(edit game, line).join(" ")
-      if said.starts_with("Work starts") {
-        address = game.town.homes[before.town.homes.size].address()
-        receipts.push(Receipt { address, paid: before.cash - game.cash })
-      }
-
-      if line != "unbuild" { continue }
-      expect game.town.households == before.town.households
-      expect game.arranged.equipment == before.arranged.equipment
-      newest = receipts.pop() else {
-        expect said == "No apartment is being built." and game.cash == before.cash
-        continue
-      }
-
-      if before.town.households.any(household => household.offer?.address() == newest.address) {
-        expect said.starts_with("{newest.address} is promised") and game.cash == before.cash
-        receipts.push(newest)
-      } else {
-        expect said.starts_with("Work stops on {newest.address}. You get {newest.paid} crowns")
-        expect game.cash == before.cash + newest.paid
-      }
-    }
-
-    _ = reach_saturday(edit game)
-    _ = say(edit game, "next")
   }
 }

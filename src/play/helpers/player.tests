@@ -13,6 +13,13 @@ pub fn say(edit game: Game, order: Str) -> List<Text> {
 pub fn would_print(take game: Game, order: Str) -> List<Text> { say(edit game, order) }
 pub fn would_say(game: Game, order: Str) -> Text { would_print(game, order).join(" ") }
 
+// What can be seen of the game now, and after the next two times that the player goes on.
+pub fn future(take game: Game) -> List<Text> {
+  ["requests", "plan", "offers", "next", "next"].flat_map(order => {
+    if game.record.is_complete() { [] } else { say(edit game, order) }
+  })
+}
+
 // A moment in a scripted game. Playing on from a scene leaves it as it was.
 pub type Scene { game: Game, pub readonly last_answer: Text = "" }
 
