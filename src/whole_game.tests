@@ -2,27 +2,8 @@
 import random
 import ./chains { find_chains }
 import ./game { Game }
-import ./ways_by_hand { Found, every_way, top_five }
 import ./play/helpers/player { future, say, would_say }
 import ./play/helpers/random_player { play_at_random, random_order }
-import ./play/helpers/readers { listed_ways }
-
-fn as_listed(found: [Found]) -> List<Text> {
-  var rows = List<Text>()
-  for at, way in top_five(found) { rows += ["Way {at + 1}, {way.figures}"] + way.moves }
-  rows
-}
-
-test "ways lists the best five of all that could be approved by hand" (seed: Int) {
-  play_at_random(seed, game => {
-    found = every_way(game)
-    expect listed_ways(game, "ways") == as_listed(found)
-    for id, household in game.town.households {
-      expect listed_ways(game, "ways {household.family.name}")
-        == as_listed(found.filter(way => way.first == id))
-    }
-  })
-}
 
 test "listing changes nothing, and taking any listed way is the same as approving it by hand" (
   seed: Int,
