@@ -1,7 +1,7 @@
 // Takes the game on to its next day, and reports what happened.
 import ./day_screen
 import ./fallout { Reconsidered }
-import ./game { Game, friday_calls }
+import ./game { Game, friday_approvals }
 import ./plan_screen
 import ./score { Record, departure_penalty, years_in_office }
 import ./screens
@@ -47,7 +47,7 @@ fn friday(edit game: Game) -> Lines {
   lines += plan_screen.plan(game)
   lines.push("")
   lines + paragraph(
-    "There's time tonight for {friday_calls} more approvals. Hiring now costs double, with no"
+    "There's time tonight for {friday_approvals} more approvals. Hiring now costs double, with no"
       + " refunds. Type next to begin Saturday."
   )
 }
@@ -129,14 +129,14 @@ fn describe_news(news: News, turn: Size) -> Text {
   }
 }
 
-const ways_to_grow: List<Text> = [
+const reasons_to_grow: List<Text> = [
   "have a baby",
   "take in a grandmother",
   "have a wedding",
   "get a cousin who came for a weekend",
 ]
 
-const ways_to_shrink: List<Text> = [
+const reasons_to_shrink: List<Text> = [
   "send a daughter to college",
   "lose a son to the navy",
   "finally see an uncle off",
@@ -144,8 +144,8 @@ const ways_to_shrink: List<Text> = [
 
 fn describe_life_event(event: LifeEvent, turn: Size) -> Text {
   match event {
-    :grew => "{ways_to_grow[turn % ways_to_grow.size]}, and need a room more"
-    :shrank => "{ways_to_shrink[turn % ways_to_shrink.size]}, and need a room less"
+    :grew => "{reasons_to_grow[turn % reasons_to_grow.size]}, and need a room more"
+    :shrank => "{reasons_to_shrink[turn % reasons_to_shrink.size]}, and need a room less"
     :new_job(district) => "find a new job in {district.title}"
   }
 }

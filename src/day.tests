@@ -134,7 +134,7 @@ test "every plan for five households is carried out, or refused for a reason" {
 }
 
 // The day as it would go if every circle went through storage, or none did.
-fn day_by_one_way(town: Town, vans: VanCount, uses_storage: Bool) -> Street {
+fn day_using(town: Town, vans: VanCount, uses_storage: Bool) -> Street {
   var street = Street.new(town, day_start)
   work_until_done(town, edit street, list_jobs(town, find_chains(town), uses_storage), vans)
   street
@@ -142,7 +142,7 @@ fn day_by_one_way(town: Town, vans: VanCount, uses_storage: Bool) -> Street {
 
 data Timetable { vans: VanCount, uses_storage: Bool, street: Street }
 
-// Every way to do the moves with some or all of the equipment.
+// Every timetable that does the moves with some or all of the equipment.
 fn every_timetable(town: Town, equipment: Equipment) -> List<Timetable> {
   has_to_wait = find_chains(town).any(chain => chain.kind is :circle)
   var timetables = List<Timetable>()
@@ -150,7 +150,7 @@ fn every_timetable(town: Town, equipment: Equipment) -> List<Timetable> {
     for uses_storage in [false, true] {
       is_possible = if uses_storage { equipment.has_storage } else { vans > 1 or not has_to_wait }
       if is_possible {
-        street = day_by_one_way(town, vans, uses_storage)
+        street = day_using(town, vans, uses_storage)
         timetables.push(Timetable { vans, uses_storage, street })
       }
     }
@@ -159,7 +159,7 @@ fn every_timetable(town: Town, equipment: Equipment) -> List<Timetable> {
   timetables
 }
 
-test "the crews take the quickest way, and on a tie the most vans and then storage" {
+test "the crews take the quickest timetable, and on a tie the most vans and then storage" {
   has_storage = each(false, true)
   var storage_ties = 0, van_ties = 0, days_with_fewer_vans = 0
   for_every_plan(5, town => {
@@ -167,13 +167,14 @@ test "the crews take the quickest way, and on a tie the most vans and then stora
     for vans in 2..=max_vans {
       equipment = Equipment { vans, has_storage }
       ranked = every_timetable(town, equipment)
-        .sorted_by(way => (way.street.now, -way.vans, not way.uses_storage))
+        .sorted_by(each => (each.street.now, -each.vans, not each.uses_storage))
       best = ranked[0]
       expect play_out(town, equipment) == best.street
 
-      ties = ranked.filter(way => way.street.now == best.street.now and way.street != best.street)
-      storage_ties += ties.count(way => way.vans == best.vans)
-      van_ties += ties.count(way => way.vans < best.vans)
+      ties =
+        ranked.filter(each => each.street.now == best.street.now and each.street != best.street)
+      storage_ties += ties.count(each => each.vans == best.vans)
+      van_ties += ties.count(each => each.vans < best.vans)
       if best.vans < vans { days_with_fewer_vans += 1 }
     }
   })

@@ -59,7 +59,8 @@ test "outcomes come in the order that each household was last reconsidered" (ids
   expect last_turns.is_sorted()
 }
 
-// Follows the homes ahead of a household, until one is empty, or kept, or they come full circle.
+// Follows the homes ahead of a household, until one is empty, or its tenant has no move, or they
+// come full circle.
 fn can_move(town: Town, id: HouseholdId) -> Bool {
   var at = id
   for _ in town.households {

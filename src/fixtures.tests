@@ -27,7 +27,7 @@ pub fn town_with(offers: [Size]) -> Town {
   town
 }
 
-// Visits a town for every way of promising the homes to this many households.
+// Visits a town for every set of promises that this many households could have.
 pub fn for_every_plan<E>(households: Size, visit: fn(Town) fails E) {
   homes = households + 2
   for code in 0..homes.pow(households) {

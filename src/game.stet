@@ -15,7 +15,7 @@ import ./way_rules { Desk, are_approved, desk_of }
 import ./ways { Way }
 
 pub const builds_per_year = 2
-pub const friday_calls = 2
+pub const friday_approvals = 2
 
 pub type Phase = monday | friday | sunday
 
@@ -26,7 +26,7 @@ pub data Arrangements {
   paid_for: Equipment = Equipment {},
   new_homes: List<Home> = [],
   backed_out: List<HouseholdId> = [],
-  calls_left: Size = friday_calls,
+  approvals_left: Size = friday_approvals,
 }
 
 pub type Game {
@@ -79,7 +79,7 @@ pub type Game {
   // Nothing that was hired, built or used up for one moving day counts toward the next.
   claim if @phase is :sunday { @arranged == Arrangements {} }
   claim if @phase is :monday {
-    @arranged.backed_out.is_empty() and @arranged.calls_left == friday_calls
+    @arranged.backed_out.is_empty() and @arranged.approvals_left == friday_approvals
   }
   // The list only has ways that can be taken as things now stand.
   claim every way in @listed {
@@ -105,8 +105,8 @@ pub type Refusal =
   | apartment_promised(HouseholdId, Home)
   | backed_out(HouseholdId)
   | already_promised(HouseholdId, Home)
-  | home_kept(by: HouseholdId)
-  | no_calls_left
+  | tenant_staying(HouseholdId)
+  | no_approvals_left
   | no_list
   | no_such_way
   | cannot_begin(Obstacle)
@@ -127,12 +127,12 @@ pub spec fn Game.desk(self) -> Desk { desk_of(plan_of(@town), @phase, @arranged)
 pub fn Game.has_backed_out(self, id: HouseholdId) -> Bool { @arranged.backed_out.has(id) }
 
 // The home's tenant, if it has backed out, so that the home can't come free this year.
-pub fn Game.keeper(self, home: Home) -> HouseholdId? {
+pub fn Game.staying_tenant(self, home: Home) -> HouseholdId? {
   id = try @town.tenant(home)
   if @has_backed_out(id) { id } else { none }
 }
 
-pub fn Game.is_kept(self, home: Home) -> Bool { @keeper(home) is not none }
+pub fn Game.has_staying_tenant(self, home: Home) -> Bool { @staying_tenant(home) is not none }
 
 // Nobody leaves after the last year, since the game is over by then.
 pub fn Game.might_leave(self, household: Household) -> Bool {
@@ -142,7 +142,7 @@ pub fn Game.might_leave(self, household: Household) -> Bool {
 // Why no new promise at all can be made just now, if that's so.
 pub fn Game.why_nothing_can_be_approved(self) -> Refusal? {
   if @phase is :sunday { return :office_closed }
-  if @arranged.calls_left == 0 { :no_calls_left } else { none }
+  if @arranged.approvals_left == 0 { :no_approvals_left } else { none }
 }
 
 pub fn Game.approve(edit self, id: HouseholdId, home: Home) {
@@ -153,17 +153,19 @@ pub fn Game.approve(edit self, id: HouseholdId, home: Home) {
 
   // On Friday, each new promise takes one of the evening's approvals.
   spec is_new = (old @town.households)[id].offer != home
-  spec is_kept = any stayer in (old @arranged).backed_out {
+  spec has_staying_tenant = any stayer in (old @arranged).backed_out {
     (old @town.households)[stayer].home == home
   }
 
   claim if @phase is :friday and not @arranged.backed_out.has(id) and is_new {
     succeeds
-      == (old @arranged.calls_left > 0 and not is_kept and (old @town).objection(id, home) is none)
+      == (old @arranged.approvals_left > 0
+        and not has_staying_tenant
+        and (old @town).objection(id, home) is none)
   }
 
   claim if succeeds and @phase is :friday and is_new {
-    @arranged == Arrangements { ..old @arranged, calls_left: old @arranged.calls_left - 1 }
+    @arranged == Arrangements { ..old @arranged, approvals_left: old @arranged.approvals_left - 1 }
   } else {
     @arranged == old @arranged
   }
@@ -171,12 +173,12 @@ pub fn Game.approve(edit self, id: HouseholdId, home: Home) {
   if @phase is :sunday { fail Refusal.office_closed }
   if @has_backed_out(id) { fail Refusal.backed_out(id) }
   if @town.households[id].offer == home { return }
-  if @arranged.calls_left == 0 { fail Refusal.no_calls_left }
-  if @keeper(home) is some(tenant) { fail Refusal.home_kept(tenant) }
+  if @arranged.approvals_left == 0 { fail Refusal.no_approvals_left }
+  if @staying_tenant(home) is some(tenant) { fail Refusal.tenant_staying(tenant) }
 
   // allow(slow-guard): The check only visits a few dozen homes.
   @town.approve(id, home) catch objection { fail Refusal.bad_offer(id, home, objection) }
-  if @phase is :friday { @arranged.calls_left -= 1 }
+  if @phase is :friday { @arranged.approvals_left -= 1 }
   @listed.clear()
 }
 
@@ -226,12 +228,13 @@ pub fn Game.take_way(edit self, number: Int) {
 
   // It makes just the promises that approving its moves would, at the same cost in approvals.
   claim if (old @listed).get(number - 1) is some(way) {
-    calls_left = old @arranged.calls_left - if @phase is :friday { way.moves.size } else { 0 }
+    approvals_left = old @arranged.approvals_left
+      - if @phase is :friday { way.moves.size } else { 0 }
     are_approved(way.moves, plan_of(old @town), plan_of(@town))
-      and @arranged.calls_left == calls_left
+      and @arranged.approvals_left == approvals_left
   }
 
-  claim @arranged == Arrangements { ..old @arranged, calls_left: @arranged.calls_left }
+  claim @arranged == Arrangements { ..old @arranged, approvals_left: @arranged.approvals_left }
   claim identical(self, Game { ..old self, town: @town, arranged: @arranged, listed: @listed })
 
   // No earlier promise changes.
@@ -251,9 +254,10 @@ pub fn Game.take_way(edit self, number: Int) {
   moves = copy @listed[number - 1].moves
   for at, move in moves {
     invariant are_approved(moves[..at], plan_of(old @town), plan_of(@town))
-    invariant @arranged == Arrangements { ..old @arranged, calls_left: @arranged.calls_left }
-    invariant @arranged.calls_left
-      == old @arranged.calls_left - if @phase is :friday { at } else { 0 }
+    invariant @arranged
+      == Arrangements { ..old @arranged, approvals_left: @arranged.approvals_left }
+    invariant @arranged.approvals_left
+      == old @arranged.approvals_left - if @phase is :friday { at } else { 0 }
 
     @approve(move.household, move.home)
   }

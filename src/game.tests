@@ -101,7 +101,7 @@ test "each year allows two more apartments, and two more approvals on Friday" {
     expect game.begin_friday().setbacks.is_empty()
     game.approve(0, first)
     game.approve(0, second)
-    expect game.approve(0, first) fails :no_calls_left
+    expect game.approve(0, first) fails :no_approvals_left
 
     _ = game.cancel(0)
     _ = game.hold_moving_day()

@@ -79,7 +79,7 @@ pub spec fn is_workable(town: Town, jobs: [Job], vans: Int) -> Bool {
     and (vans >= 2 or parks_no_van(jobs))
 }
 
-// Each job is all or half of a mover's way from its old home to its new one. A household only has
+// Each job is all or half of a mover's trip from its old home to its new one. A household only has
 // two jobs if the first goes to storage and the second comes from there.
 pub spec fn are_routes(town: Town, jobs: [Job]) -> Bool {
   every job in jobs { is_on_route(town, job) } and every later, second in jobs {

@@ -92,18 +92,22 @@ pub fn requests(game: Game) -> Lines {
 }
 
 fn describe_offer(game: Game, household: Household) -> Text {
-  if game.is_kept(household.home) { "staying" } else { household.offer?.address() else "" }
+  if game.has_staying_tenant(household.home) {
+    "staying"
+  } else {
+    household.offer?.address() else ""
+  }
 }
 
 data Offer { id: HouseholdId, home: Home, gain: Int }
 
-// Every offer that a household would accept, of a finished home that isn't promised or kept, with
-// the most helpful first.
+// Every offer that a household would accept, of a finished home that isn't promised and has no
+// tenant who's staying. The most helpful come first.
 fn open_offers(game: Game) -> List<Offer> {
   town = game.town
   var offers = List<Offer>()
   for home in town.homes {
-    if game.is_kept(home) { continue }
+    if game.has_staying_tenant(home) { continue }
     for id, household in town.households {
       if game.has_backed_out(id) { continue }
       if household.offer != home and town.objection(id, home) is none {
@@ -179,7 +183,7 @@ pub fn offers_to_household(game: Game, id: HouseholdId) -> Lines {
   }
 
   addresses = out_of_reach.map(home => home.address()).join(", ")
-  reasons = if out_of_reach.any(home => game.is_kept(home)) {
+  reasons = if out_of_reach.any(home => game.has_staying_tenant(home)) {
     "promised, unfinished or kept by a household that's staying"
   } else {
     "promised or unfinished"
@@ -191,7 +195,7 @@ pub fn offers_to_household(game: Game, id: HouseholdId) -> Lines {
 pub fn offers_of_home(game: Game, home: Home) -> Lines {
   town = game.town
   if town.unfinished.has(home) { return ["{home.address()} won't be finished in time."] }
-  if game.keeper(home) is some(id) { return [describe_staying(town, id)] }
+  if game.staying_tenant(home) is some(id) { return [describe_staying(town, id)] }
   if town.next_tenant(home) is some(id) {
     return ["{home.address()} is promised to the {plural_name(town, id)}."]
   }

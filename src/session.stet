@@ -42,11 +42,11 @@ fn obey(edit game: Game, command: Command) -> Lines {
     }
     :take_way(number) => {
       game.take_way(number)
-      paragraph("Way {number} is approved.{approvals_left(game)}") + plan_screen.plan(game)
+      paragraph("Way {number} is approved.{describe_approvals_left(game)}") + plan_screen.plan(game)
     }
     :approve(id, home) => {
       game.approve(id, home)
-      paragraph(confirm_approval(game, id, home) + approvals_left(game))
+      paragraph(confirm_approval(game, id, home) + describe_approvals_left(game))
     }
     :cancel(id) => {
       is_day_longer = game.cancel(id)
@@ -100,9 +100,9 @@ fn confirm_approval(game: Game, id: HouseholdId, home: Home) -> Text {
 }
 
 // A sentence to add on Friday, with the space before it.
-fn approvals_left(game: Game) -> Text {
+fn describe_approvals_left(game: Game) -> Text {
   if game.phase is not :friday { return "" }
-  " You have {game.arranged.calls_left.with_noun("approval")} left."
+  " You have {game.arranged.approvals_left.with_noun("approval")} left."
 }
 
 fn confirm_cancellation(town: Town, id: HouseholdId) -> Text {
@@ -141,8 +141,8 @@ fn explain_refusal(game: Game, refusal: Refusal) -> Text {
     :already_promised(id, home) => {
       "The {plural_name(game.town, id)} are already promised {home.address()}."
     }
-    :home_kept(tenant) => describe_staying(game.town, tenant)
-    :no_calls_left => "It's too late at night to call anyone else."
+    :tenant_staying(tenant) => describe_staying(game.town, tenant)
+    :no_approvals_left => "It's too late at night to call anyone else."
     :no_list => "There's no list to take from. Type ways for one."
     :no_such_way => "The list has no such way."
     :cannot_begin(obstacle) => "Saturday can't begin. {plan_screen.explain_obstacle(obstacle)}"

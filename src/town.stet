@@ -66,7 +66,7 @@ pub fn Town.is_stuck(self, household: Household) -> Bool {
 }
 
 pub fn Town.has_no_stuck_moves(self) -> Bool {
-  // Nobody is promised an unfinished home, or the home of a household that's staying.
+  // Nobody is promised an unfinished home, or the home of a household that has no move.
   claim result == every mover in @households {
     if mover.offer is some(offer) {
       not @unfinished.has(offer)

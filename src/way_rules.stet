@@ -10,7 +10,7 @@ import ./ways { Move, Way }
 pub spec data Desk { plan: Plan, backed_out: List<HouseholdId>, move_limit: Int }
 
 pub spec fn desk_of(plan: Plan, phase: Phase, arranged: Arrangements) -> Desk {
-  move_limit = if phase is :friday { min(4, arranged.calls_left) } else { 4 }
+  move_limit = if phase is :friday { min(4, arranged.approvals_left) } else { 4 }
   Desk { plan, backed_out: arranged.backed_out, move_limit }
 }
 

@@ -34,7 +34,7 @@ pub fn Way.is_circle(self) -> Bool { @wait.vacancy is none }
 
 // The most moves that a way can have just now.
 pub fn move_limit(game: Game) -> Int {
-  if game.phase is :friday { min(max_moves, game.arranged.calls_left) } else { max_moves }
+  if game.phase is :friday { min(max_moves, game.arranged.approvals_left) } else { max_moves }
 }
 
 // The ways of greatest worth, best first. With `first`, only those that begin with that household.
@@ -90,7 +90,7 @@ fn search(game: Game, earlier: [Move], id: HouseholdId, edit found: List<Way>) {
     }
 
     if earlier.is_empty() and town.households[id].gain(home) <= 0 { continue }
-    if town.objection(id, home) is not none or game.is_kept(home) { continue }
+    if town.objection(id, home) is not none or game.has_staying_tenant(home) { continue }
     if earlier.any(move => move.home == home) { continue }
 
     moves = earlier + [Move { household: id, home }]

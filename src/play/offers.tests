@@ -106,7 +106,7 @@ fn homes_of_stayers(game: Game) -> List<Home> {
 
 test "offers say that there are no takers exactly when that's so" (seed: Int) {
   play_at_random(seed, game => {
-    if game.phase is :sunday or game.arranged.calls_left == 0 { return }
+    if game.phase is :sunday or game.arranged.approvals_left == 0 { return }
     town = game.town
     stayed_in = homes_of_stayers(game)
     var wanted = Set<Text>()
@@ -151,7 +151,7 @@ test "whatever offers list can be approved, and when nothing can, they answer as
     for line in forms_of_offers(game.town) {
       if game.phase is :sunday {
         expect would_say(game, line) == "The office is closed on Sunday. Type next to go on."
-      } else if game.arranged.calls_left == 0 {
+      } else if game.arranged.approvals_left == 0 {
         expect would_say(game, line) == "It's too late at night to call anyone else."
       } else {
         for row in listed_offers(game, line) {
