@@ -1,5 +1,6 @@
 // These tests run the real main on a simulated machine.
 import server/scenarios { run_command }
+import ./play/helpers/player { in_town }
 
 fn with_game(scene: fn()) { scenarios.run(main, autostart: false, scene) }
 
@@ -9,6 +10,27 @@ test "a seed always gives the same town, and another seed gives another" with sc
     expect first.exit_code == 0 and first.stdout.contains("(empty)")
     expect run_command("--seed 1", input: "homes\n") == first
     expect run_command("--seed 2", input: "homes\n") != first
+  })
+}
+
+test "the game opens with a welcome, and the first Monday's requests" with scenarios {
+  with_game(() => {
+    expect run_command("--seed 1").stdout.trim_end() == """
+      EVERYBODY MOVES ON SATURDAY (town 1)
+
+      Every lease in town ends on the same Saturday, and you run the housing office
+      for the next 6 years. Nobody can unload until the people before them are out, so
+      one empty home can set a whole chain moving, and one change of heart can stop
+      it.
+
+      Leave as few grumbles as you can. Start with offers, and type help for the rest.
+
+      YEAR 1 OF 6, MONDAY
+      {in_town(1).answer("requests")}
+
+      Standing empty: O15 (2 rooms), O16 (3 rooms)
+      The town has 16 grumbles, and you have 500 crowns.
+      """
   })
 }
 

@@ -1,9 +1,9 @@
 // Which ways are listed, in what order, and with what figures.
-import /src/play/helpers/ways_by_hand { Found, every_way, top_five }
 import ./helpers/player { in_town }
 import ./helpers/random_player { play_at_random }
 import ./helpers/readers { listed_ways }
 import ./helpers/scenes { chain_of_two, nobody_left_to_help, quills_back_out, swap }
+import ./helpers/ways_by_hand { Found, every_way, top_five }
 
 test "ways are listed best first, with their figures and moves, and taking one shows the plan" {
   in_town(1).expect_session("""

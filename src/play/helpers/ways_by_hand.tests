@@ -1,10 +1,10 @@
 // A slow model of `ways`. It tries every move through `approve`, and reads the outcome off the
 // plan. It shares none of the real search, odds or ranking.
 import big { Integer }
-import ../../chains { Chain, find_chains }
-import ../../game { Game }
-import ../../screens
-import ../../town { HouseholdId }
+import /src/chains { Chain, find_chains }
+import /src/game { Game }
+import /src/screens
+import /src/town { HouseholdId }
 
 // `moves` has a "NAME HOME" for each move, and `figures` is the heading from "a chain" on.
 // `worth` is a fraction's numerator, whose denominator is the same for every way in the town.
