@@ -1,9 +1,10 @@
 // What happens to the moves that depend on one that has fallen through.
-import ./homes { Home }
-import ./plans {
-  Plan, are_real_outcomes, is_true_report, keeps_independent_moves, mentions, plan_of,
+import ./fallout_rules {
+  after_changes, are_real_outcomes, is_true_report, keeps_independent_moves, mentions,
   wastes_no_home,
 }
+import ./homes { Home }
+import ./plans { Plan, plan_of }
 import ./town { Household, HouseholdId, Town }
 
 // The household has lost its offer. It either got another home instead, or stays where it is.
@@ -44,7 +45,7 @@ pub fn reconsider(edit town: Town) -> List<Reconsidered> {
     instead = best_free_home(town, id)
     change = Reconsidered { household: id, lost, instead }
     spec before = town
-    proof plans.report_goes_on(changes, change, plan_of(old town), plan_of(town))
+    proof fallout_rules.report_goes_on(changes, change, plan_of(old town), plan_of(town))
     if instead is some(home) {
       // allow(slow-guard): The check only visits a few dozen homes.
       town.approve(id, home) catch _ { panic("nobody objects to the best free home") }
@@ -60,7 +61,7 @@ pub fn reconsider(edit town: Town) -> List<Reconsidered> {
     changes.push(change)
   }
 
-  proof plans.true_report_is_fair(changes, plan_of(old town), plan_of(town))
+  proof fallout_rules.true_report_is_fair(changes, plan_of(old town), plan_of(town))
   changes
 }
 
@@ -98,8 +99,8 @@ pub fn outcomes(changes: [Reconsidered]) -> List<Reconsidered> {
       }
     } by {
       if is_true_report(changes[..at + 1], before, after) {
-        spec middle = before.after_changes(changes[..at])
-        plans.report_without_last(changes[..at], change, before, after)
+        spec middle = after_changes(before, changes[..at])
+        fallout_rules.report_without_last(changes[..at], change, before, after)
         prove are_real_outcomes(so_far, before, middle)
       }
     }

@@ -2,9 +2,10 @@
 import random { Rng }
 import ./day { Equipment, Obstacle }
 import ./fallout { Reconsidered }
+import ./fallout_rules { after_setbacks, is_true_report, keeps_independent_moves, wastes_no_home }
 import ./fleet
 import ./homes { District, Home, Rooms }
-import ./plans { Plan, is_true_report, keeps_independent_moves, plan_of, wastes_no_home }
+import ./plans { Plan, plan_of }
 import ./prices
 import ./score { Record, years_in_office }
 import ./seasons { News }
@@ -389,7 +390,7 @@ pub fn Game.begin_friday(edit self) -> Friday {
   claim @town.has_no_stuck_moves()
 
   // The plan changes by the setbacks that are reported, and then only as reconsidering calls for.
-  spec upset = plan_of(old @town).after_setbacks(result.setbacks)
+  spec upset = after_setbacks(plan_of(old @town), result.setbacks)
   claim is_true_report(result.fallout, upset, plan_of(@town))
   claim keeps_independent_moves(upset, plan_of(@town))
   claim wastes_no_home(upset, plan_of(@town))
@@ -400,7 +401,7 @@ pub fn Game.begin_friday(edit self) -> Friday {
 
   news = setbacks.draw(@town, @arranged.new_homes, edit @rng)
   for at, setback in news {
-    invariant plan_of(@town) == plan_of(old @town).after_setbacks(news[..at])
+    invariant plan_of(@town) == after_setbacks(plan_of(old @town), news[..at])
     invariant every id in @arranged.backed_out {
       @town.households.get(id) is some(stayer) and stayer.offer is none
     }

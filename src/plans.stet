@@ -1,8 +1,6 @@
-// The rules for reconsidering moves, which the claims in fallout.stet and game.stet are stated in.
+// A town's plan, in which the claims about orders, reconsidering and ways say what has changed.
 // None of this runs, and it doesn't use the town's own tests, so that a slip in one of those shows.
-import ./fallout { Reconsidered }
 import ./homes { Home }
-import ./setbacks { Setback }
 import ./town { Household, HouseholdId, Town }
 
 // A town's homes and offers at one moment.
@@ -17,76 +15,6 @@ pub spec fn Plan.with_offer(self, id: HouseholdId, offer: Home?) -> Plan {
   Plan { ..self, households: @households.with_item_at(id, Household { ..household, offer }) }
 }
 
-// The plan once the bad news has come, and before anything is done about it.
-pub spec fn Plan.after_setbacks(self, setbacks: [Setback]) -> Plan {
-  setback = setbacks.last() else return self
-  before = @after_setbacks(setbacks[..setbacks.size - 1])
-  match setback {
-    :backed_out(id, _) => before.with_offer(id, none)
-    :unfinished(home) => Plan { ..before, unfinished: before.unfinished + [home] }
-  }
-}
-
-// The plan as someone would have it who had only read the report.
-pub spec fn Plan.after_changes(self, changes: [Reconsidered]) -> Plan {
-  change = changes.last() else return self
-  @after_changes(changes[..changes.size - 1]).with_offer(change.household, change.instead)
-}
-
-pub spec fn Plan.comes_free(self, home: Home) -> Bool {
-  not @unfinished.has(home)
-    and every tenant in @households { tenant.home != home or tenant.offer is not none }
-}
-
-pub spec fn Plan.is_to_be_had(self, home: Home) -> Bool {
-  @comes_free(home) and every other in @households { other.offer != home }
-}
-
-// Nothing that's to be had would suit the household better than this home.
-pub spec fn Plan.has_nothing_better(self, household: Household, than: Home) -> Bool {
-  every home in @homes {
-    if @is_to_be_had(home) {
-      household.family.grumbles(than) <= household.family.grumbles(home)
-    }
-  }
-}
-
-// The household was promised the home that it lost, which wasn't coming free. It gets the best home
-// that's to be had, and stays only if none is better than its own.
-pub spec fn Plan.calls_for(self, change: Reconsidered) -> Bool {
-  household = @households.get(change.household) else return false
-  household.offer == change.lost
-    and not @comes_free(change.lost)
-    and @has_nothing_better(household, than: change.instead else household.home)
-    and if change.instead is some(home) {
-      @is_to_be_had(home)
-        and household.family.grumbles(home) < household.family.grumbles(household.home)
-    }
-}
-
-// The report has every change and no others, and each was called for when it was made.
-pub spec fn is_true_report(changes: [Reconsidered], before: Plan, after: Plan) -> Bool {
-  after == before.after_changes(changes)
-    and every at, change in changes { before.after_changes(changes[..at]).calls_for(change) }
-}
-
-pub spec fn mentions(changes: [Reconsidered], id: Int) -> Bool {
-  any change in changes { change.household == id }
-}
-
-// Each outcome goes from a household's offer before to its offer after, and nobody else's changed.
-pub spec fn are_real_outcomes(outcomes: [Reconsidered], before: Plan, after: Plan) -> Bool {
-  every outcome in outcomes {
-    before.households.get(outcome.household) is some(was)
-      and was.offer == outcome.lost
-      and after.households.get(outcome.household) is some(now)
-      and now.offer == outcome.instead
-  }
-    and every id: HouseholdId {
-      mentions(outcomes, id) or after.households.get(id) == before.households.get(id)
-    }
-}
-
 // Everyone in the group is moving, to a finished home that's empty or lived in by one of the group.
 pub spec fn Plan.is_independent(self, group: [HouseholdId]) -> Bool {
   every id in group {
@@ -96,62 +24,5 @@ pub spec fn Plan.is_independent(self, group: [HouseholdId]) -> Bool {
       and every other, tenant in @households {
         tenant.home != offer or any member in group { member == other }
       }
-  }
-}
-
-// Moves that depend only on each other, or on empty homes, are left alone.
-pub spec fn keeps_independent_moves(before: Plan, after: Plan) -> Bool {
-  every group: List<HouseholdId> {
-    if before.is_independent(group) {
-      every id in group { after.households.get(id) == before.households.get(id) }
-    }
-  }
-}
-
-// Nobody whose move was called off has to watch a better home stand empty.
-pub spec fn wastes_no_home(before: Plan, after: Plan) -> Bool {
-  every id, now in after.households {
-    if now.offer is none and before.households.get(id) is some(was) and was.offer is not none {
-      after.has_nothing_better(now, than: now.home)
-    }
-  }
-}
-
-pub proof fn report_goes_on(changes: [Reconsidered], next: Reconsidered, before: Plan, now: Plan) {
-  require is_true_report(changes, before, now), now.calls_for(next)
-  claim is_true_report(changes + [next], before, now.with_offer(next.household, next.instead))
-}
-
-pub proof fn report_without_last(
-  changes: [Reconsidered],
-  last: Reconsidered,
-  before: Plan,
-  after: Plan,
-) {
-  require is_true_report(changes + [last], before, after)
-
-  spec middle = before.after_changes(changes)
-  claim is_true_report(changes, before, middle) and middle.calls_for(last)
-  claim after == middle.with_offer(last.household, last.instead)
-}
-
-pub proof fn true_report_is_fair(changes: [Reconsidered], before: Plan, after: Plan) {
-  require is_true_report(changes, before, after)
-  claim keeps_independent_moves(before, after) and wastes_no_home(before, after)
-  claim after.unfinished == before.unfinished and after.households.size == before.households.size
-  claim every id, was in before.households { after.households[id].home == was.home }
-  claim every id, was in before.households {
-    after.households[id] == was or any change in changes { change.household == id }
-  }
-
-  if changes.last() is some(change) {
-    earlier = changes[..changes.size - 1]
-    middle = before.after_changes(earlier)
-    true_report_is_fair(earlier, before, middle)
-
-    // A change never frees a home, so a household that had to stay earlier has missed nothing.
-    prove every home in middle.homes {
-      if after.is_to_be_had(home) { middle.is_to_be_had(home) }
-    }
   }
 }
