@@ -1,4 +1,6 @@
 // The state of a game, and the orders that the housing office can give.
+part proofs/game
+
 import random { Rng }
 import ./day { Equipment, Obstacle }
 import ./fallout { Reconsidered }
@@ -340,17 +342,6 @@ pub fn Game.unbuild(edit self) -> CalledOff {
   _ = @arranged.new_homes.pop()
   if @listed.any(way => way.moves.any(move => move.home == home)) { @listed.clear() }
   CalledOff { home, refund }
-}
-
-// Building an apartment and calling it straight off changes nothing, except that building ends the
-// list. This is only here to be proved.
-pub fn unbuild_undoes_build(before: Game, district: District, rooms: Rooms) -> ProofOnly<Bool> {
-  claim succeeds and result
-
-  var game = copy before
-  _ = game.build(district, rooms) catch _ { return proof_only(identical(game, before)) }
-  _ = game.unbuild()
-  proof_only(identical(game, Game { ..before, listed: [] }))
 }
 
 // Replaces what's hired.
