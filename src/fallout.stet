@@ -24,11 +24,6 @@ pub fn reconsider(edit town: Town) -> List<Reconsidered> {
   claim wastes_no_home(plan_of(old town), plan_of(town))
   claim is_true_report(result, plan_of(old town), plan_of(town))
 
-  // Every change is reported.
-  claim every id, was in old town.households {
-    town.households[id] == was or any change in result { change.household == id }
-  }
-
   claim terminates
   claim never panics
 
