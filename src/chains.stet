@@ -30,7 +30,7 @@ pub fn find_chains(town: Town) -> List<Chain> {
     }
 
     offer = household.offer else continue
-    if town.is_stuck(household) {
+    if town.is_blocked(household) {
       chain = Chain { kind: :stuck, movers: follow(town, id) }
       proof new_chain_is_separate(town, chains, chain)
       chains.push(chain)
@@ -107,10 +107,10 @@ pub spec fn is_chain(town: Town, chain: Chain) -> Bool {
   if not is_queue(town, chain.movers) { return false }
   first = chain.movers[0]
   match chain.kind {
-    :from_vacancy => not town.is_stuck(town.households[first])
+    :from_vacancy => not town.is_blocked(town.households[first])
       and every ahead in 0..town.households.size { not is_behind(town, first, ahead) }
     :circle => is_behind(town, first, chain.movers[chain.movers.size - 1])
-    :stuck => town.is_stuck(town.households[first])
+    :stuck => town.is_blocked(town.households[first])
   }
 }
 

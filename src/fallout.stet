@@ -10,8 +10,8 @@ import ./town { Household, HouseholdId, Town }
 // The household has lost its offer. It either got another home instead, or stays where it is.
 pub data Reconsidered { household: HouseholdId, lost: Home, instead: Home? }
 
-// Gives each stuck household the best other home that's coming free, or else calls its move off,
-// which may leave the next one stuck. Returns the changes in the order that they were made.
+// Gives each blocked household the best other home that's coming free, or else calls its move off,
+// which may block the next one. Returns the changes in the order that they were made.
 pub fn reconsider(edit town: Town) -> List<Reconsidered> {
   // No move is left waiting for a home that won't come free.
   claim town.has_no_stuck_moves()
@@ -28,10 +28,10 @@ pub fn reconsider(edit town: Town) -> List<Reconsidered> {
   claim never panics
 
   var changes = List<Reconsidered>()
-  while town.households.find_where(each => town.is_stuck(each)) is some(id) {
+  while town.households.find_where(each => town.is_blocked(each)) is some(id) {
     decreases (
       town.households.count(each => each.offer is not none),
-      town.households.count(each => town.is_stuck(each)),
+      town.households.count(each => town.is_blocked(each)),
     )
 
     invariant is_true_report(changes, plan_of(old town), plan_of(town))
@@ -45,9 +45,13 @@ pub fn reconsider(edit town: Town) -> List<Reconsidered> {
       // allow(slow-guard): The check only visits a few dozen homes.
       town.approve(id, home) catch _ { panic("nobody objects to the best free home") }
 
-      // The same homes come free as before, so there's one stuck household fewer.
+      // The same homes come free as before, so there's one blocked household fewer.
       prove every each: Home { town.comes_free(each) == before.comes_free(each) }
-      proof count_same(town.households, each => town.is_stuck(each), each => before.is_stuck(each))
+      proof count_same(
+        town.households,
+        each => town.is_blocked(each),
+        each => before.is_blocked(each),
+      )
     } else {
       town.cancel(id)
     }

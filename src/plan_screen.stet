@@ -13,7 +13,7 @@ import ./wording {
 pub fn plan(game: Game) -> Lines {
   town = game.town
   lines = find_chains(town).flat_map(chain => {
-    paragraph(heading(game, chain)) + move_table(town, approved_moves(town, chain))
+    paragraph(heading(town, chain)) + move_table(town, approved_moves(town, chain))
   })
 
   lines + outlook(game)
@@ -49,13 +49,13 @@ pub fn explain_obstacle(obstacle: Obstacle) -> Text {
   }
 }
 
-fn heading(game: Game, chain: Chain) -> Text {
+fn heading(town: Town, chain: Chain) -> Text {
   first = chain.movers[0]
-  first_home = game.town.households[first].destination()
+  first_home = town.households[first].destination()
   match chain.kind {
     :from_vacancy => "A chain of {chain.movers.size}, from the vacancy at {first_home.address()}:"
     :circle => "A circle of {chain.movers.size}, where the first load has to wait somewhere:"
-    :stuck => "STUCK on {first_home.address()}, where {describe_tenant(game, first, first_home)}:"
+    :stuck => "STUCK on {first_home.address()}, where {describe_tenant(town, first, first_home)}:"
   }
 }
 

@@ -119,17 +119,17 @@ fn open_offers(game: Game) -> List<Offer> {
   offers.sorted_by(offer => -offer.gain)
 }
 
-fn offer_table(game: Game, offers: [Offer]) -> Lines {
+fn offer_table(town: Town, offers: [Offer]) -> Lines {
   var rows: List<List<Text>> = [["Household", "From", "To", "Grumbles", "Mood", "Where"]]
   for offer in offers {
-    household = game.town.households[offer.id]
+    household = town.households[offer.id]
     rows.push([
       household.family.name,
       household.home.address(),
       offer.home.address(),
       "{household.grumbles()} -> {household.family.grumbles(offer.home)}",
       mood(household, offer.home).name,
-      describe_tenant(game, offer.id, offer.home),
+      describe_tenant(town, offer.id, offer.home),
     ])
   }
 
@@ -148,7 +148,7 @@ pub fn suggested_offers(game: Game) -> Lines {
         + " offers HOME to see who'd move as a favor."
     )
   } else {
-    offer_table(game, into_free_homes)
+    offer_table(town, into_free_homes)
   }
 
   // A swap is two moves, and on Friday each takes an approval.
@@ -170,7 +170,7 @@ pub fn suggested_offers(game: Game) -> Lines {
 pub fn offers_to_household(game: Game, id: HouseholdId) -> Lines {
   town = game.town
   offers = open_offers(game).filter(offer => offer.id == id)
-  if not offers.is_empty() { return offer_table(game, offers) }
+  if not offers.is_empty() { return offer_table(town, offers) }
 
   household = town.households[id]
   name = plural_name(town, id)
@@ -202,5 +202,5 @@ pub fn offers_of_home(game: Game, home: Home) -> Lines {
 
   offers = open_offers(game).filter(offer => offer.home == home)
   if offers.is_empty() { return ["Nobody would move to {home.address()}."] }
-  offer_table(game, offers)
+  offer_table(town, offers)
 }

@@ -6,8 +6,8 @@ import ./game { Game, Refusal, builds_per_year }
 import ./homes { Home, max_rooms }
 import ./plan_screen
 import ./screens
+import ./stuck { would_be_stuck }
 import ./town { HouseholdId, Objection, Town }
-import ./ways { would_be_stuck }
 import ./wording {
   Lines, complaints, crowns, describe_size, describe_staying, describe_tenant, paragraph,
   plural_name,
@@ -89,8 +89,8 @@ fn confirm_approval(game: Game, id: HouseholdId, home: Home) -> Text {
   town = game.town
   old_home = town.households[id].home
   var text = "The {plural_name(town, id)} are promised {home.address()}"
-  if would_be_stuck(game, id, home) {
-    text += ", where {describe_tenant(game, id, home)}"
+  if would_be_stuck(town, id, home) {
+    text += ", where {describe_tenant(town, id, home)}"
     if not town.comes_free(home) { text += " but have no move approved" }
   }
 

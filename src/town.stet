@@ -61,10 +61,13 @@ pub fn Town.comes_free(self, home: Home) -> Bool {
   @households.all(household => household.home != home or household.offer is not none)
 }
 
-pub fn Town.is_stuck(self, household: Household) -> Bool {
+// Whether the household's new home isn't coming free. This looks only one home ahead. A move is
+// "stuck" if it's blocked or waits for one that is, however far ahead (see stuck.stet).
+pub fn Town.is_blocked(self, household: Household) -> Bool {
   household.offer is some(offer) and not @comes_free(offer)
 }
 
+// Every stuck chain begins with a blocked move, so it's enough to look for those.
 pub fn Town.has_no_stuck_moves(self) -> Bool {
   // Nobody is promised an unfinished home, or the home of a household that has no move.
   claim result == every mover in @households {
@@ -74,7 +77,7 @@ pub fn Town.has_no_stuck_moves(self) -> Bool {
     }
   }
 
-  @households.all(household => not @is_stuck(household))
+  @households.all(household => not @is_blocked(household))
 }
 
 pub fn Town.movers(self) -> List<HouseholdId> {

@@ -54,34 +54,11 @@ pub spec fn Desk.goes_next(self, moves: [Move], id: HouseholdId) -> Bool {
     and every move in moves { move.household != id }
 }
 
-// The home that's wanted after this many of the households ahead have moved.
-pub spec fn Desk.home_after(self, home: Home, ahead: [HouseholdId], count: Int) -> Home {
-  id = ahead.get(count - 1) else return home
-  @plan.households.get(id)?.offer else home
-}
-
-// The first of the households ahead lives in `home`, and each is promised the next one's.
-pub spec fn Desk.are_ahead(self, home: Home, ahead: [HouseholdId]) -> Bool {
-  every at, id in ahead {
-    @plan.households.get(id) is some(mover)
-      and mover.offer is not none
-      and mover.home == @home_after(home, ahead, at)
-  }
-}
-
-// The approved moves from `home` lead to a finished home that's empty, or else to `first`'s.
-pub spec fn Desk.leads_out(self, home: Home, ahead: [HouseholdId], first: HouseholdId) -> Bool {
-  end = @home_after(home, ahead, ahead.size)
-  @are_ahead(home, ahead)
-    and not @plan.unfinished.has(end)
-    and every id, tenant in @plan.households { tenant.home != end or id == first }
-}
-
 // The moves are a way, which waits for the approved moves of the households ahead.
 pub spec fn Desk.is_way(self, moves: [Move], ahead: [HouseholdId]) -> Bool {
   moves.size > 0
     and @begins_way(moves)
-    and @leads_out(moves[moves.size - 1].home, ahead, moves[0].household)
+    and @plan.leads_out(moves[moves.size - 1].home, ahead, moves[0].household)
 }
 
 pub spec fn prize_of(way: Way) -> Int { way.grumbles_fewer + 10 * way.households_kept }

@@ -1,7 +1,6 @@
 // Finds whole chains and circles of new moves, and ranks them.
-part proofs/stuck, proofs/ways
+part proofs/ways
 
-import ./chains { Chain, find_chains, is_chain }
 import ./chance { Chance }
 import ./game { Game }
 import ./homes { Home }
@@ -9,6 +8,7 @@ import ./plans { plan_of }
 import ./score { departure_penalty }
 import ./seasons { is_badly_housed }
 import ./setbacks { builders_late_one_in, mood }
+import ./stuck { Wait, wait_for }
 import ./town { Household, HouseholdId, Town }
 import ./way_rules { are_same_moves, is_worth_more, leaves_off_no_better, prize_of }
 
@@ -17,7 +17,7 @@ pub const list_size = 5
 
 pub data Move { household: HouseholdId, home: Home }
 
-// Each move is into the home of the household that moves next.
+// Each move is into the home of the household that moves next, and `wait` is the last move's.
 pub data Way {
   moves: List<Move>,
   wait: Wait,
@@ -25,10 +25,6 @@ pub data Way {
   households_kept: Int,
   chance: Chance,
 }
-
-// What a way's last move waits for: the approved moves of the households `ahead`, nearest first,
-// and then a vacancy. With no vacancy, they close a circle.
-pub data Wait { ahead: List<HouseholdId>, vacancy: Home? }
 
 pub fn Way.is_circle(self) -> Bool { @wait.vacancy is none }
 
@@ -100,7 +96,7 @@ fn search(game: Game, earlier: [Move], id: HouseholdId, edit found: List<Way>) {
     prove game.desk().begins_way(moves)
     if town.tenant(home) is some(next) and next != first and town.households[next].offer is none {
       search(game, moves, next, edit found)
-    } else if wait_for(game, home, first) is some(wait) {
+    } else if wait_for(town, home, first) is some(wait) {
       found.push(weigh(game, moves, wait))
       prove found[found.size - 1].moves == moves
       prove has_way(found, moves)
@@ -109,66 +105,6 @@ fn search(game: Game, earlier: [Move], id: HouseholdId, edit found: List<Way>) {
     prove loses_none(before, found)
     proof move_is_covered(game, found, earlier, Move { household: id, home })
   }
-}
-
-// Whether the move is stuck once it's approved, in place of any other that its household has.
-pub fn would_be_stuck(game: Game, id: HouseholdId, home: Home) -> Bool {
-  // Another household's promise could lead round a circle forever.
-  require (game.town.next_tenant(home) else id) == id
-
-  wait_for(game, home, id) is none
-}
-
-// `after` is the game's town, with just this one promise made.
-pub spec fn is_approved(game: Game, id: HouseholdId, home: Home, after: Town) -> Bool {
-  id < game.town.households.size and plan_of(after) == plan_of(game.town).with_offer(id, home)
-}
-
-// A move is called stuck exactly when approving it would put it in one of the plan's stuck chains.
-pub proof fn stuck_agrees_with_plan(game: Game, id: HouseholdId, home: Home, after: Town) {
-  require is_approved(game, id, home, after)
-  claim would_be_stuck(game, id, home)
-    == any chain in find_chains(after) { chain.kind is :stuck and chain.movers.has(id) }
-
-  prove every chain in find_chains(after) {
-    if chain.movers.has(id) { (chain.kind is :stuck) == has_no_way_out(game, id, home) }
-  } by {
-    if chain.movers.find(id) is some(at) {
-      if chain.kind is :stuck {
-        prove every ahead: List<HouseholdId> { not game.desk().leads_out(home, ahead, id) } by {
-          stuck_chain_has_no_way_out(game, home, after, chain, at, ahead)
-        }
-      } else {
-        other_chain_leads_out(game, home, after, chain, at)
-      }
-    }
-  }
-}
-
-// Follows the approved moves from a way's last home. Returns none if they're stuck.
-fn wait_for(game: Game, last_home: Home, first: HouseholdId) -> Wait? {
-  claim if result is some(wait) { game.desk().leads_out(last_home, wait.ahead, first) }
-  claim every others: List<HouseholdId> {
-    if game.desk().leads_out(last_home, others, first) { result is not none }
-  }
-
-  town = game.town
-  var ahead = List<HouseholdId>(), home = last_home
-  while town.tenant(home) is some(id) {
-    invariant game.desk().are_ahead(last_home, ahead)
-    invariant home == game.desk().home_after(last_home, ahead, ahead.size)
-    invariant every others: List<HouseholdId> {
-      if game.desk().leads_out(last_home, others, first) {
-        ahead.size <= others.size and home == game.desk().home_after(last_home, others, ahead.size)
-      }
-    }
-
-    if id == first { return Wait { ahead, vacancy: none } }
-    home = try town.households[id].offer
-    ahead.push(id)
-  }
-
-  if town.unfinished.has(home) { none } else { Wait { ahead, vacancy: home } }
 }
 
 fn weigh(game: Game, moves: [Move], wait: Wait) -> Way {

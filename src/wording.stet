@@ -3,11 +3,10 @@ import unicode
 import unicode/wrapping
 import ./day { Equipment }
 import ./families { Family }
-import ./game { Game }
 import ./homes { Home }
 import ./street { Minute }
+import ./stuck { would_be_stuck }
 import ./town { HouseholdId, Town }
-import ./ways { would_be_stuck }
 
 const line_width = 80
 
@@ -50,14 +49,13 @@ pub fn describe_equipment(equipment: Equipment) -> Text {
 pub fn plural_name(town: Town, id: HouseholdId) -> Text { town.households[id].family.plural_name() }
 
 // Whether a home is likely to come free for this mover, in words that follow "where".
-pub fn describe_tenant(game: Game, mover: HouseholdId, home: Home) -> Text {
-  town = game.town
+pub fn describe_tenant(town: Town, mover: HouseholdId, home: Home) -> Text {
   if town.unfinished.has(home) { return "the builders are still at work" }
   id = town.tenant(home) else return "nobody lives"
   tenant = town.households[id]
   name = plural_name(town, id)
   if tenant.offer is not none {
-    return "the {name} are {if would_be_stuck(game, mover, home) { "stuck" } else { "leaving" }}"
+    return "the {name} are {if would_be_stuck(town, mover, home) { "stuck" } else { "leaving" }}"
   }
 
   if tenant.grumbles() > 0 { "the {name} want to leave" } else { "the {name} are content" }

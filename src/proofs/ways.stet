@@ -35,7 +35,9 @@ proof fn move_is_covered(game: Game, found: [Way], earlier: [Move], move: Move) 
     every home in game.town.homes { covers(game, found, moves, Move { household: next, home }) }
   } else {
     every ahead: List<HouseholdId> {
-      if game.desk().leads_out(move.home, ahead, moves[0].household) { has_way(found, moves) }
+      if plan_of(game.town).leads_out(move.home, ahead, moves[0].household) {
+        has_way(found, moves)
+      }
     }
   }
 
@@ -78,7 +80,7 @@ proof fn way_goes_on_or_ends(
       and game.town.households[next].offer is none {
     goes_on(whole, moves, next)
   } else {
-    whole == moves and game.desk().leads_out(move.home, ahead, moves[0].household)
+    whole == moves and plan_of(game.town).leads_out(move.home, ahead, moves[0].household)
   }
 
   if whole.size == moves.size {
