@@ -79,7 +79,10 @@ pub type Game {
       and stayer.offer is none
       and every other in @town.households { other.offer != stayer.home }
   }
-  // Nothing that was hired, built or used up for one moving day counts toward the next.
+  // Nothing that was promised, hired, built or used up for one moving day counts toward the next.
+  claim if @phase is :sunday {
+    every household in @town.households { household.offer is none }
+  }
   claim if @phase is :sunday { @arranged == Arrangements {} }
   claim if @phase is :monday {
     @arranged.backed_out.is_empty() and @arranged.approvals_left == friday_approvals
@@ -142,10 +145,15 @@ pub fn Game.might_leave(self, household: Household) -> Bool {
   @year < years_in_office and seasons.is_on_last_chance(household)
 }
 
-// Why no new promise at all can be made just now, if that's so.
-pub fn Game.why_nothing_can_be_approved(self) -> Refusal? {
-  if @phase is :sunday { return :office_closed }
-  if @arranged.approvals_left == 0 { :no_approvals_left } else { none }
+// Only on Friday does each move take an approval.
+pub fn Game.has_approvals_for(self, moves: Int) -> Bool {
+  @phase is not :friday or moves <= @arranged.approvals_left
+}
+
+// Fails if no new promise at all can be made just now.
+pub fn Game.check_can_approve(self) {
+  if @phase is :sunday { fail Refusal.office_closed }
+  if not @has_approvals_for(moves: 1) { fail Refusal.no_approvals_left }
 }
 
 pub fn Game.approve(edit self, id: HouseholdId, home: Home) {
@@ -173,10 +181,12 @@ pub fn Game.approve(edit self, id: HouseholdId, home: Home) {
     @arranged == old @arranged
   }
 
-  if @phase is :sunday { fail Refusal.office_closed }
+  // The order matters once Friday's approvals are used up. A household that has backed out is still
+  // refused for that, and repeating a promise still succeeds, since it takes no approval. Anything
+  // else is too late, whatever is wrong with the home.
   if @has_backed_out(id) { fail Refusal.backed_out(id) }
   if @town.households[id].offer == home { return }
-  if @arranged.approvals_left == 0 { fail Refusal.no_approvals_left }
+  @check_can_approve()
   if @staying_tenant(home) is some(tenant) { fail Refusal.tenant_staying(tenant) }
 
   // allow(slow-guard): The check only visits a few dozen homes.
@@ -214,7 +224,7 @@ pub fn Game.list_ways(edit self, first: HouseholdId?) {
   claim identical(self, Game { ..old self, listed: @listed })
   claim if fails { identical(self, old self) } else { @listed == ways.best(old self, first) }
 
-  if @why_nothing_can_be_approved() is some(refusal) { fail refusal }
+  @check_can_approve()
   if first is some(id) {
     if @has_backed_out(id) { fail Refusal.backed_out(id) }
     if @town.households[id].offer is some(home) { fail Refusal.already_promised(id, home) }
@@ -250,7 +260,7 @@ pub fn Game.take_way(edit self, number: Int) {
     plan_of(@town).is_independent(way.moves.map(move => move.household) + way.wait.ahead)
   }
 
-  if @why_nothing_can_be_approved() is some(refusal) { fail refusal }
+  @check_can_approve()
   if @listed.is_empty() { fail Refusal.no_list }
   if not (1 <= number <= @listed.size) { fail Refusal.no_such_way }
 

@@ -138,6 +138,7 @@ fn offer_table(town: Town, offers: [Offer]) -> Lines {
 
 // The moves that would start a chain or lengthen one, and the swaps that would help both sides.
 pub fn suggested_offers(game: Game) -> Lines {
+  game.check_can_approve()
   town = game.town
   helpful =
     open_offers(game).filter(offer => offer.gain > 0 and town.households[offer.id].offer is none)
@@ -151,8 +152,12 @@ pub fn suggested_offers(game: Game) -> Lines {
     offer_table(town, into_free_homes)
   }
 
-  // A swap is two moves, and on Friday each takes an approval.
-  if ways.move_limit(game) < 2 { return lines }
+  if game.has_approvals_for(moves: 2) { lines += suggest_swaps(town, helpful) }
+  lines
+}
+
+fn suggest_swaps(town: Town, helpful: [Offer]) -> Lines {
+  var lines = Lines()
   for at, first in helpful {
     for second in helpful[at + 1..] {
       if town.tenant(first.home) == second.id and town.tenant(second.home) == first.id {
@@ -168,6 +173,7 @@ pub fn suggested_offers(game: Game) -> Lines {
 }
 
 pub fn offers_to_household(game: Game, id: HouseholdId) -> Lines {
+  game.check_can_approve()
   town = game.town
   offers = open_offers(game).filter(offer => offer.id == id)
   if not offers.is_empty() { return offer_table(town, offers) }
@@ -193,6 +199,7 @@ pub fn offers_to_household(game: Game, id: HouseholdId) -> Lines {
 }
 
 pub fn offers_of_home(game: Game, home: Home) -> Lines {
+  game.check_can_approve()
   town = game.town
   if town.unfinished.has(home) { return ["{home.address()} won't be finished in time."] }
   if game.staying_tenant(home) is some(id) { return [describe_staying(town, id)] }

@@ -25,11 +25,6 @@ pub fn respond(edit game: Game, line: Str) -> Reply {
 }
 
 fn obey(edit game: Game, command: Command) -> Lines {
-  if command is :suggested_offers | :offers_to_household(_) | :offers_of_home(_)
-      and game.why_nothing_can_be_approved() is some(refusal) {
-    fail refusal
-  }
-
   match command {
     :requests => screens.requests(game)
     :homes => screens.homes(game.town)
