@@ -8,8 +8,8 @@ import ./setbacks { mood }
 import ./town { Household, HouseholdId, Town }
 import ./ways
 import ./wording {
-  Lines, clock, columns, complaints, describe_needs, describe_size, describe_staying,
-  describe_tenant, paragraph, paragraphs, plural_name,
+  Lines, clock, columns, complaints, describe_needs, describe_promised, describe_size,
+  describe_staying, describe_tenant, describe_unfinished, paragraph, paragraphs, plural_name,
 }
 
 pub fn welcome(seed: Int) -> Lines {
@@ -21,6 +21,8 @@ pub fn welcome(seed: Int) -> Lines {
     "Leave as few grumbles as you can. Start with offers, and type help for the rest.",
   ])
 }
+
+pub fn farewell() -> Lines { ["You leave the keys on the desk."] }
 
 pub fn help() -> Lines {
   var lines = columns(Verb.all.map(verb => [verb.usage(), verb.summary]))
@@ -201,11 +203,9 @@ pub fn offers_to_household(game: Game, id: HouseholdId) -> Lines {
 pub fn offers_of_home(game: Game, home: Home) -> Lines {
   game.check_can_approve()
   town = game.town
-  if town.unfinished.has(home) { return ["{home.address()} won't be finished in time."] }
+  if town.unfinished.has(home) { return [describe_unfinished(home)] }
   if game.staying_tenant(home) is some(id) { return [describe_staying(town, id)] }
-  if town.next_tenant(home) is some(id) {
-    return ["{home.address()} is promised to the {plural_name(town, id)}."]
-  }
+  if town.next_tenant(home) is some(id) { return [describe_promised(town, id, home)] }
 
   offers = open_offers(game).filter(offer => offer.home == home)
   if offers.is_empty() { return ["Nobody would move to {home.address()}."] }

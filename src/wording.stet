@@ -65,6 +65,12 @@ pub fn describe_staying(town: Town, id: HouseholdId) -> Text {
   "The {plural_name(town, id)} are staying in {town.households[id].home.address()}."
 }
 
+pub fn describe_promised(town: Town, id: HouseholdId, home: Home) -> Text {
+  "{home.address()} is promised to the {plural_name(town, id)}."
+}
+
+pub fn describe_unfinished(home: Home) -> Text { "{home.address()} won't be finished in time." }
+
 pub fn describe_size(home: Home) -> Text { home.rooms.with_noun("room") }
 
 pub fn describe_needs(family: Family) -> Text {
