@@ -46,10 +46,8 @@ pub fn canceled(game: Game, id: HouseholdId, is_day_longer: Bool) -> Lines {
 }
 
 pub fn work_started(game: Game, home: Home) -> Lines {
-  [
-    "Work starts on {home.address()}, with {describe_size(home)}."
-      + " You have {crowns(game.cash)} left.",
-  ]
+  size = describe_size(home)
+  ["Work starts on {home.address()}, with {size}. You have {crowns(game.cash)} left."]
 }
 
 pub fn work_stopped(game: Game, called_off: CalledOff) -> Lines {
