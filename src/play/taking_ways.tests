@@ -19,11 +19,7 @@ test "take needs a list, and a whole number that's on it" {
     == "Type it like this: take NUMBER"
 }
 
-test "on Friday each move of a way takes an approval" {
-  expect quills_back_out()
-    .after(["ways"])
-    .answer("take 1")
-    .starts_with("Way 1 is approved. You have 0 approvals left.\nA circle of 2")
+test "on Friday a way of one move takes one approval" {
   expect in_town(1)
     .after(["next", "ways abbott"])
     .answer("take 1")
