@@ -1,14 +1,15 @@
 # Everybody Moves on Saturday
 
-This is a terminal game about a town where every lease ends on the same Saturday. You run the housing
-office for six years, and try to get each household into a home that suits it. Nobody can move in
-until the people before them are out, so one vacancy can set off a long chain of moves, and one change
-of heart can stop it.
+This is a terminal game about a town where every lease ends on the same Saturday. You run the
+housing office for six years, and try to get each household into a home that suits it. Nobody can
+move in until the people before them are out, so one vacancy can set off a long chain of moves, and
+one change of heart can stop it.
 
 A **grumble** measures how badly a home suits a household. It grumbles twice for each missing room,
-once for each spare room, and once for each district between home and work. If two Saturdays in a row
-leave it with 2 grumbles or more, it leaves town, and a star by its name warns you of that. Your score
-is the grumbles left on each Saturday night, plus 10 for each household that leaves. Lower is better.
+once for each spare room, and once for each district between home and work. If two Saturdays in a
+row leave it with 2 grumbles or more, it leaves town, and a star by its name warns you of that. Your
+score is the grumbles left on each Saturday night, plus 10 for each household that leaves. Lower is
+better.
 
 ## Playing a year
 
@@ -91,16 +92,12 @@ lists those that begin with one household, and `take` approves all of a way's mo
 year above, `ways amari` and `take 3` would have made the first two promises.
 
 The crews don't look for the best possible timetable. Each van takes the next trip on a list, so
-canceling a move can make the day longer, and even push it past midnight. If the forecast had the day
-ending by midnight, `cancel` then says so, and gives the new forecast. It compares only the forecasts
-just before and just after it, and there's none while a move is stuck. So a day that gets longer by way
-of a stuck move gives no warning.
+canceling a move can make the day longer, and even push it past midnight. If the forecast had the
+day ending by midnight, `cancel` then says so, and gives the new forecast. It compares only the
+forecasts just before and just after it, and there's none while a move is stuck. So a day that gets
+longer by way of a stuck move gives no warning.
 
 ## What's proved, and what's only tested
-
-The proofs are about the game's state and the reports that it hands to the screens, and stop short of
-what's typed and printed. They take the grumbles, the prices and the timetable as the code works them
-out, and they trust Stet's libraries.
 
 ### The three promises of SPEC.md
 
@@ -114,90 +111,96 @@ All three are proved.
    one load. That's the home that it was promised, or else its old one. It's always finished, and never
    shared (src/town.stet, src/game.stet).
 
-It's only tested that the printed log tells what happened, and that `next` reconsiders the moves that
-Friday evening's orders leave stuck. The tests play whole games at random, and follow the log as a
-reader would.
+It's only tested that the printed log tells what happened, and that `next` reconsiders the moves
+that Friday evening's orders leave stuck. The tests play whole games at random, and follow the log
+as a reader would.
+
+These proofs, and all those below, are about the game's state and the reports that it hands to the
+screens, and stop short of what's typed and printed. They take the grumbles, the prices and the
+timetable as the code works them out, and they trust Stet's libraries.
 
 ### Approving moves
 
-It's proved that on Monday a household can be promised any other finished home that's no worse for it
-and isn't promised to someone else, and no other. On Friday each new promise also takes one of the
-evening's approvals, and a household that backed out stays put, with its home promised to nobody. A
-move is judged stuck exactly when approving it would put it in one of the plan's stuck chains. Nobody
-changes homes before Saturday, and an order of any kind that's refused changes nothing.
+It's proved that on Monday a household can be promised any other finished home that's no worse for
+it and isn't promised to someone else. No home is ever promised twice, or to a household that would
+grumble more there. On Friday each new promise also takes one of the evening's approvals, and a
+household that backed out stays put, with its home promised to nobody. A move is judged stuck
+exactly when approving it would put it in one of the plan's stuck chains. Nobody changes homes
+before Saturday, and an order of any kind that's refused changes nothing.
 
-It's only tested that `approve` and `offers` print that judgment, that `offers` lists only moves that
-can be approved, and that any swap that it suggests can be approved whole.
+It's only tested that `approve` and `offers` print that judgment, that `offers` lists only moves
+that can be approved, and that any swap that it suggests can be approved whole.
 
 ### Reconsidering
 
 It's proved that when Friday comes, the promises change just as its setbacks and reconsidered moves
 say, and that reconsidering always ends and can't crash. A household is only reconsidered if its new
-home isn't coming free, so moves that depend only on each other and on finished, empty homes are left
-alone. It gets the best home that's free when its turn comes, and stays only if none beats its own. A
-finished home is free if it isn't promised and any tenant has a move, even a stuck one, so a household
-can lose its replacement too. The report names each reconsidered household once, and no other, with
-the home that it was promised and where it ends up.
+home isn't coming free, so moves that depend only on each other and on finished, empty homes are
+left alone. It gets the best home that's free when its turn comes, and stays only if none beats its
+own. A finished home is free if it isn't promised and any tenant has a move, even a stuck one, so a
+household can lose its replacement too. The report names each reconsidered household once, and no
+other, with the home that it was promised and where it ends up.
 
 The printing of that report, the order of its lines and the odds of the setbacks are only tested.
 
 ### Saturday and its forecast
 
 It's proved that each mover, and nobody else, is in exactly one chain or circle. Saturday is only
-refused if a move is stuck, movers have no van, a circle has one van and no storage, the day runs past
-midnight, or the overtime is more than the cash. With no moves it's never refused, and costs nothing.
-Holding it can't hang or crash, short of a day so long that the clock overflows.
+refused if a move is stuck, movers have no van, a circle has one van and no storage, the day runs
+past midnight, or the overtime is more than the cash. With no moves it's never refused, and costs
+nothing. Holding it can't hang or crash, short of a day so long that the clock overflows.
 
 It's also proved that a day that ends by midnight ends no later with storage or with more vans. That
 leaves out their price, which can take cash that the overtime needed. A cancel reports a longer day
-exactly when the day just before it ended by midnight, and the day just after it ends later. If either
-has no timetable, it reports nothing.
+exactly when the forecast just before it ends by midnight, and the one just after it ends later. If
+either has no timetable, it reports nothing.
 
-The timetable itself is only tested, and so is which days run past midnight. The tests pin a few days
-to the minute, and follow every plan for five households with one to three vans, and random plans for a
-whole town. It's also only tested that the crews use storage when it's quicker, how they break ties,
-and that `cancel` prints its warning with the same forecast as `plan`.
+The timetable itself is only tested, and so is which days run past midnight. The tests pin a few
+days to the minute, and follow every plan for five households with one to three vans, and random
+plans for a whole town. It's also only tested that the crews use storage when it's quicker, how they
+break ties, and that `cancel` prints its warning with the same forecast as `plan`.
 
 ### Money, hiring and building
 
-It's proved that the cash is never negative, and that only building, unbuilding, hiring, overtime and
-the yearly grant change it. Building and overtime take exactly their price. On Friday, a van or storage
-that's already paid for is free to take again, and any other costs double. Building and hiring change
-no promise, and only hiring changes what's hired for Saturday. Each year starts with nothing hired or
-paid for, nobody barred for backing out, and all its apartments and approvals still to use.
+It's proved that the cash is never negative, and that only building, unbuilding, hiring, overtime
+and the yearly grant change it. Building and overtime take exactly their price. On Friday, a van or
+storage that's already paid for is free to take again, and any other costs double. Building and
+hiring change no promise, and only hiring changes what's hired for Saturday. Each year starts with
+nothing hired or paid for, nobody barred for backing out, and all its apartments and approvals still
+to use.
 
 It's also proved that on Monday the office can hire or build whatever it can pay for, within the
 limits. Building adds just the apartment that was ordered. Only this year's newest can be called
-off, and exactly when it's Monday and nobody is promised it. Its price comes back once, and no other
-home, promise or hire changes. Calling it straight off leaves the game as it was, even Friday's luck,
-except that building ends the list of ways.
+off. That always works on Monday if nobody is promised it, and never otherwise. Its price comes back
+once, and no other home, promise or hire changes. Building one and calling it straight off leaves
+the game as it was, even Friday's luck, except that building ends the list of ways.
 
-The prices, what Monday's hiring charges and refunds, and that the limits on apartments and on Friday's
-approvals are both two, are only tested.
+The prices are only tested. So are the amounts that Monday's hiring charges and refunds, and that
+the limits on apartments and on Friday's approvals are both two.
 
 ### Ways
 
-It's proved that everything on a list is a whole chain or circle of up to four new moves, whose first
-household loses a grumble or more. On Friday it has no more moves than there are approvals left. A way
-is only left off a full list of five, and is then worth no more than any of them. For `ways NAME`, that
-holds among the ways that begin with that household. Listing changes nothing but the list, not even
-Friday's luck.
+It's proved that everything on a list is a whole chain or circle of up to four new moves, whose
+first household loses a grumble or more. On Friday it has no more moves than there are approvals
+left. A way is only left off a full list of five, and is then worth no more than any of them. For
+`ways NAME`, that holds among the ways that begin with that household. Listing changes nothing but
+the list, not even Friday's luck.
 
-It's also proved that any listed way can be taken whole. That makes just its own promises, leaves none
-of them stuck, and on Friday takes an approval for each. The list lapses when a promise or the day
-changes, or an apartment is built. Calling one off ends the list only if a listed way needs it.
+It's also proved that any listed way can be taken whole. That makes just its own promises, leaves
+none of them stuck, and on Friday takes an approval for each. The list lapses when a promise or the
+day changes, or an apartment is built. Calling one off ends the list only if a listed way needs it.
 
-Each way's figures, and so its worth, are only tested. So are whether it's called a circle, the order
-of a list and its ties, that the same moves are listed once, that `ways NAME` lists no other
-household's, and that the search ends. In random games, every list is compared with a slow model's. It's
-also only tested that `take` leaves the same game as approving by hand, that looking, hiring and
-mistakes leave the list, and when `ways` is refused.
+Each way's figures, and so its worth, are only tested. So are whether it's called a circle, the
+order of a list and its ties, that the same moves are listed once, that `ways NAME` lists no other
+household's, and that the search ends. In random games, every list is compared with a slow model's.
+It's also only tested that `take` leaves the same game as approving by hand, that looking, hiring
+and mistakes leave the list, and when `ways` is refused.
 
 ### The rest
 
-How grumbles are counted, the score, the other screens and the reading of commands are only tested. So
-are the changes between years, that the news tells them all, and that those who stay in town keep their
-homes and heirlooms meanwhile.
+How grumbles are counted, the score, the other screens and the reading of commands are only tested.
+So are the changes between years, that the news tells them all, and that those who stay in town keep
+their homes and heirlooms meanwhile.
 
 A few things aren't proved, but are checked as the game runs. An order names one of the town's
 households and homes, and the days come in their order. The game only asks whether a move would be
