@@ -267,6 +267,8 @@ pub fn Game.take_way(edit self, number: Int) {
   moves = copy @listed[number - 1].moves
   for at, move in moves {
     invariant are_approved(moves[..at], plan_of(old @town), plan_of(@town))
+
+    // Nothing else that was arranged changes as the approvals are used up.
     invariant @arranged
       == Arrangements { ..old @arranged, approvals_left: @arranged.approvals_left }
     invariant @arranged.approvals_left
